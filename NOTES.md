@@ -1,0 +1,17 @@
+# Notes
+
+## Open questions about the spec
+- **Is 0.1 the decimal or the float?** Arguments are taken as the exact floats that they are.
+  Widening each one would make a range such as 1 ± 1 dip below zero and lose its square root. For a
+  number that no float holds, such as 0.1 or pi, `near` gives a value that covers it.
+- **Which range decides a refusal?** The reported bounds do. They can be wider than the true range,
+  so a divisor or a root that only just clears zero may be refused, though never the other way round.
+
+## Rules that must always hold
+1. Whatever dimensions I pick within tolerance, the exact answer is inside the reported bounds.
+2. Errors cancel when they have a common source, and never when they don't.
+3. Condensing never shrinks a value's range or invents a correlation, and it gives up the smallest
+   terms first.
+4. Dividing by a range that includes zero, or taking the root of one that dips below it, is refused.
+5. I get finite bounds or a refusal, never a NaN or an infinity.
+6. A few million operations on values of a few dozen terms take seconds, with little allocation.

@@ -1,0 +1,3 @@
+# affine
+
+Affine arithmetic, for putting safe bounds on how machining tolerances add up through a linkage.
