@@ -1,0 +1,69 @@
+// The reference that the tests measure floats against: binary numbers with as many digits as they
+// need. It shares no code with the package.
+import big { Integer }
+
+// Stands for mantissa * 2^exponent.
+pub data Exact { mantissa: Integer, exponent: Int }
+
+// The bits that are kept of a result that would never end, such as a third.
+pub const precision = 256
+
+pub fn Exact.new(x: F64) -> Exact {
+  (fraction, exponent) = x.frexp()
+  mantissa = Integer.from_float(fraction.ldexp(53)) else panic("{x} isn't finite")
+  Exact { mantissa, exponent: exponent - 53 }
+}
+
+pub fn Exact.sign(self) -> Int { @mantissa.sign() }
+pub fn Exact.neg(self) -> Exact { Exact { mantissa: @mantissa.neg(), exponent: @exponent } }
+pub fn Exact.abs(self) -> Exact { Exact { mantissa: @mantissa.abs(), exponent: @exponent } }
+
+pub fn Exact.add(self, other: Exact) -> Exact {
+  if @sign() == 0 { return other }
+  if other.sign() == 0 { return self }
+  exponent = min(@exponent, other.exponent)
+  left = @mantissa.shl(@exponent - exponent)
+  Exact { mantissa: left.add(other.mantissa.shl(other.exponent - exponent)), exponent }
+}
+
+pub fn Exact.sub(self, other: Exact) -> Exact { @add(other.neg()) }
+
+pub fn Exact.mul(self, other: Exact) -> Exact {
+  Exact { mantissa: @mantissa.mul(other.mantissa), exponent: @exponent + other.exponent }
+}
+
+// Rounds toward zero, and is exact whenever the quotient has an end.
+pub fn Exact.div(self, divisor: Exact) -> Exact {
+  shift = precision + divisor.mantissa.magnitude.bit_length()
+  division = @mantissa.shl(shift).div_rem_truncated(divisor.mantissa) else panic("a zero divisor")
+  Exact { mantissa: division.quotient, exponent: @exponent - shift - divisor.exponent }
+}
+
+// Rounds toward zero, and is exact whenever the root has an end.
+pub fn Exact.sqrt(self) -> Exact {
+  require @sign() >= 0
+
+  shift = 2 * precision + @exponent.floor_mod(2)
+  root = @mantissa.magnitude.shl(shift).sqrt()
+  Exact { mantissa: root.to_integer(), exponent: (@exponent - shift) / 2 }
+}
+
+// Returns -1, 0 or 1 as this is below, at or above the float, which may be infinite.
+pub fn Exact.compare(self, x: F64) -> Int {
+  require not x.is_nan()
+
+  if x.is_finite() { @sub(Exact(x)).sign() } else if x > 0.0 { -1 } else { 1 }
+}
+
+pub fn Exact.is_within(self, low: F64, high: F64) -> Bool {
+  @compare(low) >= 0 and @compare(high) <= 0
+}
+
+test "the reference keeps what floats lose" {
+  expect Exact(1e300).add(Exact(5e-324)).sub(Exact(1e300)).compare(5e-324) == 0
+  expect Exact(0.1).mul(Exact(10.0)).compare(1.0) == 1
+  expect Exact(-6.0).div(Exact(3.0)).compare(-2.0) == 0
+  expect Exact(1.0).div(Exact(3.0)).compare(1.0 / 3.0) == 1
+  expect Exact(0.25).sqrt().compare(0.5) == 0
+  expect Exact(2.0).sqrt().is_within(1.414213562373095, 1.4142135623730951)
+}

@@ -1,0 +1,26 @@
+// Floats for tests to draw, weighted toward the places where rounding goes wrong.
+import random { Rng }
+
+// A number of the size that a drawing has, which is often a round one.
+pub fn ordinary(edit rng: Rng) -> F64 {
+  match rng.below(3) {
+    0 => F64(rng.between(-8, 8)) / 2.0
+    1 => 2.0 * rng.float() - 1.0
+    else => 1000.0 * rng.float() - 500.0
+  }
+}
+
+// Any finite number, including those that are about to overflow or underflow.
+pub fn wild(edit rng: Rng) -> F64 {
+  edges = [0.0, 5e-324, F64.smallest_normal(), 1.0, 1.0 + F64.epsilon(), F64.max_value()]
+  size = match rng.below(6) {
+    0 => edges[rng.below(edges.size)]
+    1 => rng.float().ldexp(rng.between(-1074, -1000))
+    2 => rng.float().ldexp(rng.between(1000, 1024))
+    3 => rng.float().ldexp(rng.between(-540, 540))
+    4 => rng.float().ldexp(rng.between(-60, 60))
+    else => ordinary(edit rng)
+  }
+
+  if rng.chance(0.5) { size } else { -size }
+}
