@@ -1,5 +1,7 @@
 // Floats for tests to draw, weighted toward the places where rounding goes wrong.
 import random { Rng }
+import ../core/interval { Interval }
+import ./exact { Exact }
 
 // A number of the size that a drawing has, which is often a round one.
 pub fn ordinary(edit rng: Rng) -> F64 {
@@ -23,4 +25,19 @@ pub fn wild(edit rng: Rng) -> F64 {
   }
 
   if rng.chance(0.5) { size } else { -size }
+}
+
+pub fn wild_interval(edit rng: Rng) -> Interval {
+  a = wild(edit rng)
+  b = wild(edit rng)
+  Interval { low: min(a, b), high: max(a, b) }
+}
+
+// A number in the interval. It's usually an end, since that's where a bound is tightest.
+pub fn inside(edit rng: Rng, range: Interval) -> Exact {
+  match rng.below(3) {
+    0 => Exact(range.low)
+    1 => Exact(range.high)
+    else => Exact(range.high).sub(Exact(range.low)).mul(Exact(rng.float())).add(Exact(range.low))
+  }
 }
