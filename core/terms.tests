@@ -1,0 +1,106 @@
+import random { Rng }
+import ../tests/exact { Exact }
+import ../tests/samples
+
+// Later than every symbol that `draw` uses.
+const fresh = 1000
+
+// Two draws may share all of their symbols, some or none.
+fn draw(edit rng: Rng, is_wild: Bool) -> Terms {
+  var terms = Terms {}, symbol = [0, 0, 200][rng.below(3)]
+  gapless = rng.below(2 * max_terms)
+  for i in 0..min(rng.below(80), max_terms) {
+    symbol += if i < gapless { 1 } else { rng.between(1, 3) }
+    coefficient = if is_wild { samples.wild(edit rng) / 1e6 } else { samples.ordinary(edit rng) }
+    if coefficient != 0.0 { terms.push_unless_zero(symbol, coefficient) }
+  }
+
+  terms.radius = total_magnitude(terms.coefficients[..terms.size])
+  terms
+}
+
+fn exact_radius(terms: [Term]) -> Exact {
+  var total = Exact(0.0)
+  for term in terms { total = total.add(Exact(term.coefficient).abs()) }
+  total
+}
+
+fn Draft.list(self) -> List<Term> {
+  List.filled_by(@size, i => Term { symbol: @symbols[i], coefficient: @coefficients[i] })
+}
+
+fn plain_combination(a: F64, x: Terms, b: F64, y: Terms) -> List<Term> {
+  var sums = Map<Int, F64>()
+  for term in x.list() { sums.get_or_insert(term.symbol, 0.0) += a * term.coefficient }
+  for term in y.list() { sums.get_or_insert(term.symbol, 0.0) += b * term.coefficient }
+  all = sums.map((symbol, coefficient) => Term { symbol, coefficient })
+  all.filter(term => term.coefficient != 0.0).sorted_by(term => term.symbol)
+}
+
+// The sum of how far each coefficient is from the exact one.
+fn exact_error(a: F64, x: Terms, b: F64, y: Terms, rounded: [Term]) -> Exact {
+  var errors = Map<Int, Exact>(), total = Exact(0.0)
+  for (factor, terms) in [(a, x.list()), (b, y.list()), (-1.0, copy rounded)] {
+    for term in terms {
+      edit error = errors.get_or_insert(term.symbol, Exact(0.0))
+      error = error.add(Exact(factor).mul(Exact(term.coefficient)))
+    }
+  }
+
+  for _, error in errors { total = total.add(error.abs()) }
+  total
+}
+
+test "a combination matches the plain one, and bounds its rounding" (seed: Int, is_wild: Bool) {
+  var rng = random.new(seed), draft = Draft()
+  for _ in 0..5 {
+    x = draw(edit rng, is_wild)
+    y = draw(edit rng, is_wild)
+    factors = [1.0, -1.0, 0.0, samples.ordinary(edit rng), samples.ordinary(edit rng) * 1e-310]
+    a = factors[rng.below(factors.size)]
+    b = factors[rng.below(factors.size)]
+    error = draft.combine(a, x, b, y)
+    expect draft.list() == plain_combination(a, x, b, y)
+    expect exact_radius(draft.list()).compare(draft.radius) <= 0
+    expect exact_error(a, x, b, y, draft.list()).compare(error) <= 0
+  }
+}
+
+test "terms that cancel leave nothing, not even an error" (seed: Int) {
+  var rng = random.new(seed), draft = Draft()
+  x = draw(edit rng, is_wild: true)
+  expect draft.combine(1.0, x, -1.0, x) == 0.0
+  expect draft.finish(0.0, fresh, max_terms).size == 0
+}
+
+test "condensing moves the smallest terms into the fresh one" (seed: Int, is_wild: Bool) {
+  var rng = random.new(seed), draft = Draft()
+  for limit in [1, 2, rng.between(3, max_terms), max_terms, max_terms] {
+    _ = draft.combine(1.0, draw(edit rng, is_wild), 1.0, draw(edit rng, is_wild))
+    before = draft.list()
+    error = if rng.chance(0.5) { 0.0 } else { rng.float() }
+    terms = draft.finish(error, fresh, limit)
+    after = terms.list()
+
+    fits = before.size + Int(error > 0.0) <= limit
+    by_size = before.sorted_by(term => term.coefficient.abs())
+    largest = by_size.last_items(if fits { before.size } else { limit - 1 })
+    expect after.filter(term => term.symbol != fresh) == largest.sorted_by(term => term.symbol)
+    expect after.size <= limit and after.map(term => term.symbol).is_sorted()
+
+    // The range grows by the error, and by next to nothing else.
+    needed = exact_radius(before).add(Exact(error))
+    expect exact_radius(after).sub(needed).sign() >= 0
+    expect exact_radius(after).compare(terms.radius) <= 0
+    expect needed.compare(terms.radius * (1.0 - 1e-12) - 1e-320) >= 0
+  }
+}
+
+test "a draft that overflows has no finite radius" {
+  var draft = Draft()
+  huge = Terms.single(1, 1e308)
+  for b in [10.0, -10.0] {
+    _ = draft.combine(10.0, huge, b, huge)
+    expect not draft.radius.is_finite()
+  }
+}
