@@ -1,0 +1,101 @@
+import ./tests/exact { Exact }
+
+fn span(low: F64, high: F64) -> Bounds { Bounds { low, high } }
+
+// Whether the bounds hold low to high, and go beyond those by less than the slack.
+fn Affine.spans(self, low: F64, high: F64, slack: F64 = 1e-9) -> Bool {
+  found = @bounds()
+  low - slack < found.low <= low and high <= found.high < high + slack
+}
+
+test "a dimension is bounded by its tolerance" {
+  var space = Workspace()
+  expect space.dimension(450.0, 0.25).bounds() == span(449.75, 450.25)
+  expect space.between(0.1, 0.3).bounds() == span(0.1, 0.3)
+  expect space.constant(0.1).bounds() == span(0.1, 0.1)
+  expect space.dimension(3.0, 0.0).terms().is_empty()
+}
+
+test "near covers the decimal that a float only comes close to" {
+  var space = Workspace()
+  tenth = space.near(0.1).bounds()
+  expect Exact(1.0).div(Exact(10.0)).is_within(tenth.low, tenth.high)
+}
+
+test "a number that makes no sense is refused" {
+  var space = Workspace()
+  bad = each(F64.nan(), F64.infinity(), -F64.infinity())
+  expect space.constant(bad) fails :not_finite
+  expect space.near(bad) fails :not_finite
+  expect space.dimension(bad, 1.0) fails :not_finite
+  expect space.dimension(1.0, bad) fails :not_finite
+  expect space.between(bad, 1.0) fails :not_finite
+  expect space.between(1.0, bad) fails :not_finite
+  expect space.dimension(1.0, -0.1) fails :negative_tolerance
+  expect space.between(2.0, 1.0) fails :reversed_limits
+}
+
+test "a result that's too large for a float is refused" {
+  var space = Workspace()
+  expect space.dimension(1e308, 1e308) fails :overflow
+  expect space.near(F64.max_value()) fails :overflow
+  widest = space.between(-F64.max_value(), F64.max_value())
+  expect space.add(widest, widest) fails :overflow
+  expect space.sub(widest, widest).bounds() == span(0.0, 0.0)
+}
+
+test "errors cancel if they have a common source, and add up if they don't" {
+  var space = Workspace()
+  jig = space.dimension(100.0, 0.5)
+  left = space.add(jig, space.dimension(0.0, 0.125))
+  right = space.add(jig, space.dimension(0.0, 0.125))
+  expect space.sub(left, right).spans(-0.25, 0.25)
+  expect space.sub(left, left).bounds() == span(0.0, 0.0)
+  expect space.sub(jig, space.dimension(100.0, 0.5)).bounds() == span(-1.0, 1.0)
+}
+
+test "rounding is carried as a term" {
+  var space = Workspace()
+  sum = space.add(space.constant(1.0), space.constant(1e-30))
+  expect sum.bounds() == span(1.0, 1.0 + F64.epsilon()) and sum.terms().size == 1
+}
+
+test "another workspace's value is refused, since its symbols mean something else" {
+  var ours = Workspace(), theirs = Workspace()
+  tube = ours.dimension(100.0, 0.5)
+  foreign = theirs.dimension(100.0, 0.5)
+  expect ours.sub(tube, foreign) fails :wrong_workspace
+  expect ours.add(foreign, tube) fails :wrong_workspace
+  expect ours.condense(foreign, 1) fails :wrong_workspace
+}
+
+test "a long stack keeps its whole range, and its largest tolerance still cancels" {
+  var space = Workspace()
+  tube = space.dimension(500.0, 8.0)
+  var stack = copy tube
+  for _ in 0..200 { stack = space.add(stack, space.dimension(10.0, 0.25)) }
+  expect stack.terms().size == max_terms
+  expect stack.bounds() == span(2500.0 - 58.0, 2500.0 + 58.0)
+  expect space.sub(stack, tube).spans(2000.0 - 50.0, 2000.0 + 50.0)
+}
+
+test "condensing keeps the bounds, and gives up the correlation of the smallest terms" {
+  var space = Workspace()
+  large = space.dimension(0.0, 8.0)
+  small = space.dimension(0.0, 1.0)
+  sum = space.add(space.add(small, large), space.dimension(0.0, 2.0))
+  condensed = space.condense(sum, 2)
+  expect condensed.terms().size == 2 and condensed.bounds() == sum.bounds()
+  expect space.sub(condensed, large).spans(-3.0, 3.0)
+  expect space.sub(condensed, small).spans(-12.0, 12.0)
+  expect space.condense(sum, 3).terms() == sum.terms()
+}
+
+test "two values that are condensed don't become correlated" {
+  var space = Workspace()
+  a = space.dimension(0.0, 1.0)
+  b = space.dimension(0.0, 1.0)
+  sum = space.condense(space.add(a, b), 1)
+  difference = space.condense(space.sub(a, b), 1)
+  expect space.sub(sum, difference).spans(-4.0, 4.0)
+}
