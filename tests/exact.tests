@@ -48,6 +48,19 @@ pub fn Exact.sqrt(self) -> Exact {
   Exact { mantissa: root.to_integer(), exponent: (@exponent - shift) / 2 }
 }
 
+// Rounds toward zero, to at most that many bits.
+pub fn Exact.truncated(self, bits: Size) -> Exact {
+  excess = max(0, @mantissa.magnitude.bit_length() - bits)
+  mantissa = Integer.from_sign_and_magnitude(@mantissa.negative, @mantissa.magnitude.shr(excess))
+  Exact { mantissa, exponent: @exponent + excess }
+}
+
+// Returns this number rounded toward zero to the precision, and then the next one away from zero.
+pub fn Exact.neighbors(self) -> [Exact; 2] {
+  inner = @truncated(precision)
+  [inner, Exact { mantissa: inner.mantissa.add_int(@sign()), exponent: inner.exponent }]
+}
+
 // Returns -1, 0 or 1 as this is below, at or above the float, which may be infinite.
 pub fn Exact.compare(self, x: F64) -> Int {
   require not x.is_nan()

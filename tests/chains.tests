@@ -1,0 +1,146 @@
+// Runs random chains of operations beside exact arithmetic, for one choice of the dimensions.
+//
+// Looking at the bounds alone would miss a wrong correlation until something happened to cancel. So
+// this also keeps one setting of all the symbols, and after each step finds the setting of the
+// fresh symbol that gives the exact answer. That has to be from -1 to 1.
+import affine { Affine, Workspace }
+import random { Rng }
+import ../core/interval { Interval }
+import ./exact { Exact }
+import ./samples
+
+type Operation = add | sub | condense
+
+data Tracked { value: Affine, answer: Exact }
+
+type Chain {
+  space: Workspace,
+  rng: Rng,
+  settings: Map<Int, Exact> = Map(),
+  values: List<Tracked> = [],
+}
+
+fn Chain.new(seed: Int) -> Chain { Chain { space: Workspace(), rng: random.stream(seed, 1) } }
+
+// Checks a new value against its exact answer, and keeps it for later steps.
+fn Chain.track(edit self, value: Affine, answer: Exact) {
+  bounds = value.bounds()
+  expect bounds.low.is_finite() and bounds.high.is_finite()
+  expect answer.is_within(bounds.low, bounds.high)
+
+  terms = value.terms()
+  expect terms.size <= affine.max_terms
+  var known = Exact(value.center)
+  for term in terms {
+    if @settings.get(term.symbol) is some(setting) {
+      known = known.add(Exact(term.coefficient).mul(setting))
+    }
+  }
+
+  missing = answer.sub(known)
+  fresh_terms = terms.filter(term => not @settings.has(term.symbol))
+  [fresh] = fresh_terms else {
+    expect fresh_terms.is_empty() and missing.sign() == 0
+    @values.push(Tracked { value, answer })
+    return
+  }
+
+  expect missing.abs().compare(fresh.coefficient.abs()) <= 0
+
+  // The setting has to be rounded, so later steps go on from the answer that it really gives. One
+  // of the settings on each side of the true one keeps that within the bounds.
+  for setting in missing.div(Exact(fresh.coefficient)).neighbors() {
+    reached = known.add(Exact(fresh.coefficient).mul(setting))
+    if setting.is_within(-1.0, 1.0) and reached.is_within(bounds.low, bounds.high) {
+      @settings[fresh.symbol] = setting
+      @values.push(Tracked { value, answer: reached })
+      return
+    }
+  }
+
+  panic("no rounded setting stays within the bounds")
+}
+
+fn Chain.add_dimension(edit self, nominal: F64, tolerance: F64) {
+  value = @space.dimension(nominal, tolerance) catch :overflow { return }
+  setting = samples.inside(edit @rng, Interval { low: -1.0, high: 1.0 })
+  @track(value, Exact(nominal).add(Exact(tolerance).mul(setting)))
+}
+
+fn Chain.add_limits(edit self, limits: Interval) {
+  answer = samples.inside(edit @rng, limits)
+  @track(@space.between(limits.low, limits.high), answer)
+}
+
+// Favors recent values, so that chains get deep.
+fn Chain.pick(edit self) -> Tracked {
+  reach = if @rng.chance(0.6) { min(4, @values.size) } else { @values.size }
+  back = @rng.below(reach)
+  @values[@values.size - 1 - back]
+}
+
+fn Chain.apply(edit self, operation: Operation, x: Tracked, y: Tracked) {
+  match operation {
+    :add => @track(@space.add(x.value, y.value), x.answer.add(y.answer))
+    :sub => @track(@space.sub(x.value, y.value), x.answer.sub(y.answer))
+    :condense => {
+      limit = @rng.between(1, max(1, x.value.terms().size))
+      condensed = @space.condense(x.value, limit)
+      expect condensed.bounds() == x.value.bounds() and condensed.terms().size <= limit
+      @track(condensed, x.answer)
+    }
+  }
+}
+
+fn Chain.run(edit self, steps: Size) {
+  for _ in 0..steps {
+    operation = Operation.all[@rng.below(Operation.all.size)]
+    x = @pick()
+    y = @pick()
+    @apply(operation, x, y) catch refusal {
+      // Only large operands can overflow a sum.
+      expect refusal == :overflow and max(magnitude(x.value), magnitude(y.value)) > 1e150
+    }
+  }
+}
+
+fn magnitude(x: Affine) -> F64 { max(-x.bounds().low, x.bounds().high) }
+
+test "the exact answer is always in reach, for tolerances from loose to tiny" (seed: Int) {
+  var rng = random.new(seed), chain = Chain(seed)
+  for _ in 0..6 {
+    tolerance = samples.ordinary(edit rng).abs() * [0.0, 1e-15, 1e-6, 1e-3, 0.1, 1.0][rng.below(6)]
+    chain.add_dimension(samples.ordinary(edit rng), tolerance)
+  }
+
+  chain.run(60)
+}
+
+test "the exact answer is always in reach, near overflow and underflow" (seed: Int) {
+  var rng = random.new(seed), chain = Chain(seed)
+  for _ in 0..4 {
+    nominal = samples.wild(edit rng)
+    chain.add_dimension(nominal, nominal.abs() * rng.float().powi(8))
+    chain.add_dimension(nominal, samples.wild(edit rng).abs())
+    chain.add_limits(samples.wild_interval(edit rng))
+  }
+
+  chain.run(40)
+}
+
+test "the exact answer is always in reach, when values have too many terms" (seed: Int) {
+  var rng = random.new(seed), chain = Chain(seed)
+  chain.add_dimension(1.0, 1e-3)
+  for _ in 0..70 {
+    stack = copy chain.values[chain.values.size - 1]
+    chain.add_dimension(0.01, F64(rng.between(1, 20)) * 1e-5)
+    chain.apply(
+      if rng.chance(0.5) { :add } else { :sub },
+      stack,
+      chain.values[chain.values.size - 1],
+    )
+  }
+
+  expect chain.values[chain.values.size - 1].value.terms().size == affine.max_terms
+  chain.run(30)
+}
