@@ -8,9 +8,10 @@
 pub module
 
 import ./core/bounds
+import ./core/curves { Line }
 import ./core/interval { Interval, around, point }
 import ./core/rounding { add_up }
-import ./core/terms { Draft, Terms }
+import ./core/terms { Draft, Terms, no_terms }
 
 pub type Bounds = bounds.Bounds
 pub type Term = terms.Term
@@ -51,6 +52,9 @@ pub fn Affine.bounds(self) -> Bounds {
 // Returns the value's terms, oldest symbol first.
 pub fn Affine.terms(self) -> List<Term> { @noise.list() }
 
+// How far the exact answer can be from the center, on each side.
+fn Affine.deviation(self) -> Interval { @range.sub(point(@center)) }
+
 // Hands out noise symbols, and does the arithmetic that needs them. It can't be copied, since two
 // copies would give one symbol to unrelated errors.
 pub unique type Workspace { id: Int, next_symbol: Int, draft: Draft }
@@ -66,7 +70,7 @@ pub fn Workspace.with_id(id: Int) -> Workspace { Workspace { id, next_symbol: 0,
 // Returns exactly this float. For a number that no float holds, use `near`.
 pub fn Workspace.constant(self, x: F64) -> Affine fails Refusal {
   if not x.is_finite() { fail :not_finite }
-  Affine { center: x, noise: Terms.empty(), range: point(x), workspace: @id }
+  Affine { center: x, noise: no_terms, range: point(x), workspace: @id }
 }
 
 // Returns a new dimension, nominal ± tolerance, whose error is independent of every other.
@@ -93,23 +97,53 @@ pub fn Workspace.near(edit self, x: F64) -> Affine fails Refusal {
 }
 
 pub fn Workspace.add(edit self, x: Affine, y: Affine) -> Affine fails Refusal {
-  @combine(1.0, x, 1.0, y, point(x.center).add(point(y.center)), x.range.add(y.range))
+  @check_owns(x)
+  @check_owns(y)
+  offset = point(x.center).add(point(y.center))
+  @combine(1.0, x.noise, 1.0, y.noise, offset, x.range.add(y.range))
 }
 
 pub fn Workspace.sub(edit self, x: Affine, y: Affine) -> Affine fails Refusal {
-  @combine(1.0, x, -1.0, y, point(x.center).sub(point(y.center)), x.range.sub(y.range))
+  @check_owns(x)
+  @check_owns(y)
+  offset = point(x.center).sub(point(y.center))
+  @combine(1.0, x.noise, -1.0, y.noise, offset, x.range.sub(y.range))
+}
+
+pub fn Workspace.neg(edit self, x: Affine) -> Affine fails Refusal {
+  @check_owns(x)
+  @follow(x, Line { slope: -1.0, offset: point(-x.center), values: x.range.neg() })
+}
+
+// To multiply a value by itself, use `square`, which knows that the result isn't negative.
+pub fn Workspace.mul(edit self, x: Affine, y: Affine) -> Affine fails Refusal {
+  @check_owns(x)
+  @check_owns(y)
+
+  // (x0 + dx)(y0 + dy) is y0 dx + x0 dy + (x0 y0 + dx dy).
+  offset = point(x.center).scale(y.center).add(x.deviation().mul(y.deviation()))
+  @combine(y.center, x.noise, x.center, y.noise, offset, x.range.mul(y.range))
+}
+
+pub fn Workspace.square(edit self, x: Affine) -> Affine fails Refusal {
+  @check_owns(x)
+  @follow(x, curves.square(x.range, x.center))
 }
 
 // Returns x with at most `limit` terms, by moving the smallest onto one fresh symbol. Its bounds
 // stay the same, but the errors that were moved no longer cancel.
 pub fn Workspace.condense(edit self, x: Affine, limit: TermLimit) -> Affine fails Refusal {
-  if x.workspace != @id { fail :wrong_workspace }
+  @check_owns(x)
   if x.noise.size <= limit { return x }
 
   // Multiplying by 1 is exact, so there's no error to carry.
-  _ = @draft.combine(1.0, x.noise, 0.0, Terms.empty())
+  _ = @draft.combine(1.0, x.noise, 0.0, no_terms)
   fresh = @fresh_symbol()
   Affine { ..x, noise: @draft.finish(0.0, fresh, limit) }
+}
+
+fn Workspace.check_owns(self, x: Affine) fails Refusal {
+  if x.workspace != @id { fail :wrong_workspace }
 }
 
 fn Workspace.fresh_symbol(edit self) -> Int {
@@ -125,26 +159,29 @@ fn Workspace.spanning(edit self, range: Interval) -> Affine fails Refusal {
   Affine { center, noise, range, workspace: @id }
 }
 
+fn Workspace.follow(edit self, x: Affine, line: Line) -> Affine fails Refusal {
+  @combine(line.slope, x.noise, 0.0, no_terms, line.offset, line.values)
+}
+
 // Terms are kept only while they're well short of overflowing, which leaves room to round their sum
 // up when they're condensed.
 const max_radius = F64.max_value() / 2.0
 
 // Every operation ends here. Its exact answer has to be in `enclosure`, and has to equal
-// a * (x - x.center) + b * (y - y.center) plus some number in `offset`.
+// a * x + b * y plus some number in `offset`.
 fn Workspace.combine(
   edit self,
   a: F64,
-  x: Affine,
+  x: Terms,
   b: F64,
-  y: Affine,
+  y: Terms,
   offset: Interval,
   enclosure: Interval,
 ) -> Affine fails Refusal {
-  if x.workspace != @id or y.workspace != @id { fail :wrong_workspace }
   if not offset.is_finite() { return @spanning(enclosure) }
 
   center = offset.middle()
-  error = add_up(offset.reach_from(center), @draft.combine(a, x.noise, b, y.noise))
+  error = add_up(offset.reach_from(center), @draft.combine(a, x, b, y))
   radius = add_up(@draft.radius, error)
   if radius.is_nan() or radius > max_radius { return @spanning(enclosure) }
 

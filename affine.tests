@@ -66,6 +66,9 @@ test "another workspace's value is refused, since its symbols mean something els
   foreign = theirs.dimension(100.0, 0.5)
   expect ours.sub(tube, foreign) fails :wrong_workspace
   expect ours.add(foreign, tube) fails :wrong_workspace
+  expect ours.mul(tube, foreign) fails :wrong_workspace
+  expect ours.neg(foreign) fails :wrong_workspace
+  expect ours.square(foreign) fails :wrong_workspace
   expect ours.condense(foreign, 1) fails :wrong_workspace
 }
 
@@ -98,4 +101,37 @@ test "two values that are condensed don't become correlated" {
   sum = space.condense(space.add(a, b), 1)
   difference = space.condense(space.sub(a, b), 1)
   expect space.sub(sum, difference).spans(-4.0, 4.0)
+}
+
+test "a value and its negation cancel exactly" {
+  var space = Workspace()
+  x = space.dimension(0.3, 0.1)
+  expect space.add(x, space.neg(x)).bounds() == span(0.0, 0.0)
+}
+
+test "a product keeps the correlation of its factors" {
+  var space = Workspace()
+  ten = space.constant(10.0)
+  x = space.dimension(0.0, 1.0)
+
+  // Plain intervals would give 81 to 121.
+  expect space.mul(space.add(ten, x), space.sub(ten, x)).spans(99.0, 101.0)
+  expect space.mul(x, space.constant(0.0)).terms().is_empty()
+}
+
+test "a square is never negative" {
+  var space = Workspace()
+  expect space.square(space.between(-1.0, 3.0)).bounds() == span(0.0, 9.0)
+}
+
+test "a square follows its tangent" {
+  var space = Workspace()
+  x = space.dimension(10.0, 0.5)
+  expect space.sub(space.square(x), space.mul(space.constant(20.0), x)).spans(-100.0, -99.75)
+}
+
+test "repeated products of a wide range don't run away" {
+  var space = Workspace(), x = space.between(0.0, 1.0)
+  for _ in 0..2000 { x = space.mul(x, x) }
+  expect x.bounds() == span(0.0, 1.0)
 }

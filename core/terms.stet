@@ -21,7 +21,7 @@ pub type Terms {
   pub readonly radius: F64 = 0.0,
 } where size <= max_terms
 
-pub fn Terms.empty() -> Terms { Terms {} }
+pub const no_terms = Terms {}
 
 pub fn Terms.single(symbol: Int, coefficient: F64) -> Terms {
   var terms = Terms { radius: coefficient.abs() }

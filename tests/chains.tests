@@ -9,7 +9,7 @@ import ../core/interval { Interval }
 import ./exact { Exact }
 import ./samples
 
-type Operation = add | sub | condense
+type Operation = add | sub | neg | mul | square | condense
 
 data Tracked { value: Affine, answer: Exact }
 
@@ -83,6 +83,9 @@ fn Chain.apply(edit self, operation: Operation, x: Tracked, y: Tracked) {
   match operation {
     :add => @track(@space.add(x.value, y.value), x.answer.add(y.answer))
     :sub => @track(@space.sub(x.value, y.value), x.answer.sub(y.answer))
+    :neg => @track(@space.neg(x.value), x.answer.neg())
+    :mul => @track(@space.mul(x.value, y.value), x.answer.mul(y.answer))
+    :square => @track(@space.square(x.value), x.answer.mul(x.answer))
     :condense => {
       limit = @rng.between(1, max(1, x.value.terms().size))
       condensed = @space.condense(x.value, limit)
@@ -98,7 +101,7 @@ fn Chain.run(edit self, steps: Size) {
     x = @pick()
     y = @pick()
     @apply(operation, x, y) catch refusal {
-      // Only large operands can overflow a sum.
+      // Only large operands can overflow a sum or a product.
       expect refusal == :overflow and max(magnitude(x.value), magnitude(y.value)) > 1e150
     }
   }
