@@ -21,6 +21,8 @@ pub type TermLimit = terms.TermLimit
 pub const max_terms = terms.max_terms
 
 pub table Refusal    | reason: Str {
+  division_by_zero   | "the divisor's range includes zero"
+  negative_root      | "the range under a square root dips below zero"
   not_finite         | "a number is NaN or infinite"
   negative_tolerance | "a tolerance is negative"
   reversed_limits    | "a lower limit is above its upper limit"
@@ -128,6 +130,33 @@ pub fn Workspace.mul(edit self, x: Affine, y: Affine) -> Affine fails Refusal {
 pub fn Workspace.square(edit self, x: Affine) -> Affine fails Refusal {
   @check_owns(x)
   @follow(x, curves.square(x.range, x.center))
+}
+
+// Refuses a divisor whose bounds include zero, even at one end.
+pub fn Workspace.div(edit self, x: Affine, y: Affine) -> Affine fails Refusal {
+  @check_owns(x)
+  @check_owns(y)
+  if y.range.contains(0.0) { fail :division_by_zero }
+
+  enclosure = x.range.div(y.range)
+  inverse = curves.reciprocal(y.range, y.center)
+  a = inverse.offset.middle()
+  b = x.center * inverse.slope
+  if not a.is_finite() or not b.is_finite() { return @spanning(enclosure) }
+
+  // x / y is x0 / y + dx / y. The first part follows the reciprocal's line, apart from the rounding
+  // of b, and the second is a dx, apart from how far 1 / y is from a.
+  rounding = point(x.center).scale(inverse.slope).sub(point(b)).mul(y.deviation())
+  cross = x.deviation().mul(inverse.values.sub(point(a)))
+  offset = inverse.offset.scale(x.center).add(rounding.add(cross))
+  @combine(a, x.noise, b, y.noise, offset, enclosure)
+}
+
+// Refuses a value whose bounds dip below zero. They may end at zero.
+pub fn Workspace.sqrt(edit self, x: Affine) -> Affine fails Refusal {
+  @check_owns(x)
+  if x.range.low < 0.0 { fail :negative_root }
+  @follow(x, curves.sqrt(x.range, x.center))
 }
 
 // Returns x with at most `limit` terms, by moving the smallest onto one fresh symbol. Its bounds

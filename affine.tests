@@ -69,6 +69,8 @@ test "another workspace's value is refused, since its symbols mean something els
   expect ours.mul(tube, foreign) fails :wrong_workspace
   expect ours.neg(foreign) fails :wrong_workspace
   expect ours.square(foreign) fails :wrong_workspace
+  expect ours.div(tube, foreign) fails :wrong_workspace
+  expect ours.sqrt(foreign) fails :wrong_workspace
   expect ours.condense(foreign, 1) fails :wrong_workspace
 }
 
@@ -134,4 +136,50 @@ test "repeated products of a wide range don't run away" {
   var space = Workspace(), x = space.between(0.0, 1.0)
   for _ in 0..2000 { x = space.mul(x, x) }
   expect x.bounds() == span(0.0, 1.0)
+}
+
+test "a divisor that includes zero is refused, even at one end" {
+  var space = Workspace()
+  (low, high) = each((-1.0, 1.0), (0.0, 1.0), (-1.0, 0.0), (-1.0, -0.0), (0.0, 0.0))
+  expect space.div(space.constant(0.0), space.between(low, high)) fails :division_by_zero
+}
+
+test "a divisor may come as close to zero as it likes" {
+  var space = Workspace()
+  sliver = space.between(5e-324, 1.0)
+  expect space.div(space.constant(5e-324), sliver).bounds() == span(5e-324, 1.0)
+  expect space.div(space.constant(1.0), sliver) fails :overflow
+  expect space.div(space.constant(8.0), space.between(-4.0, -0.5)).bounds() == span(-16.0, -2.0)
+}
+
+test "a ratio of two lengths that grow together hardly moves" {
+  var space = Workspace()
+  growth = space.dimension(1.0, 0.001)
+  long = space.mul(space.constant(600.0), growth)
+  short = space.mul(space.constant(200.0), growth)
+
+  // Plain intervals would give 2.994 to 3.006.
+  expect space.div(long, short).spans(3.0, 3.0, slack: 1e-5)
+}
+
+test "a root is refused if the range dips below zero, but not if it ends there" {
+  var space = Workspace()
+  expect space.sqrt(space.between(-5e-324, 4.0)) fails :negative_root
+  expect space.sqrt(space.constant(-1.0)) fails :negative_root
+  expect space.sqrt(space.dimension(2.0, 2.0)).bounds() == span(0.0, 2.0)
+  expect space.sqrt(space.between(0.0, 0.1)).bounds().low == 0.0
+  expect space.sqrt(space.constant(-0.0)).bounds() == span(0.0, 0.0)
+}
+
+test "a distance can be taken when both of its parts may be zero" {
+  var space = Workspace()
+  across = space.square(space.between(-0.3, 3.0))
+  up = space.square(space.between(-4.0, 0.7))
+  expect space.sqrt(space.add(across, up)).bounds() == span(0.0, 5.0)
+}
+
+test "a root undoes a square, nearly" {
+  var space = Workspace()
+  x = space.dimension(400.0, 0.2)
+  expect space.sub(space.sqrt(space.square(x)), x).spans(0.0, 0.0, slack: 1e-4)
 }

@@ -3,13 +3,13 @@
 // Looking at the bounds alone would miss a wrong correlation until something happened to cancel. So
 // this also keeps one setting of all the symbols, and after each step finds the setting of the
 // fresh symbol that gives the exact answer. That has to be from -1 to 1.
-import affine { Affine, Workspace }
+import affine { Affine, Bounds, Workspace }
 import random { Rng }
 import ../core/interval { Interval }
 import ./exact { Exact }
 import ./samples
 
-type Operation = add | sub | neg | mul | square | condense
+type Operation = add | sub | neg | mul | square | div | sqrt | condense
 
 data Tracked { value: Affine, answer: Exact }
 
@@ -86,6 +86,16 @@ fn Chain.apply(edit self, operation: Operation, x: Tracked, y: Tracked) {
     :neg => @track(@space.neg(x.value), x.answer.neg())
     :mul => @track(@space.mul(x.value, y.value), x.answer.mul(y.answer))
     :square => @track(@space.square(x.value), x.answer.mul(x.answer))
+    :div => if y.value.bounds().contains(0.0) {
+      expect @space.div(x.value, y.value) fails :division_by_zero
+    } else {
+      @track(@space.div(x.value, y.value), x.answer.div(y.answer))
+    }
+    :sqrt => if x.value.bounds().low < 0.0 {
+      expect @space.sqrt(x.value) fails :negative_root
+    } else {
+      @track(@space.sqrt(x.value), x.answer.sqrt())
+    }
     :condense => {
       limit = @rng.between(1, max(1, x.value.terms().size))
       condensed = @space.condense(x.value, limit)
@@ -101,13 +111,26 @@ fn Chain.run(edit self, steps: Size) {
     x = @pick()
     y = @pick()
     @apply(operation, x, y) catch refusal {
-      // Only large operands can overflow a sum or a product.
-      expect refusal == :overflow and max(magnitude(x.value), magnitude(y.value)) > 1e150
+      expect refusal == :overflow and could_overflow(operation, x.value.bounds(), y.value.bounds())
     }
   }
 }
 
-fn magnitude(x: Affine) -> F64 { max(-x.bounds().low, x.bounds().high) }
+// Whether the operation overflows, or nearly does, at some corner of its operands' bounds.
+fn could_overflow(operation: Operation, x: Bounds, y: Bounds) -> Bool {
+  [(x.low, y.low), (x.low, y.high), (x.high, y.low), (x.high, y.high)].any(((a, b)) => {
+    answer = match operation {
+      :add => a + b
+      :sub => a - b
+      :mul => a * b
+      :square => a * a
+      :div => a / b
+      :neg | :sqrt | :condense => 0.0
+    }
+
+    answer.abs() >= F64.max_value()
+  })
+}
 
 test "the exact answer is always in reach, for tolerances from loose to tiny" (seed: Int) {
   var rng = random.new(seed), chain = Chain(seed)
