@@ -7,11 +7,13 @@
 
 pub module
 
+import math { pi }
 import ./core/bounds
 import ./core/curves { Line }
 import ./core/interval { Interval, around, point }
 import ./core/rounding { add_up }
 import ./core/terms { Draft, Terms, no_terms }
+import ./core/waves { Wave }
 
 pub type Bounds = bounds.Bounds
 pub type Term = terms.Term
@@ -157,6 +159,22 @@ pub fn Workspace.sqrt(edit self, x: Affine) -> Affine fails Refusal {
   @check_owns(x)
   if x.range.low < 0.0 { fail :negative_root }
   @follow(x, curves.sqrt(x.range, x.center))
+}
+
+pub fn Workspace.sin(edit self, radians: Affine) -> Affine fails Refusal {
+  @check_owns(radians)
+  @follow(radians, Wave.sine.line(radians.range, radians.center))
+}
+
+pub fn Workspace.cos(edit self, radians: Affine) -> Affine fails Refusal {
+  @check_owns(radians)
+  @follow(radians, Wave.cosine.line(radians.range, radians.center))
+}
+
+// Converts an angle, and allows for the error in the float that stands for pi / 180.
+pub fn Workspace.to_radians(edit self, degrees: Affine) -> Affine fails Refusal {
+  one_degree = @near(pi / 180.0)
+  @mul(degrees, one_degree)
 }
 
 // Returns x with at most `limit` terms, by moving the smallest onto one fresh symbol. Its bounds

@@ -71,6 +71,8 @@ test "another workspace's value is refused, since its symbols mean something els
   expect ours.square(foreign) fails :wrong_workspace
   expect ours.div(tube, foreign) fails :wrong_workspace
   expect ours.sqrt(foreign) fails :wrong_workspace
+  expect ours.sin(foreign) fails :wrong_workspace
+  expect ours.cos(foreign) fails :wrong_workspace
   expect ours.condense(foreign, 1) fails :wrong_workspace
 }
 
@@ -182,4 +184,25 @@ test "a root undoes a square, nearly" {
   var space = Workspace()
   x = space.dimension(400.0, 0.2)
   expect space.sub(space.sqrt(space.square(x)), x).spans(0.0, 0.0, slack: 1e-4)
+}
+
+test "an arm keeps its length as its hinge turns" {
+  var space = Workspace()
+  angle = space.to_radians(space.dimension(40.0, 0.1))
+  total = space.add(space.square(space.sin(angle)), space.square(space.cos(angle)))
+
+  // Plain intervals would give 1 ± 0.0034.
+  expect total.spans(1.0, 1.0, slack: 1e-5)
+}
+
+test "a sine or a cosine never goes beyond 1" {
+  var space = Workspace()
+  expect space.sin(space.between(-1e300, 1e300)).bounds() == span(-1.0, 1.0)
+  expect space.cos(space.dimension(0.0, 0.1)).bounds().high == 1.0
+  expect space.sin(space.between(0.0, 2.0)).bounds() == span(0.0, 1.0)
+}
+
+test "180 degrees is the true pi, whose sine is zero" {
+  var space = Workspace()
+  expect space.sin(space.to_radians(space.constant(180.0))).spans(0.0, 0.0, slack: 1e-14)
 }

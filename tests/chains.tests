@@ -9,7 +9,7 @@ import ../core/interval { Interval }
 import ./exact { Exact }
 import ./samples
 
-type Operation = add | sub | neg | mul | square | div | sqrt | condense
+type Operation = add | sub | neg | mul | square | div | sqrt | sin | cos | condense
 
 data Tracked { value: Affine, answer: Exact }
 
@@ -96,6 +96,8 @@ fn Chain.apply(edit self, operation: Operation, x: Tracked, y: Tracked) {
     } else {
       @track(@space.sqrt(x.value), x.answer.sqrt())
     }
+    :sin => @track(@space.sin(x.value), x.answer.sin_cos().0)
+    :cos => @track(@space.cos(x.value), x.answer.sin_cos().1)
     :condense => {
       limit = @rng.between(1, max(1, x.value.terms().size))
       condensed = @space.condense(x.value, limit)
@@ -125,7 +127,7 @@ fn could_overflow(operation: Operation, x: Bounds, y: Bounds) -> Bool {
       :mul => a * b
       :square => a * a
       :div => a / b
-      :neg | :sqrt | :condense => 0.0
+      :neg | :sqrt | :sin | :cos | :condense => 0.0
     }
 
     answer.abs() >= F64.max_value()

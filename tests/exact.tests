@@ -48,6 +48,29 @@ pub fn Exact.sqrt(self) -> Exact {
   Exact { mantissa: root.to_integer(), exponent: (@exponent - shift) / 2 }
 }
 
+// Returns the sine and the cosine, to within about 2^-precision. It halves the angle until Taylor's
+// series is quick, and then doubles it back, so it needs no value for pi.
+pub fn Exact.sin_cos(self) -> (Exact, Exact) {
+  halvings = max(0, @mantissa.magnitude.bit_length() + @exponent + 16)
+  bits = precision + 2 * halvings
+  angle = Exact { mantissa: @mantissa, exponent: @exponent - halvings }.truncated(bits)
+  var sine = Exact(0.0), cosine = Exact(0.0)
+  var term = Exact { mantissa: Integer.from_int(1).shl(bits), exponent: -bits }
+  for n in 0..bits / 16 + 2 {
+    signed = if n % 4 < 2 { copy term } else { term.neg() }
+    if n % 2 == 0 { cosine = cosine.add(signed) } else { sine = sine.add(signed) }
+    term = term.mul(angle).div(Exact(F64(n + 1))).truncated(bits)
+  }
+
+  for _ in 0..halvings {
+    doubled_sine = sine.mul(cosine).mul(Exact(2.0)).truncated(bits)
+    cosine = cosine.mul(cosine).sub(sine.mul(sine)).truncated(bits)
+    sine = doubled_sine
+  }
+
+  (sine.truncated(precision), cosine.truncated(precision))
+}
+
 // Rounds toward zero, to at most that many bits.
 pub fn Exact.truncated(self, bits: Size) -> Exact {
   excess = max(0, @mantissa.magnitude.bit_length() - bits)
@@ -79,4 +102,11 @@ test "the reference keeps what floats lose" {
   expect Exact(1.0).div(Exact(3.0)).compare(1.0 / 3.0) == 1
   expect Exact(0.25).sqrt().compare(0.5) == 0
   expect Exact(2.0).sqrt().is_within(1.414213562373095, 1.4142135623730951)
+}
+
+test "the reference's sine and cosine match known values" {
+  (sine, cosine) = Exact(1e22).sin_cos()
+  expect sine.is_within(-0.852200849767189, -0.852200849767188)
+  expect cosine.is_within(0.523214785395138, 0.523214785395140)
+  expect sine.mul(sine).add(cosine.mul(cosine)).sub(Exact(1.0)).is_within(-1e-70, 1e-70)
 }
