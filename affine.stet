@@ -15,6 +15,8 @@ import ./core/rounding { add_up }
 import ./core/terms { Draft, Terms, no_terms }
 import ./core/waves { Wave }
 
+pub type Places = bounds.Places
+
 pub type Bounds = bounds.Bounds
 pub type Term = terms.Term
 pub type TermLimit = terms.TermLimit
@@ -47,6 +49,10 @@ pub type Affine {
   workspace: Int,
 }
 
+pub Affine is Shown {
+  fn text(self) -> Text { "{@bounds()}" }
+}
+
 // Returns bounds on the exact answer, for any choice of dimensions within tolerance.
 pub fn Affine.bounds(self) -> Bounds {
   // Adding zero turns a -0.0 from rounding down into 0.0.
@@ -55,6 +61,14 @@ pub fn Affine.bounds(self) -> Bounds {
 
 // Returns the value's terms, oldest symbol first.
 pub fn Affine.terms(self) -> List<Term> { @noise.list() }
+
+// Returns how far a dimension's tolerance moves this value, to each side, which shows the
+// tolerances that are worth tightening. It's an estimate, and not a bound, since it leaves out
+// whatever was approximated or condensed.
+pub fn Affine.swing_from(self, dimension: Affine) -> F64 fails Refusal {
+  if dimension.workspace != @workspace { fail :wrong_workspace }
+  @noise.magnitude_on(dimension.noise)
+}
 
 // How far the exact answer can be from the center, on each side.
 fn Affine.deviation(self) -> Interval { @range.sub(point(@center)) }

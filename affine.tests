@@ -73,6 +73,7 @@ test "another workspace's value is refused, since its symbols mean something els
   expect ours.sqrt(foreign) fails :wrong_workspace
   expect ours.sin(foreign) fails :wrong_workspace
   expect ours.cos(foreign) fails :wrong_workspace
+  expect tube.swing_from(foreign) fails :wrong_workspace
   expect ours.condense(foreign, 1) fails :wrong_workspace
 }
 
@@ -205,4 +206,18 @@ test "a sine or a cosine never goes beyond 1" {
 test "180 degrees is the true pi, whose sine is zero" {
   var space = Workspace()
   expect space.sin(space.to_radians(space.constant(180.0))).spans(0.0, 0.0, slack: 1e-14)
+}
+
+test "a value says how far each dimension moves it" {
+  var space = Workspace()
+  width = space.dimension(10.0, 0.5)
+  height = space.dimension(-40.0, 0.25)
+  area = space.mul(width, height)
+  expect area.swing_from(width) == 20.0 and area.swing_from(height) == 2.5
+  expect area.swing_from(space.dimension(1.0, 1.0)) == 0.0
+}
+
+test "a value prints as its bounds" {
+  var space = Workspace()
+  expect "{space.dimension(0.25, 0.25)}" == "0 to 0.5"
 }

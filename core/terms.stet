@@ -33,6 +33,16 @@ pub fn Terms.list(self) -> List<Term> {
   List.filled_by(@size, i => Term { symbol: @symbols[i], coefficient: @coefficients[i] })
 }
 
+// Adds up the magnitudes of the terms whose symbols the other has too.
+pub fn Terms.magnitude_on(self, other: Terms) -> F64 {
+  var sum = 0.0
+  for i in 0..@size {
+    if other.symbols[..other.size].has(@symbols[i]) { sum += @coefficients[i].abs() }
+  }
+
+  sum
+}
+
 // Leaves the radius for the caller to set.
 fn Terms.push_unless_zero(edit self, symbol: Int, coefficient: F64) {
   require @size < max_terms
