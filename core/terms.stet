@@ -1,5 +1,6 @@
 // The sparse sum of noise symbols in a value, and the two things that an operation does with such
 // sums: combine a pair of them, and condense the result until it fits.
+import math
 import sorted
 import ./rounding { add_up, mul_up }
 
@@ -69,25 +70,40 @@ pub fn Draft.new() -> Draft { Draft {} }
 
 // Sets the draft to a * x + b * y, and returns a bound on its total rounding error.
 pub fn Draft.combine(edit self, a: F64, x: Terms, b: F64, y: Terms) -> F64 {
-  var i = 0, j = 0
-  @size = 0
-  while i < x.size or j < y.size {
-    is_in_x = j == y.size or (i < x.size and x.symbols[i] <= y.symbols[j])
-    is_in_y = i == x.size or (j < y.size and y.symbols[j] <= x.symbols[i])
-    from_x = if is_in_x { a * x.coefficients[i] } else { 0.0 }
-    from_y = if is_in_y { b * y.coefficients[j] } else { 0.0 }
-    @symbols[@size] = if is_in_x { x.symbols[i] } else { y.symbols[j] }
-    @coefficients[@size] = from_x + from_y
-    @size += Int(from_x + from_y != 0.0)
-    i += Int(is_in_x)
-    j += Int(is_in_y)
+  // Which side has the next symbol is as good as random, so the merge doesn't branch on it. It
+  // multiplies the other side's coefficient by zero.
+  (x_factors, y_factors) = ([0.0, a], [0.0, b])
+  var i = 0, j = 0, size = 0
+  while i < x.size and j < y.size {
+    (in_x, in_y) = (Int(x.symbols[i] <= y.symbols[j]), Int(y.symbols[j] <= x.symbols[i]))
+    coefficient = x_factors[in_x] * x.coefficients[i] + y_factors[in_y] * y.coefficients[j]
+    @symbols[size] = min(x.symbols[i], y.symbols[j])
+    @coefficients[size] = coefficient
+    size += Int(coefficient != 0.0)
+    i += in_x
+    j += in_y
   }
 
+  @size = size
+  @append_scaled(a, x, from: i)
+  @append_scaled(b, y, from: j)
   @radius = total_magnitude(@coefficients[..@size])
 
   // Only the coefficients of a shared symbol are added, and a sum can't underflow.
   adding_error = if @size < x.size + y.size { mul_up(@radius, unit_roundoff) } else { 0.0 }
   add_up(adding_error, add_up(scaling_error(a, x), scaling_error(b, y)))
+}
+
+inline fn Draft.append_scaled(edit self, factor: F64, terms: Terms, from: Size) {
+  var size = @size
+  for i in from..terms.size {
+    coefficient = factor * terms.coefficients[i]
+    @symbols[size] = terms.symbols[i]
+    @coefficients[size] = coefficient
+    size += Int(coefficient != 0.0)
+  }
+
+  @size = size
 }
 
 // Returns the draft's terms, and a last one on the fresh symbol that carries the error. If that's
@@ -117,12 +133,11 @@ fn Draft.drop_smallest(edit self, count: Size) -> F64 {
   var ties_to_drop = magnitudes[..count].count(magnitude => magnitude == cutoff), kept = 0
   for i in 0..@size {
     magnitude = @coefficients[i].abs()
-    if magnitude == cutoff and ties_to_drop > 0 {
-      ties_to_drop -= 1
-    } else if magnitude >= cutoff {
-      @symbols[kept] = @symbols[i]
-      @coefficients[kept] = @coefficients[i]
-      kept += 1
+    @symbols[kept] = @symbols[i]
+    @coefficients[kept] = @coefficients[i]
+    kept += Int(magnitude > cutoff)
+    if magnitude == cutoff {
+      if ties_to_drop > 0 { ties_to_drop -= 1 } else { kept += 1 }
     }
   }
 
@@ -143,9 +158,9 @@ fn scaling_error(factor: F64, terms: Terms) -> F64 {
 
 // Returns at least the exact sum of the magnitudes.
 fn total_magnitude(numbers: [F64]) -> F64 {
-  var sum = 0.0
-  for number in numbers { sum += number.abs() }
+  sum = math.sum_of(numbers, number => number.abs())
 
-  // Each addition may have lost a unit roundoff. Allowing two covers how those compound.
+  // In whatever order they're done, each addition may have lost a unit roundoff. Allowing two
+  // covers how those compound.
   mul_up(sum, 1.0 + F64(numbers.size - 1) * F64.epsilon())
 }
