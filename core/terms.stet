@@ -127,7 +127,7 @@ fn Draft.drop_smallest(edit self, count: Size) -> F64 {
 
   var magnitudes = [0.0; draft_capacity]
   for i in 0..@size { magnitudes[i] = @coefficients[i].abs() }
-  sorted.select_nth(edit magnitudes[..@size], count - 1, (a, b) => a < b)
+  move_smallest_to_front(edit magnitudes[..@size], count)
   cutoff = magnitudes[count - 1]
 
   var ties_to_drop = magnitudes[..count].count(magnitude => magnitude == cutoff), kept = 0
@@ -143,6 +143,27 @@ fn Draft.drop_smallest(edit self, count: Size) -> F64 {
 
   @size = kept
   total_magnitude(magnitudes[..count])
+}
+
+// Leaves the `count` smallest numbers at the front, with the largest of those last.
+fn move_smallest_to_front(edit numbers: [F64], count: Size) {
+  require 1 <= count <= numbers.size
+
+  if count > 4 {
+    return sorted.select_nth(edit numbers, count - 1, (a, b) => a < b)
+  }
+
+  // A full value usually has only a few terms too many, and then one pass that keeps the smallest
+  // in order is quicker.
+  for i in 1..numbers.size {
+    var at = min(i, count)
+    if numbers[i] >= numbers[at - 1] { continue }
+    numbers.swap(i, at)
+    while at > 0 and numbers[at] < numbers[at - 1] {
+      numbers.swap(at, at - 1)
+      at -= 1
+    }
+  }
 }
 
 // Rounding to nearest is off by at most this share of the answer, unless the answer underflows.
