@@ -15,9 +15,8 @@ import ./core/rounding { add_up }
 import ./core/terms { Draft, Terms, no_terms }
 import ./core/waves { Wave }
 
-pub type Places = bounds.Places
-
 pub type Bounds = bounds.Bounds
+pub type Places = bounds.Places
 pub type Term = terms.Term
 pub type TermLimit = terms.TermLimit
 
@@ -48,6 +47,7 @@ pub type Affine {
   range: Interval,
   workspace: Int,
 }
+  claim @range.low.is_finite() and @range.high.is_finite()
 
 pub Affine is Shown {
   fn text(self) -> Text { "{@bounds()}" }
@@ -55,6 +55,8 @@ pub Affine is Shown {
 
 // Returns bounds on the exact answer, for any choice of dimensions within tolerance.
 pub fn Affine.bounds(self) -> Bounds {
+  claim result.low.is_finite() and result.high.is_finite()
+
   // Adding zero turns a -0.0 from rounding down into 0.0.
   Bounds { low: @range.low + 0.0, high: @range.high + 0.0 }
 }
@@ -76,6 +78,7 @@ fn Affine.deviation(self) -> Interval { @range.sub(point(@center)) }
 // Hands out noise symbols, and does the arithmetic that needs them. It can't be copied, since two
 // copies would give one symbol to unrelated errors.
 pub unique type Workspace { id: Int, next_symbol: Int, draft: Draft }
+  claim every method { @id == old @id and @next_symbol >= old @next_symbol }
 
 // Every workspace numbers its symbols from 0, so it takes a random id by which to refuse the values
 // of any other.
@@ -87,12 +90,16 @@ pub fn Workspace.with_id(id: Int) -> Workspace { Workspace { id, next_symbol: 0,
 
 // Returns exactly this float. For a number that no float holds, use `near`.
 pub fn Workspace.constant(self, x: F64) -> Affine fails Refusal {
+  claim never allocates
+
   if not x.is_finite() { fail :not_finite }
   Affine { center: x, noise: no_terms, range: point(x), workspace: @id }
 }
 
 // Returns a new dimension, nominal ± tolerance, whose error is independent of every other.
 pub fn Workspace.dimension(edit self, nominal: F64, tolerance: F64) -> Affine fails Refusal {
+  claim never allocates
+
   if not nominal.is_finite() or not tolerance.is_finite() { fail :not_finite }
   if tolerance < 0.0 { fail :negative_tolerance }
   range = around(nominal, tolerance)
@@ -103,6 +110,8 @@ pub fn Workspace.dimension(edit self, nominal: F64, tolerance: F64) -> Affine fa
 
 // Returns a new dimension that's given by its limits, as a fit is.
 pub fn Workspace.between(edit self, low: F64, high: F64) -> Affine fails Refusal {
+  claim never allocates
+
   if not low.is_finite() or not high.is_finite() { fail :not_finite }
   if low > high { fail :reversed_limits }
   @spanning(Interval { low, high })
@@ -110,11 +119,15 @@ pub fn Workspace.between(edit self, low: F64, high: F64) -> Affine fails Refusal
 
 // Returns a value that covers every number that rounds to x, such as the true 0.1 or pi.
 pub fn Workspace.near(edit self, x: F64) -> Affine fails Refusal {
+  claim never allocates
+
   if not x.is_finite() { fail :not_finite }
   @spanning(Interval { low: x.nextafter(-F64.infinity()), high: x.nextafter(F64.infinity()) })
 }
 
 pub fn Workspace.add(edit self, x: Affine, y: Affine) -> Affine fails Refusal {
+  claim never allocates
+
   @check_owns(x)
   @check_owns(y)
   offset = point(x.center).add(point(y.center))
@@ -122,6 +135,8 @@ pub fn Workspace.add(edit self, x: Affine, y: Affine) -> Affine fails Refusal {
 }
 
 pub fn Workspace.sub(edit self, x: Affine, y: Affine) -> Affine fails Refusal {
+  claim never allocates
+
   @check_owns(x)
   @check_owns(y)
   offset = point(x.center).sub(point(y.center))
@@ -129,12 +144,16 @@ pub fn Workspace.sub(edit self, x: Affine, y: Affine) -> Affine fails Refusal {
 }
 
 pub fn Workspace.neg(edit self, x: Affine) -> Affine fails Refusal {
+  claim never allocates
+
   @check_owns(x)
   @follow(x, Line { slope: -1.0, offset: point(-x.center), values: x.range.neg() })
 }
 
 // To multiply a value by itself, use `square`, which knows that the result isn't negative.
 pub fn Workspace.mul(edit self, x: Affine, y: Affine) -> Affine fails Refusal {
+  claim never allocates
+
   @check_owns(x)
   @check_owns(y)
 
@@ -144,12 +163,20 @@ pub fn Workspace.mul(edit self, x: Affine, y: Affine) -> Affine fails Refusal {
 }
 
 pub fn Workspace.square(edit self, x: Affine) -> Affine fails Refusal {
+  claim never allocates
+
   @check_owns(x)
   @follow(x, curves.square(x.range, x.center))
 }
 
 // Refuses a divisor whose bounds include zero, even at one end.
 pub fn Workspace.div(edit self, x: Affine, y: Affine) -> Affine fails Refusal {
+  claim never allocates
+  claim if succeeds { not y.bounds().contains(0.0) }
+  claim if x.workspace == @id and y.workspace == @id {
+    (fails :division_by_zero) == (y.bounds().low <= 0.0 and 0.0 <= y.bounds().high)
+  }
+
   @check_owns(x)
   @check_owns(y)
   if y.range.contains(0.0) { fail :division_by_zero }
@@ -170,23 +197,33 @@ pub fn Workspace.div(edit self, x: Affine, y: Affine) -> Affine fails Refusal {
 
 // Refuses a value whose bounds dip below zero. They may end at zero.
 pub fn Workspace.sqrt(edit self, x: Affine) -> Affine fails Refusal {
+  claim never allocates
+  claim if succeeds { x.bounds().low >= 0.0 }
+  claim if x.workspace == @id { (fails :negative_root) == (x.bounds().low < 0.0) }
+
   @check_owns(x)
   if x.range.low < 0.0 { fail :negative_root }
   @follow(x, curves.sqrt(x.range, x.center))
 }
 
 pub fn Workspace.sin(edit self, radians: Affine) -> Affine fails Refusal {
+  claim never allocates
+
   @check_owns(radians)
   @follow(radians, Wave.sine.line(radians.range, radians.center))
 }
 
 pub fn Workspace.cos(edit self, radians: Affine) -> Affine fails Refusal {
+  claim never allocates
+
   @check_owns(radians)
   @follow(radians, Wave.cosine.line(radians.range, radians.center))
 }
 
 // Converts an angle, and allows for the error in the float that stands for pi / 180.
 pub fn Workspace.to_radians(edit self, degrees: Affine) -> Affine fails Refusal {
+  claim never allocates
+
   one_degree = @near(pi / 180.0)
   @mul(degrees, one_degree)
 }
@@ -194,6 +231,10 @@ pub fn Workspace.to_radians(edit self, degrees: Affine) -> Affine fails Refusal 
 // Returns x with at most `limit` terms, by moving the smallest onto one fresh symbol. Its bounds
 // stay the same, but the errors that were moved no longer cancel.
 pub fn Workspace.condense(edit self, x: Affine, limit: TermLimit) -> Affine fails Refusal {
+  claim never allocates
+  claim succeeds == (x.workspace == @id)
+  claim if succeeds { identical(result.bounds(), x.bounds()) }
+
   @check_owns(x)
   if x.noise.size <= limit { return x }
 
@@ -208,6 +249,9 @@ fn Workspace.check_owns(self, x: Affine) fails Refusal {
 }
 
 fn Workspace.fresh_symbol(edit self) -> Int {
+  // The count never goes back, so no symbol is handed out twice.
+  claim old @next_symbol <= result < @next_symbol
+
   @next_symbol += 1
   @next_symbol - 1
 }
