@@ -221,3 +221,22 @@ test "a value prints as its bounds" {
   var space = Workspace()
   expect "{space.dimension(0.25, 0.25)}" == "0 to 0.5"
 }
+
+test "one degree covers the true pi / 180" {
+  var space = Workspace()
+  degree = space.to_radians(space.constant(1.0)).bounds()
+
+  // The sine changes sign at pi.
+  expect Exact(degree.low).mul(Exact(180.0)).sin_cos().0.sign() > 0
+  expect Exact(degree.high).mul(Exact(180.0)).sin_cos().0.sign() < 0
+}
+
+test "a quotient keeps its whole range when its slope is too small for a float" {
+  var space = Workspace()
+  quotient = space.div(space.constant(1e-200), space.between(1e100, 2e100))
+  expect quotient.spans(5.0001e-301, 0.9999e-300, slack: 1e-303)
+}
+
+test "a refusal says why" {
+  expect "{Refusal.division_by_zero}" == "the divisor's range includes zero"
+}
