@@ -15,3 +15,12 @@
 4. Dividing by a range that includes zero, or taking the root of one that dips below it, is refused.
 5. I get finite bounds or a refusal, never a NaN or an infinity.
 6. A few million operations on values of a few dozen terms take seconds, with little allocation.
+
+## Other rules
+- If an operation's error alone covers its result's range, as for the sine of a very wide angle, the
+  result keeps that range on one fresh symbol and gives up its other terms. So does one whose terms
+  are about to overflow.
+- A fresh term is condensed by its size like any other. So in a long stack of similar tolerances, the
+  terms that were condensed earlier can crowd out a single dimension's.
+- When terms tie for smallest, the oldest is condensed first.
+- A value from another workspace is refused even if it's a constant.

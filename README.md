@@ -1,3 +1,89 @@
 # affine
 
-Affine arithmetic, for putting safe bounds on how machining tolerances add up through a linkage.
+Will the latch still meet when every tube and hinge of a folding bicycle is slightly off? This
+package has a number type that bounds the answer. A value is a center plus a sparse sum of shared
+noise symbols, so errors with a common source cancel, where plain intervals would add them up.
+
+Add it to your program with `stet add DIR bikes/affine`, and write `may use Random` on an indented
+line below its entry in package.stet. It only uses that to give each workspace an id.
+
+```stet
+import bikes/affine { Workspace }
+
+fn main() {
+  var space = Workspace()
+
+  // Two arms are cut on one jig, and each hangs from a hinge of its own.
+  arm = space.dimension(400.0, 0.5)
+  left = space.to_radians(space.dimension(30.0, 0.05))
+  right = space.to_radians(space.dimension(30.0, 0.05))
+
+  left_drop = space.mul(arm, space.sin(left))
+  right_drop = space.mul(arm, space.sin(right))
+  Console.print(left_drop.bounds().to_fixed(2))  // 199.44 to 200.56
+
+  // The jig's error cancels, which leaves the hinges'.
+  Console.print(space.sub(left_drop, right_drop).bounds().to_fixed(2))  // -0.61 to 0.61
+}
+```
+
+demo/main.stet is a whole linkage: a rear triangle that folds under the frame and hooks into a catch.
+It prints the gap, and how much each tolerance adds to it.
+
+    stet build demo/main.stet -o tmp/demo && tmp/demo
+
+## Calls
+
+| On a `Workspace` | What it gives |
+|-|-|
+| `dimension(nominal, tolerance)`, `between(low, high)` | A value whose error is independent of every other |
+| `constant(x)` | Exactly that float |
+| `near(x)` | A value that covers a number that no float holds, such as 0.1 or pi |
+| `add`, `sub`, `neg`, `mul`, `div` | Arithmetic |
+| `square`, `sqrt` | Unlike `mul(x, x)`, `square(x)` is never negative, so you can take its root |
+| `sin`, `cos`, `to_radians` | Angles, in radians |
+| `condense(x, limit)` | x with at most that many terms |
+
+| On an `Affine` | What it gives |
+|-|-|
+| `bounds()` | `low` and `high`. Print them with their `to_fixed(places)`, which rounds outward |
+| `swing_from(dimension)` | An estimate of how far that tolerance moves the value |
+| `center`, `terms()` | The center, and each symbol with its coefficient |
+
+A call fails with a `Refusal` if a divisor's bounds include zero, a root's dip below it, an argument
+isn't finite, a tolerance is negative, limits are reversed, the result's bounds overflow, or a value
+came from another workspace. Use one workspace for all the values of a calculation. Code that can't
+use Random can call `Workspace.with_id(n)`, and has to give each workspace a different id.
+
+## How it works
+
+- **Approximations.** A root or a reciprocal follows the line with the least error. Products, squares,
+  sines and cosines follow their tangents. What the line misses goes into a term on a fresh symbol.
+- **Rounding.** Centers and ranges are rounded outward to the very next float, and the terms' rounding
+  is bounded and goes into the same fresh term. Sine and cosine rely on the standard library's being
+  within one unit in the last place, and allow for two.
+- **The term limit** is 64. Beyond that, the smallest terms go into the fresh one too. A value holds
+  its terms in place, in about 1 KB.
+- **Bounds.** Each value also carries a plain interval, and reports the overlap of the two ranges.
+  That keeps wide tolerances from running away.
+
+On one core of a Xeon server, an operation takes 0.2 to 0.5 µs on values of 36 terms, and up to 1.2 µs
+on full ones that need condensing. bench/main.stet does 4.5 million of them in about 3 seconds.
+
+## What's proved, and what's tested
+
+Proved, for calls that return:
+- Given values of its own workspace, `div` fails with `division_by_zero` exactly when the divisor's
+  bounds include zero, and `sqrt` with `negative_root` exactly when its operand's dip below it.
+- Bounds are never NaN or infinite.
+- `condense` accepts any value of its workspace, and leaves its bounds exactly as they were.
+- A workspace's count of symbols never goes back, and moves past each one that it hands out.
+- No call that makes an `Affine` allocates.
+
+Only tested:
+- **The exact answer is inside the bounds, and no correlation is invented.** Random chains of
+  operations run beside big-number arithmetic, from the smallest floats to the largest. After each
+  step, one setting of the symbols still has to give every value's exact answer.
+- Condensing takes the smallest terms, meets its limit, and never shrinks the range of the terms.
+- Printed bounds are rounded outward, and the demo's hold at every corner of its tolerances.
+- Nothing panics. A few indexes and sizes aren't proved, and are checked at run time.
