@@ -47,7 +47,7 @@ pub type Affine {
   range: Interval,
   workspace: Int,
 }
-  claim @range.low.is_finite() and @range.high.is_finite()
+  claim @range.low().is_finite() and @range.high().is_finite()
 
 pub Affine is Shown {
   fn text(self) -> Text { "{@bounds()}" }
@@ -58,7 +58,7 @@ pub fn Affine.bounds(self) -> Bounds {
   claim result.low.is_finite() and result.high.is_finite()
 
   // Adding zero turns a -0.0 from rounding down into 0.0.
-  Bounds { low: @range.low + 0.0, high: @range.high + 0.0 }
+  Bounds { low: @range.low() + 0.0, high: @range.high() + 0.0 }
 }
 
 // Returns the value's terms, oldest symbol first.
@@ -73,7 +73,7 @@ pub fn Affine.swing_from(self, dimension: Affine) -> F64 fails Refusal {
 }
 
 // How far the exact answer can be from the center, on each side.
-fn Affine.deviation(self) -> Interval { @range.sub(point(@center)) }
+inline fn Affine.deviation(self) -> Interval { @range.sub(point(@center)) }
 
 // Hands out noise symbols, and does the arithmetic that needs them. It can't be copied, since two
 // copies would give one symbol to unrelated errors.
@@ -114,7 +114,7 @@ pub fn Workspace.between(edit self, low: F64, high: F64) -> Affine fails Refusal
 
   if not low.is_finite() or not high.is_finite() { fail :not_finite }
   if low > high { fail :reversed_limits }
-  @spanning(Interval { low, high })
+  @spanning(Interval(low, high))
 }
 
 // Returns a value that covers every number that rounds to x, such as the true 0.1 or pi.
@@ -122,10 +122,10 @@ pub fn Workspace.near(edit self, x: F64) -> Affine fails Refusal {
   claim never allocates
 
   if not x.is_finite() { fail :not_finite }
-  @spanning(Interval { low: x.nextafter(-F64.infinity()), high: x.nextafter(F64.infinity()) })
+  @spanning(Interval(x.nextafter(-F64.infinity()), x.nextafter(F64.infinity())))
 }
 
-pub fn Workspace.add(edit self, x: Affine, y: Affine) -> Affine fails Refusal {
+pub simd fn Workspace.add(edit self, x: Affine, y: Affine) -> Affine fails Refusal {
   claim never allocates
 
   @check_owns(x)
@@ -134,7 +134,7 @@ pub fn Workspace.add(edit self, x: Affine, y: Affine) -> Affine fails Refusal {
   @combine(1.0, x.noise, 1.0, y.noise, offset, x.range.add(y.range))
 }
 
-pub fn Workspace.sub(edit self, x: Affine, y: Affine) -> Affine fails Refusal {
+pub simd fn Workspace.sub(edit self, x: Affine, y: Affine) -> Affine fails Refusal {
   claim never allocates
 
   @check_owns(x)
@@ -143,7 +143,7 @@ pub fn Workspace.sub(edit self, x: Affine, y: Affine) -> Affine fails Refusal {
   @combine(1.0, x.noise, -1.0, y.noise, offset, x.range.sub(y.range))
 }
 
-pub fn Workspace.neg(edit self, x: Affine) -> Affine fails Refusal {
+pub simd fn Workspace.neg(edit self, x: Affine) -> Affine fails Refusal {
   claim never allocates
 
   @check_owns(x)
@@ -151,7 +151,7 @@ pub fn Workspace.neg(edit self, x: Affine) -> Affine fails Refusal {
 }
 
 // To multiply a value by itself, use `square`, which knows that the result isn't negative.
-pub fn Workspace.mul(edit self, x: Affine, y: Affine) -> Affine fails Refusal {
+pub simd fn Workspace.mul(edit self, x: Affine, y: Affine) -> Affine fails Refusal {
   claim never allocates
 
   @check_owns(x)
@@ -162,7 +162,7 @@ pub fn Workspace.mul(edit self, x: Affine, y: Affine) -> Affine fails Refusal {
   @combine(y.center, x.noise, x.center, y.noise, offset, x.range.mul(y.range))
 }
 
-pub fn Workspace.square(edit self, x: Affine) -> Affine fails Refusal {
+pub simd fn Workspace.square(edit self, x: Affine) -> Affine fails Refusal {
   claim never allocates
 
   @check_owns(x)
@@ -170,7 +170,7 @@ pub fn Workspace.square(edit self, x: Affine) -> Affine fails Refusal {
 }
 
 // Refuses a divisor whose bounds include zero, even at one end.
-pub fn Workspace.div(edit self, x: Affine, y: Affine) -> Affine fails Refusal {
+pub simd fn Workspace.div(edit self, x: Affine, y: Affine) -> Affine fails Refusal {
   claim never allocates
   claim if succeeds { not y.bounds().contains(0.0) }
   claim if x.workspace == @id and y.workspace == @id {
@@ -196,24 +196,24 @@ pub fn Workspace.div(edit self, x: Affine, y: Affine) -> Affine fails Refusal {
 }
 
 // Refuses a value whose bounds dip below zero. They may end at zero.
-pub fn Workspace.sqrt(edit self, x: Affine) -> Affine fails Refusal {
+pub simd fn Workspace.sqrt(edit self, x: Affine) -> Affine fails Refusal {
   claim never allocates
   claim if succeeds { x.bounds().low >= 0.0 }
   claim if x.workspace == @id { (fails :negative_root) == (x.bounds().low < 0.0) }
 
   @check_owns(x)
-  if x.range.low < 0.0 { fail :negative_root }
+  if x.range.low() < 0.0 { fail :negative_root }
   @follow(x, curves.sqrt(x.range, x.center))
 }
 
-pub fn Workspace.sin(edit self, radians: Affine) -> Affine fails Refusal {
+pub simd fn Workspace.sin(edit self, radians: Affine) -> Affine fails Refusal {
   claim never allocates
 
   @check_owns(radians)
   @follow(radians, Wave.sine.line(radians.range, radians.center))
 }
 
-pub fn Workspace.cos(edit self, radians: Affine) -> Affine fails Refusal {
+pub simd fn Workspace.cos(edit self, radians: Affine) -> Affine fails Refusal {
   claim never allocates
 
   @check_owns(radians)
@@ -264,7 +264,7 @@ fn Workspace.spanning(edit self, range: Interval) -> Affine fails Refusal {
   Affine { center, noise, range, workspace: @id }
 }
 
-fn Workspace.follow(edit self, x: Affine, line: Line) -> Affine fails Refusal {
+inline fn Workspace.follow(edit self, x: Affine, line: Line) -> Affine fails Refusal {
   @combine(line.slope, x.noise, 0.0, no_terms, line.offset, line.values)
 }
 
@@ -274,7 +274,7 @@ const max_radius = F64.max_value() / 2.0
 
 // Every operation ends here. Its exact answer has to be in `enclosure`, and has to equal
 // a * x + b * y plus some number in `offset`.
-fn Workspace.combine(
+simd fn Workspace.combine(
   edit self,
   a: F64,
   x: Terms,
@@ -294,7 +294,7 @@ fn Workspace.combine(
   if not range.is_finite() { fail :overflow }
 
   // If the error alone covers the whole range, the terms would only widen what follows.
-  if 2.0 * error >= range.high - range.low { return @spanning(range) }
+  if 2.0 * error >= range.width() { return @spanning(range) }
 
   fresh = @fresh_symbol()
   Affine { center, noise: @draft.finish(error, fresh, max_terms), range, workspace: @id }

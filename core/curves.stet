@@ -10,54 +10,54 @@ import ./rounding { add_down, add_up, div_up, mul_down, mul_up, sqrt_down }
 pub data Line { slope: F64, offset: Interval, values: Interval }
 
 // t² is c² + 2c(t - c) + (t - c)².
-pub fn square(range: Interval, center: F64) -> Line {
+pub inline fn square(range: Interval, center: F64) -> Line {
   offset = point(center).square().add(range.sub(point(center)).square())
   Line { slope: 2.0 * center, offset, values: range.square() }
 }
 
 // The range mustn't dip below zero. The line is parallel to the chord, which has the least error.
-pub fn sqrt(range: Interval, center: F64) -> Line {
+pub inline fn sqrt(range: Interval, center: F64) -> Line {
   values = range.sqrt()
-  if range.high == 0.0 { return level(values) }
-  slope = 1.0 / (values.low + values.high)
+  if range.high() == 0.0 { return level(values) }
+  slope = 1.0 / (values.low() + values.high())
 
   // The curve bends down, so it's lowest against the line at an end. And for any positive s,
   // sqrt(t) - st is at most 1 / 4s.
   ends = offset_at_ends(range, center, slope, t => t.sqrt())
   peak = add_up(div_up(0.25, slope), mul_up(slope, center))
-  Line { slope, offset: Interval { low: ends.low, high: peak }, values }
+  Line { slope, offset: Interval(ends.low(), peak), values }
 }
 
 // The range mustn't contain zero. The line is parallel to the chord, which has the least error.
-pub fn reciprocal(range: Interval, center: F64) -> Line {
-  if range.low > 0.0 { return positive_reciprocal(range, center) }
+pub inline fn reciprocal(range: Interval, center: F64) -> Line {
+  if range.low() > 0.0 { return positive_reciprocal(range, center) }
   mirror = positive_reciprocal(range.neg(), -center)
   Line { slope: mirror.slope, offset: mirror.offset.neg(), values: mirror.values.neg() }
 }
 
-fn positive_reciprocal(range: Interval, center: F64) -> Line {
+inline fn positive_reciprocal(range: Interval, center: F64) -> Line {
   values = point(1.0).div(range)
-  steepness = values.low * values.high
+  steepness = values.low() * values.high()
   if not steepness.is_finite() { return level(values) }
 
   // The curve bends up, so it's highest against the line at an end. And 1/t + st is at least
   // 2 sqrt(s).
   ends = offset_at_ends(range, center, -steepness, t => point(1.0).div(t))
   trough = add_down(2.0 * sqrt_down(steepness), mul_down(-steepness, center))
-  Line { slope: -steepness, offset: Interval { low: trough, high: ends.high }, values }
+  Line { slope: -steepness, offset: Interval(trough, ends.high()), values }
 }
 
 // The line for when there's no useful slope.
-fn level(values: Interval) -> Line { Line { slope: 0.0, offset: values, values } }
+inline fn level(values: Interval) -> Line { Line { slope: 0.0, offset: values, values } }
 
 // Covers f(t) - slope * (t - center) at both ends of the range.
-fn offset_at_ends(
+inline fn offset_at_ends(
   range: Interval,
   center: F64,
   slope: F64,
   f: fn(Interval) -> Interval,
 ) -> Interval {
-  at_low = f(point(range.low)).sub(point(range.low).sub(point(center)).scale(slope))
-  at_high = f(point(range.high)).sub(point(range.high).sub(point(center)).scale(slope))
+  at_low = f(point(range.low())).sub(point(range.low()).sub(point(center)).scale(slope))
+  at_high = f(point(range.high())).sub(point(range.high()).sub(point(center)).scale(slope))
   at_low.hull(at_high)
 }

@@ -17,17 +17,17 @@ test "the lines for a root and a reciprocal hold over their ranges" (seed: Int) 
   for _ in 0..50 {
     (range, center) = lines.draw(edit rng)
     t = samples.inside(edit rng, range)
-    if range.low >= 0.0 { expect lines.holds(sqrt(range, center), center, t, t.sqrt()) }
+    if range.low() >= 0.0 { expect lines.holds(sqrt(range, center), center, t, t.sqrt()) }
     if not range.contains(0.0) {
       expect lines.holds(reciprocal(range, center), center, t, Exact(1.0).div(t))
     }
   }
 }
 
-fn Line.error(self) -> F64 { (@offset.high - @offset.low) / 2.0 }
+fn Line.error(self) -> F64 { (@offset.high() - @offset.low()) / 2.0 }
 
 test "the lines for a root and a reciprocal have the least error that any line could" {
-  range = Interval { low: 1.0, high: 4.0 }
+  range = Interval(1.0, 4.0)
   expect sqrt(range, 2.5).error().is_near(1.0 / 24.0, 1e-12)
   expect reciprocal(range, 2.5).error().is_near(1.0 / 8.0, 1e-12)
 }

@@ -1,71 +1,90 @@
 // Plain interval arithmetic, rounded outward. Everything about an operation that isn't a term is
 // worked out with these, so its rounding errors are accounted for by construction.
-import ./rounding { add_down, add_up, div_down, div_up, mul_down, mul_up, sqrt_down, sqrt_up }
+//
+// It's all inline, so that an interval stays in one vector register inside a `simd fn`.
+import ./rounding { add_up, div_up, mul_up, sqrt_down, sqrt_up }
 
 // The real numbers from low to high. An end that has overflowed is infinite.
-pub data Interval { low: F64, high: F64 }
-
-// x has to be finite.
-pub fn point(x: F64) -> Interval { Interval { low: x, high: x } }
-
-pub fn around(center: F64, radius: F64) -> Interval {
-  Interval { low: add_down(center, -radius), high: add_up(center, radius) }
+pub type Interval {
+  // These are -low and high. Both round upward, so one vector instruction serves the two.
+  ends: [F64; 2],
 }
 
-pub fn Interval.is_finite(self) -> Bool { @low.is_finite() and @high.is_finite() }
+pub inline fn Interval.new(low: F64, high: F64) -> Interval { Interval { ends: [-low, high] } }
 
-pub fn Interval.contains(self, x: F64) -> Bool { @low <= x <= @high }
+pub inline fn Interval.low(self) -> F64 { -@ends[0] }
+
+pub inline fn Interval.high(self) -> F64 { @ends[1] }
+
+// Makes each end of an interval from that end of a and of b.
+inline fn endwise(a: [F64; 2], b: [F64; 2], f: fn(F64, F64) -> F64) -> Interval {
+  var ends = [0.0; 2]
+  for k in 0..2 { ends[k] = f(a[k], b[k]) }
+  Interval { ends }
+}
+
+// x has to be finite.
+pub inline fn point(x: F64) -> Interval { Interval(x, x) }
+
+pub inline fn around(center: F64, radius: F64) -> Interval {
+  endwise(point(center).ends, [radius; 2], add_up)
+}
+
+pub inline fn Interval.is_finite(self) -> Bool { @ends[0].is_finite() and @ends[1].is_finite() }
+
+pub inline fn Interval.contains(self, x: F64) -> Bool { @low() <= x <= @high() }
+
+// Rounds to nearest.
+pub inline fn Interval.width(self) -> F64 { @ends[1] + @ends[0] }
 
 // Returns a float near the middle. Halving first keeps the sum from overflowing.
-pub fn Interval.middle(self) -> F64 {
-  if @low == @high { @low } else { 0.5 * @low + 0.5 * @high }
+pub inline fn Interval.middle(self) -> F64 {
+  halfway = 0.5 * @low() + 0.5 * @high()
+  if @low() == @high() { @low() } else { halfway }
 }
 
 // Returns a distance from the center that reaches both ends.
-pub fn Interval.reach_from(self, center: F64) -> F64 {
-  max(add_up(@high, -center), add_up(center, -@low))
+pub inline fn Interval.reach_from(self, center: F64) -> F64 {
+  reach = @sub(point(center))
+  reach.hull(reach.neg()).ends[0]
 }
 
-pub fn Interval.hull(self, other: Interval) -> Interval {
-  Interval { low: min(@low, other.low), high: max(@high, other.high) }
-}
+pub inline fn Interval.hull(self, other: Interval) -> Interval { endwise(@ends, other.ends, max) }
 
 // The two have to overlap, as they do when both contain the same answer.
-pub fn Interval.intersect(self, other: Interval) -> Interval {
-  Interval { low: max(@low, other.low), high: min(@high, other.high) }
+pub inline fn Interval.intersect(self, other: Interval) -> Interval {
+  endwise(@ends, other.ends, min)
 }
 
-pub fn Interval.neg(self) -> Interval { Interval { low: -@high, high: -@low } }
+pub inline fn Interval.neg(self) -> Interval { Interval { ends: [@ends[1], @ends[0]] } }
 
-pub fn Interval.add(self, other: Interval) -> Interval {
-  Interval { low: add_down(@low, other.low), high: add_up(@high, other.high) }
+pub inline fn Interval.add(self, other: Interval) -> Interval { endwise(@ends, other.ends, add_up) }
+
+pub inline fn Interval.sub(self, other: Interval) -> Interval { @add(other.neg()) }
+
+pub inline fn Interval.scale(self, factor: F64) -> Interval {
+  endwise(@ends, @neg().ends, (end, mirrored) => {
+    mul_up(if factor < 0.0 { mirrored } else { end }, factor.abs())
+  })
 }
 
-pub fn Interval.sub(self, other: Interval) -> Interval { @add(other.neg()) }
-
-pub fn Interval.scale(self, factor: F64) -> Interval {
-  (least, most) = if factor < 0.0 { (@high, @low) } else { (@low, @high) }
-  Interval { low: mul_down(least, factor), high: mul_up(most, factor) }
+pub inline fn Interval.mul(self, other: Interval) -> Interval {
+  @scale(other.low()).hull(@scale(other.high()))
 }
 
-pub fn Interval.mul(self, other: Interval) -> Interval {
-  @scale(other.low).hull(@scale(other.high))
-}
-
-pub fn Interval.square(self) -> Interval {
-  nearest = max(0.0, max(@low, -@high))
-  farthest = max(-@low, @high)
-  Interval { low: mul_down(nearest, nearest), high: mul_up(farthest, farthest) }
+pub inline fn Interval.square(self) -> Interval {
+  nearest = max(0.0, max(@low(), -@high()))
+  farthest = max(-@low(), @high())
+  endwise([-nearest, farthest], [nearest, farthest], mul_up)
 }
 
 // Both have to be finite, and the divisor mustn't contain zero.
-pub fn Interval.div(self, divisor: Interval) -> Interval {
-  (top, bottom) = if divisor.low > 0.0 { (self, divisor) } else { (@neg(), divisor.neg()) }
-  Interval {
-    low: div_down(top.low, if top.low < 0.0 { bottom.low } else { bottom.high }),
-    high: div_up(top.high, if top.high < 0.0 { bottom.high } else { bottom.low }),
-  }
+pub inline fn Interval.div(self, divisor: Interval) -> Interval {
+  (top, bottom) = if divisor.low() > 0.0 { (self, divisor) } else { (@neg(), divisor.neg()) }
+  endwise(top.ends, top.ends, (end, _) => {
+    div_up(end, if end > 0.0 { bottom.low() } else { bottom.high() })
+  })
 }
 
 // The interval mustn't dip below zero.
-pub fn Interval.sqrt(self) -> Interval { Interval { low: sqrt_down(@low), high: sqrt_up(@high) } }
+pub inline fn Interval.sqrt(self) -> Interval { Interval(sqrt_down(@low()), sqrt_up(@high())) }

@@ -2,9 +2,9 @@ import random
 import ../tests/exact { Exact }
 import ../tests/samples
 
-fn Interval.holds(self, x: Exact) -> Bool { x.is_within(@low, @high) }
+fn Interval.holds(self, x: Exact) -> Bool { x.is_within(@low(), @high()) }
 
-fn span(low: F64, high: F64) -> Interval { Interval { low, high } }
+fn span(low: F64, high: F64) -> Interval { Interval(low, high) }
 
 test "each operation holds the exact answer for any numbers in its operands" (seed: Int) {
   var rng = random.new(seed)
@@ -17,7 +17,7 @@ test "each operation holds the exact answer for any numbers in its operands" (se
     expect a.mul(b).holds(x.mul(y)) and a.square().holds(x.mul(x))
     expect around(a.middle(), a.reach_from(a.middle())).holds(x)
     if not b.contains(0.0) { expect a.div(b).holds(x.div(y)) }
-    if a.low >= 0.0 { expect a.sqrt().holds(x.sqrt()) }
+    if a.low() >= 0.0 { expect a.sqrt().holds(x.sqrt()) }
 
     // These go on from an interval that may have overflowed.
     expect a.mul(b).mul(a.square()).sub(b).holds(x.mul(y).mul(x).mul(x).sub(y))

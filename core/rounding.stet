@@ -4,51 +4,66 @@
 // side of the exact answer that fell on, and steps to the next float if it was the wrong side. So
 // an exact answer stays exact, and a range that ends at zero doesn't creep across it.
 //
+// Rounding goes either way at random, so these only choose between values and never branch. That
+// also lets them run in the lanes of a vector.
+//
 // An infinite operand of a sum or a product stands for a finite number of unknown size.
 
-pub fn add_up(a: F64, b: F64) -> F64 {
+pub inline fn add_up(a: F64, b: F64) -> F64 {
   sum = a + b
 
+  // A sum that needs a step is never subnormal, but it may have overflowed downward.
+  next = next_up(sum)
+  stepped = if next > -F64.max_value() { next } else { -F64.max_value() }
+
   // Taking away the larger operand is exact, and taking away the other can't raise a false alarm.
-  step_up_if(sum, (sum - a < b) | (sum - b < a))
+  if (sum - a < b) | (sum - b < a) { stepped } else { sum }
 }
 
-pub fn add_down(a: F64, b: F64) -> F64 { -add_up(-a, -b) }
+pub inline fn add_down(a: F64, b: F64) -> F64 { -add_up(-a, -b) }
 
-pub fn mul_up(a: F64, b: F64) -> F64 {
-  if a == 0.0 or b == 0.0 { return 0.0 }
+pub inline fn mul_up(a: F64, b: F64) -> F64 {
   product = a * b
-  step_up_if(product, is_negative((-a).mul_add(b, product)))
+  rounded = step_up_if(product, is_negative((-a).mul_add(b, product)))
+  if (a == 0.0) | (b == 0.0) { 0.0 } else { rounded }
 }
 
-pub fn mul_down(a: F64, b: F64) -> F64 { -mul_up(-a, b) }
+pub inline fn mul_down(a: F64, b: F64) -> F64 { -mul_up(-a, b) }
 
 // The divisor mustn't be zero.
-pub fn div_up(a: F64, b: F64) -> F64 {
+pub inline fn div_up(a: F64, b: F64) -> F64 {
   quotient = a / b
   step_up_if(quotient, is_negative(quotient.mul_add(b.abs(), if b < 0.0 { a } else { -a })))
 }
 
-pub fn div_down(a: F64, b: F64) -> F64 { -div_up(-a, b) }
+pub inline fn div_down(a: F64, b: F64) -> F64 { -div_up(-a, b) }
 
 // x mustn't be below zero.
-pub fn sqrt_up(x: F64) -> F64 {
+pub inline fn sqrt_up(x: F64) -> F64 {
   root = x.sqrt()
   step_up_if(root, is_negative(root.mul_add(root, -x)))
 }
 
 // x mustn't be below zero.
-pub fn sqrt_down(x: F64) -> F64 {
-  if x == 0.0 { return 0.0 }
+pub inline fn sqrt_down(x: F64) -> F64 {
   root = x.sqrt()
-  -step_up_if(-root, is_negative((-root).mul_add(root, x)))
+  rounded = -step_up_if(-root, is_negative((-root).mul_add(root, x)))
+  if x == 0.0 { 0.0 } else { rounded }
 }
 
-// Rounding goes either way at random, so a branch here would be mispredicted half of the time.
+// Rounding to nearest is off by at most this share of the answer, unless the answer underflows.
+pub const unit_roundoff = F64.epsilon() / 2.0
+
+// Returns the next float above x, which has to be finite and normal. It adds just over half of the
+// gap between them, and rounding does the rest.
+pub inline fn next_up(x: F64) -> F64 { x.abs().mul_add(unit_roundoff * (1.0 + F64.epsilon()), x) }
+
+// x is never -0.0 when it's too low, since it has the sign of the exact answer.
 inline fn step_up_if(x: F64, is_too_low: Bool) -> F64 {
-  F64.from_ordered_bits(x.ordered_bits() +% u64(Int(is_too_low)))
+  step = if is_negative(x) { u64.max_value() } else { 1 }
+  F64.from_bits(x.bits() +% if is_too_low { step } else { 0 })
 }
 
 // A residual that's too small for a float still keeps its sign, so -0.0 counts as negative here.
 // One that's exactly zero comes out as 0.0.
-inline fn is_negative(residual: F64) -> Bool { residual.ordered_bits() < F64(0.0).ordered_bits() }
+inline fn is_negative(x: F64) -> Bool { Int.wrap(x.bits()) < 0 }

@@ -2,7 +2,7 @@
 // sums: combine a pair of them, and condense the result until it fits.
 import math
 import sorted
-import ./rounding { add_up, mul_up }
+import ./rounding { add_up, mul_up, unit_roundoff }
 
 pub const max_terms = 64
 
@@ -165,9 +165,6 @@ fn move_smallest_to_front(edit numbers: [F64], count: Size) {
     }
   }
 }
-
-// Rounding to nearest is off by at most this share of the answer, unless the answer underflows.
-const unit_roundoff = F64.epsilon() / 2.0
 
 // Bounds the total error of multiplying each coefficient by the factor.
 fn scaling_error(factor: F64, terms: Terms) -> F64 {

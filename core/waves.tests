@@ -33,7 +33,7 @@ test "the library's sine and cosine are as close as the bounds assume, at the ha
   (sine, cosine) = Exact(angle).sin_cos()
   for (wave, answer) in [(Wave.sine, sine), (Wave.cosine, cosine)] {
     found = wave.values(point(angle))
-    expect answer.is_within(found.low, found.high) and found.high - found.low < 2e-15
+    expect answer.is_within(found.low(), found.high()) and found.high() - found.low() < 2e-15
   }
 }
 
@@ -43,10 +43,10 @@ test "a wave's values include each peak and trough in the range, and little else
     for width in [0.1, 1.0, 2.9, 3.0, 3.2, 4.7, 5.9, 7.0] {
       start = F64(tenths) / 10.0
       heights = List.filled_by(201, i => wave.height(start + width * (F64(i) / 200.0)))
-      found = wave.values(Interval { low: start, high: start + width })
+      found = wave.values(Interval(start, start + width))
       expect heights.all(height => found.contains(height))
-      expect heights.any(height => height < found.low + 1e-3)
-      expect heights.any(height => height > found.high - 1e-3)
+      expect heights.any(height => height < found.low() + 1e-3)
+      expect heights.any(height => height > found.high() - 1e-3)
     }
   }
 }

@@ -63,13 +63,13 @@ fn Chain.track(edit self, value: Affine, answer: Exact) {
 
 fn Chain.add_dimension(edit self, nominal: F64, tolerance: F64) {
   value = @space.dimension(nominal, tolerance) catch :overflow { return }
-  setting = samples.inside(edit @rng, Interval { low: -1.0, high: 1.0 })
+  setting = samples.inside(edit @rng, Interval(-1.0, 1.0))
   @track(value, Exact(nominal).add(Exact(tolerance).mul(setting)))
 }
 
 fn Chain.add_limits(edit self, limits: Interval) {
   answer = samples.inside(edit @rng, limits)
-  @track(@space.between(limits.low, limits.high), answer)
+  @track(@space.between(limits.low(), limits.high()), answer)
 }
 
 // Favors recent values, so that chains get deep.

@@ -12,7 +12,7 @@ pub fn draw(edit rng: Rng) -> (Interval, F64) {
   range = if rng.chance(0.2) {
     samples.wild_interval(edit rng)
   } else {
-    Interval { low: start, high: start + if rng.chance(0.5) { width } else { width * start.abs() } }
+    Interval(start, start + if rng.chance(0.5) { width } else { width * start.abs() })
   }
 
   (range, if rng.chance(0.8) { range.middle() } else { samples.ordinary(edit rng) })
@@ -20,10 +20,10 @@ pub fn draw(edit rng: Rng) -> (Interval, F64) {
 
 // Whether the line keeps its promise at t, where the function's exact value is the answer.
 pub fn holds(line: Line, center: F64, t: Exact, answer: Exact) -> Bool {
-  if not answer.is_within(line.values.low, line.values.high) { return false }
+  if not answer.is_within(line.values.low(), line.values.high()) { return false }
 
   // A line whose offset has overflowed is never followed.
   if not line.offset.is_finite() { return true }
   answer.sub(Exact(line.slope).mul(t.sub(Exact(center))))
-    .is_within(line.offset.low, line.offset.high)
+    .is_within(line.offset.low(), line.offset.high())
 }

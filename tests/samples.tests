@@ -30,14 +30,15 @@ pub fn wild(edit rng: Rng) -> F64 {
 pub fn wild_interval(edit rng: Rng) -> Interval {
   a = wild(edit rng)
   b = wild(edit rng)
-  Interval { low: min(a, b), high: max(a, b) }
+  Interval(min(a, b), max(a, b))
 }
 
 // A number in the interval. It's usually an end, since that's where a bound is tightest.
 pub fn inside(edit rng: Rng, range: Interval) -> Exact {
   match rng.below(3) {
-    0 => Exact(range.low)
-    1 => Exact(range.high)
-    else => Exact(range.high).sub(Exact(range.low)).mul(Exact(rng.float())).add(Exact(range.low))
+    0 => Exact(range.low())
+    1 => Exact(range.high())
+    else =>
+      Exact(range.high()).sub(Exact(range.low())).mul(Exact(rng.float())).add(Exact(range.low()))
   }
 }
