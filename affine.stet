@@ -11,7 +11,7 @@ import math { pi }
 import ./core/bounds
 import ./core/curves { Line }
 import ./core/interval { Interval, around, point }
-import ./core/rounding { add_up }
+import ./core/rounding { add_magnitudes }
 import ./core/terms { Draft, Terms, no_terms }
 import ./core/waves { Wave }
 
@@ -286,8 +286,8 @@ simd fn Workspace.combine(
   if not offset.is_finite() { return @spanning(enclosure) }
 
   center = offset.middle()
-  error = add_up(offset.reach_from(center), @draft.combine(a, x, b, y))
-  radius = add_up(@draft.radius, error)
+  error = add_magnitudes(offset.reach_from(center), @draft.combine(a, x, b, y))
+  radius = add_magnitudes(@draft.radius, error)
   if radius.is_nan() or radius > max_radius { return @spanning(enclosure) }
 
   range = enclosure.intersect(around(center, radius))

@@ -63,13 +63,23 @@ pub inline fn Interval.add(self, other: Interval) -> Interval { endwise(@ends, o
 pub inline fn Interval.sub(self, other: Interval) -> Interval { @add(other.neg()) }
 
 pub inline fn Interval.scale(self, factor: F64) -> Interval {
-  endwise(@ends, @neg().ends, (end, mirrored) => {
-    mul_up(if factor < 0.0 { mirrored } else { end }, factor.abs())
-  })
+  Interval { ends: scale_ends(@ends, @neg().ends, [factor; 2]) }
 }
 
 pub inline fn Interval.mul(self, other: Interval) -> Interval {
-  @scale(other.low()).hull(@scale(other.high()))
+  (p, q, low, high) = (@ends[0], @ends[1], other.low(), other.high())
+  ends = scale_ends([p, q, p, q], [q, p, q, p], [low, low, high, high])
+  endwise([ends[0], ends[1]], [ends[2], ends[3]], max)
+}
+
+// A negative factor makes an interval's ends change places, so it takes the mirrored one.
+inline fn scale_ends<n>(ends: [F64; n], mirrored: [F64; n], factors: [F64; n]) -> [F64; n] {
+  var scaled = [0.0; n]
+  for k in 0..n {
+    scaled[k] = mul_up(if factors[k] < 0.0 { mirrored[k] } else { ends[k] }, factors[k].abs())
+  }
+
+  scaled
 }
 
 pub inline fn Interval.square(self) -> Interval {

@@ -4,16 +4,18 @@
 // side of the exact answer that fell on, and steps to the next float if it was the wrong side. So
 // an exact answer stays exact, and a range that ends at zero doesn't creep across it.
 //
-// Rounding goes either way at random, so these only choose between values and never branch. That
+// Rounding goes either way at random, so they choose between values and don't branch on it. That
 // also lets them run in the lanes of a vector.
 //
 // An infinite operand of a sum or a product stands for a finite number of unknown size.
+
+import hint
 
 pub inline fn add_up(a: F64, b: F64) -> F64 {
   sum = a + b
 
   // A sum that needs a step is never subnormal, but it may have overflowed downward.
-  next = next_up(sum)
+  next = sum.abs().mul_add(half_step, sum)
   stepped = if next > -F64.max_value() { next } else { -F64.max_value() }
 
   // Taking away the larger operand is exact, and taking away the other can't raise a false alarm.
@@ -51,12 +53,44 @@ pub inline fn sqrt_down(x: F64) -> F64 {
   if x == 0.0 { 0.0 } else { rounded }
 }
 
-// Rounding to nearest is off by at most this share of the answer, unless the answer underflows.
-pub const unit_roundoff = F64.epsilon() / 2.0
+// Errors and radii are worked out one from another, so an operation spends much of its time waiting
+// for these. They give the answers of add_up and mul_up sooner, for operands that aren't negative.
 
-// Returns the next float above x, which has to be finite and normal. It adds just over half of the
-// gap between them, and rounding does the rest.
-pub inline fn next_up(x: F64) -> F64 { x.abs().mul_add(unit_roundoff * (1.0 + F64.epsilon()), x) }
+pub inline fn add_magnitudes(a: F64, b: F64) -> F64 {
+  (sum, larger, smaller) = (a + b, if a > b { a } else { b }, if a < b { a } else { b })
+  next = next_magnitude(sum)
+  if sum - larger < smaller { next } else { sum }
+}
+
+pub inline fn mul_magnitudes(a: F64, b: F64) -> F64 {
+  product = a * b
+  if product > underflow_margin {
+    next = next_magnitude(product)
+    return if (-a).mul_add(b, product) < 0.0 { next } else { product }
+  }
+
+  hint.cold_path()
+  mul_up(a, b)
+}
+
+// Bounds what rounding to nearest can lose from an answer of this magnitude, unless it underflows.
+pub inline fn roundoff(magnitude: F64) -> F64 {
+  if magnitude > underflow_margin { return magnitude * unit_roundoff }
+  hint.cold_path()
+  mul_up(magnitude, unit_roundoff)
+}
+
+// Above this, even the rounding error of a number's rounding error is a normal float.
+pub const underflow_margin = 1e-270
+
+const unit_roundoff = F64.epsilon() / 2.0
+
+// Adding this share of a normal float goes just over halfway to the next, and rounding does the
+// rest.
+const half_step = unit_roundoff * (1.0 + F64.epsilon())
+
+// Returns the next float above x, which mustn't be negative, zero or subnormal.
+pub inline fn next_magnitude(x: F64) -> F64 { x.mul_add(half_step, x) }
 
 // x is never -0.0 when it's too low, since it has the sign of the exact answer.
 inline fn step_up_if(x: F64, is_too_low: Bool) -> F64 {

@@ -39,3 +39,24 @@ test "an infinite operand is a number of unknown size" {
   expect mul_up(unbounded, 0.0) == 0.0 and mul_up(unbounded, 2.0) == unbounded
   expect add_up(unbounded, -1.0) == unbounded and add_down(-unbounded, 1.0) == -unbounded
 }
+
+test "the shortcuts for magnitudes round as the general functions do" (seed: Int) {
+  var rng = random.new(seed)
+  for _ in 0..100 {
+    a = samples.wild(edit rng).abs()
+    b = samples.wild(edit rng).abs()
+    expect add_magnitudes(a, b) == add_up(a, b) and mul_magnitudes(a, b) == mul_up(a, b)
+    expect roundoff(a) == mul_up(a, unit_roundoff)
+  }
+}
+
+test "a sum steps to the very next float, on each side of every power of two" {
+  for exponent in -1020..=1023 {
+    power = F64(1.0).ldexp(exponent)
+    for x in [power.nextafter(0.0), power, power.nextafter(F64.infinity())] {
+      expect add_magnitudes(x, 5e-324) == x.nextafter(F64.infinity())
+      expect add_up(x, 5e-324) == x.nextafter(F64.infinity())
+      expect add_up(-x, 5e-324) == (-x).nextafter(0.0)
+    }
+  }
+}

@@ -1,8 +1,9 @@
 // The sparse sum of noise symbols in a value, and the two things that an operation does with such
 // sums: combine a pair of them, and condense the result until it fits.
+import hint
 import math
 import sorted
-import ./rounding { add_up, mul_up, unit_roundoff }
+import ./rounding { add_magnitudes, mul_magnitudes, next_magnitude, roundoff, underflow_margin }
 
 pub const max_terms = 64
 
@@ -89,9 +90,17 @@ pub fn Draft.combine(edit self, a: F64, x: Terms, b: F64, y: Terms) -> F64 {
   @append_scaled(b, y, from: j)
   @radius = total_magnitude(@coefficients[..@size])
 
+  // Adding no error would change nothing, but would take as long as adding one.
+  var error = scaling_error(a, x)
+  if is_rounded(b, y) { error = add_magnitudes(error, scaling_error(b, y)) }
+
   // Only the coefficients of a shared symbol are added, and a sum can't underflow.
-  adding_error = if @size < x.size + y.size { mul_up(@radius, unit_roundoff) } else { 0.0 }
-  add_up(adding_error, add_up(scaling_error(a, x), scaling_error(b, y)))
+  if @size == x.size + y.size { return error }
+  if is_rounded(a, x) or is_rounded(b, y) {
+    add_magnitudes(roundoff(@radius), error)
+  } else {
+    roundoff(@radius)
+  }
 }
 
 inline fn Draft.append_scaled(edit self, factor: F64, terms: Terms, from: Size) {
@@ -111,7 +120,10 @@ inline fn Draft.append_scaled(edit self, factor: F64, terms: Terms, from: Size) 
 // has to be finite, and the fresh symbol has to be later than any that's in use.
 pub fn Draft.finish(edit self, error: F64, fresh: Int, limit: TermLimit) -> Terms {
   var terms = Terms {}, carried = error
-  if @size + Int(error > 0.0) > limit { carried = add_up(error, @drop_smallest(@size + 1 - limit)) }
+  if @size + Int(error > 0.0) > limit {
+    carried = add_magnitudes(error, @drop_smallest(@size + 1 - limit))
+  }
+
   terms.size = @size
   terms.symbols[..@size].copy_from(@symbols[..@size])
   terms.coefficients[..@size].copy_from(@coefficients[..@size])
@@ -166,12 +178,20 @@ fn move_smallest_to_front(edit numbers: [F64], count: Size) {
   }
 }
 
-// Bounds the total error of multiplying each coefficient by the factor.
-fn scaling_error(factor: F64, terms: Terms) -> F64 {
-  if terms.size == 0 or factor == 0.0 or factor.abs() == 1.0 { return 0.0 }
+inline fn is_rounded(factor: F64, terms: Terms) -> Bool {
+  terms.size > 0 and factor.abs() > 0.0 and factor.abs() != 1.0
+}
 
-  // The smallest normal float is far more than all of the products can lose by underflowing.
-  add_up(mul_up(mul_up(factor.abs(), terms.radius), unit_roundoff), F64.smallest_normal())
+// Bounds the total error of multiplying each coefficient by the factor.
+inline fn scaling_error(factor: F64, terms: Terms) -> F64 {
+  if not is_rounded(factor, terms) { return 0.0 }
+  scaled = mul_magnitudes(factor.abs(), terms.radius)
+
+  // The smallest normal float is far more than all of the products can lose by underflowing. Adding
+  // it to a much larger number just rounds that up.
+  if scaled > underflow_margin { return next_magnitude(roundoff(scaled)) }
+  hint.cold_path()
+  add_magnitudes(roundoff(scaled), F64.smallest_normal())
 }
 
 // Returns at least the exact sum of the magnitudes.
@@ -180,5 +200,5 @@ fn total_magnitude(numbers: [F64]) -> F64 {
 
   // In whatever order they're done, each addition may have lost a unit roundoff. Allowing two
   // covers how those compound.
-  mul_up(sum, 1.0 + F64(numbers.size - 1) * F64.epsilon())
+  mul_magnitudes(sum, 1.0 + F64(numbers.size - 1) * F64.epsilon())
 }
