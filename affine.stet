@@ -230,7 +230,7 @@ pub fn Workspace.to_radians(edit self, degrees: Affine) -> Affine fails Refusal 
 
 // Returns x with at most `limit` terms, by moving the smallest onto one fresh symbol. Its bounds
 // stay the same, but the errors that were moved no longer cancel.
-pub fn Workspace.condense(edit self, x: Affine, limit: TermLimit) -> Affine fails Refusal {
+pub simd fn Workspace.condense(edit self, x: Affine, limit: TermLimit) -> Affine fails Refusal {
   claim never allocates
   claim succeeds == (x.workspace == @id)
   claim if succeeds { identical(result.bounds(), x.bounds()) }

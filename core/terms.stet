@@ -3,7 +3,9 @@
 import hint
 import math
 import sorted
+import ./merging { blank_symbol }
 import ./rounding { add_magnitudes, mul_magnitudes, next_magnitude, roundoff, underflow_margin }
+import ./rows { has_lane, lanes, mask_of, pack, row_of, spread, store }
 
 pub const max_terms = 64
 
@@ -14,20 +16,27 @@ pub type TermLimit = Int where 1 <= it <= max_terms
 pub data Term { symbol: Int, coefficient: F64 }
 
 // The terms are stored in place, so nothing is allocated. Their symbols are in rising order, and no
-// coefficient is zero.
+// coefficient is zero. After them come blanks, so that they can be worked on in whole rows.
 pub type Terms {
-  symbols: [Int; max_terms] = [0; max_terms],
+  symbols: [Int; max_terms] = [blank_symbol; max_terms],
   coefficients: [F64; max_terms] = [0.0; max_terms],
-  pub readonly size: Size = 0,
+  pub readonly size: TermCount = 0,
   // At least the sum of the coefficients' magnitudes.
   pub readonly radius: F64 = 0.0,
-} where size <= max_terms
+}
+
+type TermCount = Int where 0 <= it <= max_terms
 
 pub const no_terms = Terms {}
 
-pub fn Terms.single(symbol: Int, coefficient: F64) -> Terms {
+pub inline fn Terms.single(symbol: Int, coefficient: F64) -> Terms {
   var terms = Terms { radius: coefficient.abs() }
-  terms.push_unless_zero(symbol, coefficient)
+  if coefficient != 0.0 {
+    store(edit terms.symbols, 0, row_of(0, k => if k == 0 { symbol } else { blank_symbol }))
+    store(edit terms.coefficients, 0, row_of(0.0, k => if k == 0 { coefficient } else { 0.0 }))
+    terms.size = 1
+  }
+
   terms
 }
 
@@ -45,49 +54,40 @@ pub fn Terms.magnitude_on(self, other: Terms) -> F64 {
   sum
 }
 
-// Leaves the radius for the caller to set.
-fn Terms.push_unless_zero(edit self, symbol: Int, coefficient: F64) {
-  require @size < max_terms
+const max_draft_size = 2 * max_terms
+const draft_capacity = max_draft_size + lanes
 
-  if coefficient == 0.0 { return }
-  @symbols[@size] = symbol
-  @coefficients[@size] = coefficient
-  @size += 1
-}
-
-const draft_capacity = 2 * max_terms
+type DraftSize = Int where 0 <= it <= max_draft_size
 
 // A result that hasn't been condensed yet. One Draft serves many operations, so that its arrays
-// aren't cleared for each.
+// aren't cleared for each. It only has blanks as far as the end of the row that `size` indexes.
 pub type Draft {
-  symbols: [Int; draft_capacity] = [0; draft_capacity],
+  symbols: [Int; draft_capacity] = [blank_symbol; draft_capacity],
   coefficients: [F64; draft_capacity] = [0.0; draft_capacity],
-  size: Size = 0,
+  size: DraftSize = 0,
   // At least the sum of the coefficients' magnitudes. It isn't finite if any of them overflowed.
   pub readonly radius: F64 = 0.0,
-} where size <= draft_capacity
+}
 
 pub fn Draft.new() -> Draft { Draft {} }
 
-// Sets the draft to a * x + b * y, and returns a bound on its total rounding error.
-pub fn Draft.combine(edit self, a: F64, x: Terms, b: F64, y: Terms) -> F64 {
-  // Which side has the next symbol is as good as random, so the merge doesn't branch on it. It
-  // multiplies the other side's coefficient by zero.
-  (x_factors, y_factors) = ([0.0, a], [0.0, b])
-  var i = 0, j = 0, size = 0
-  while i < x.size and j < y.size {
-    (in_x, in_y) = (Int(x.symbols[i] <= y.symbols[j]), Int(y.symbols[j] <= x.symbols[i]))
-    coefficient = x_factors[in_x] * x.coefficients[i] + y_factors[in_y] * y.coefficients[j]
-    @symbols[size] = min(x.symbols[i], y.symbols[j])
-    @coefficients[size] = coefficient
-    size += Int(coefficient != 0.0)
-    i += in_x
-    j += in_y
+// Sets the draft to a * x + b * y, and returns a bound on its total rounding error. The factors
+// have to be finite.
+pub inline fn Draft.combine(edit self, a: F64, x: Terms, b: F64, y: Terms) -> F64 {
+  is_x_longer = x.size >= y.size
+  long = if is_x_longer { x } else { y }
+  short = if is_x_longer { y } else { x }
+  (long_factor, short_factor) = if is_x_longer { (a, b) } else { (b, a) }
+  if short.size == 0 {
+    @scale(long_factor, long)
+  } else if short.size == 1 and short.symbols[0] > long.symbols[long.size - 1] {
+    @scale(long_factor, long)
+    coefficient = short_factor * short.coefficients[0]
+    if coefficient != 0.0 { @push(short.symbols[0], coefficient) }
+  } else {
+    @merge(long_factor, long, short_factor, short)
   }
 
-  @size = size
-  @append_scaled(a, x, from: i)
-  @append_scaled(b, y, from: j)
   @radius = total_magnitude(@coefficients[..@size])
 
   // Adding no error would change nothing, but would take as long as adding one.
@@ -103,33 +103,93 @@ pub fn Draft.combine(edit self, a: F64, x: Terms, b: F64, y: Terms) -> F64 {
   }
 }
 
-inline fn Draft.append_scaled(edit self, factor: F64, terms: Terms, from: Size) {
-  var size = @size
-  for i in from..terms.size {
-    coefficient = factor * terms.coefficients[i]
-    @symbols[size] = terms.symbols[i]
-    @coefficients[size] = coefficient
-    size += Int(coefficient != 0.0)
+inline fn Draft.scale(edit self, factor: F64, terms: Terms) {
+  var nonzero = 0
+  for row in 0..(terms.size + 7) >> 3 {
+    products = row_of(0.0, k => factor * terms.coefficients[row * lanes + k])
+    store(edit @symbols, row * lanes, row_of(0, k => terms.symbols[row * lanes + k]))
+    store(edit @coefficients, row * lanes, products)
+    nonzero += mask_of(k => products[k] != 0.0).count_ones()
   }
 
-  @size = size
+  @size = terms.size
+  @store_blanks((terms.size + 7) & ~7)
+  if nonzero < terms.size { @drop_zeros() }
+}
+
+inline fn Draft.store_blanks(edit self, at: DraftSize) {
+  store(edit @symbols, at, [blank_symbol; lanes])
+  store(edit @coefficients, at, [0.0; lanes])
+}
+
+inline fn Draft.merge(edit self, a: F64, long: Terms, b: F64, short: Terms) {
+  plan = merging.plan(long.symbols, long.size, short.symbols, short.size)
+  var i = 0, j = 0, nonzero = 0
+  for row in 0..=plan.size >> 3 {
+    (in_long, in_short) = (plan.in_long[row], plan.in_short[row])
+    long_symbols = spread(long.symbols, i, in_long, [blank_symbol; lanes])
+    long_part = spread(long.coefficients, i, in_long, [0.0; lanes])
+    short_part = spread(short.coefficients, j, in_short, [0.0; lanes])
+    sums = row_of(0.0, k => a * long_part[k] + b * short_part[k])
+    store(edit @symbols, row * lanes, spread(short.symbols, j, in_short, long_symbols))
+    store(edit @coefficients, row * lanes, sums)
+    nonzero += mask_of(k => sums[k] != 0.0).count_ones()
+    i += in_long.count_ones()
+    j += in_short.count_ones()
+  }
+
+  @size = plan.size
+  if nonzero < @size { @drop_zeros() }
+}
+
+inline fn Draft.drop_zeros(edit self) { @retain(row => mask_of(k => row[k] != 0.0)) }
+
+// Keeps the lanes that `choose` picks from each row of coefficients. It mustn't pick a blank.
+inline fn Draft.retain(edit self, choose: fn([F64; lanes]) -> u8) {
+  var kept = 0
+  for row in 0..=@size >> 3 {
+    symbols = row_of(0, k => @symbols[row * lanes + k])
+    coefficients = row_of(0.0, k => @coefficients[row * lanes + k])
+    mask = choose(coefficients)
+    store(edit @symbols, kept, pack(symbols, mask))
+    store(edit @coefficients, kept, pack(coefficients, mask))
+    kept += mask.count_ones()
+  }
+
+  @size = kept
+  @store_blanks(@size)
 }
 
 // Returns the draft's terms, and a last one on the fresh symbol that carries the error. If that's
 // more than the limit, the fresh term takes in the smallest of the others too. The draft's radius
 // has to be finite, and the fresh symbol has to be later than any that's in use.
-pub fn Draft.finish(edit self, error: F64, fresh: Int, limit: TermLimit) -> Terms {
-  var terms = Terms {}, carried = error
+pub inline fn Draft.finish(edit self, error: F64, fresh: Int, limit: TermLimit) -> Terms {
+  var carried = error
   if @size + Int(error > 0.0) > limit {
     carried = add_magnitudes(error, @drop_smallest(@size + 1 - limit))
   }
 
-  terms.size = @size
-  terms.symbols[..@size].copy_from(@symbols[..@size])
-  terms.coefficients[..@size].copy_from(@coefficients[..@size])
-  if carried > 0.0 { terms.push_unless_zero(fresh, carried) }
-  terms.radius = total_magnitude(terms.coefficients[..terms.size])
+  if carried > 0.0 { @push(fresh, carried) }
+
+  var terms = Terms { size: @size }
+  for row in 0..(terms.size + 7) >> 3 {
+    store(edit terms.symbols, row * lanes, row_of(0, k => @symbols[row * lanes + k]))
+    store(edit terms.coefficients, row * lanes, row_of(0.0, k => @coefficients[row * lanes + k]))
+  }
+
+  terms.radius = total_magnitude(@coefficients[..@size])
   terms
+}
+
+// It writes a whole row, since loading a row soon after a store to one of its lanes would stall.
+inline fn Draft.push(edit self, symbol: Int, coefficient: F64) {
+  (at, lane) = (@size & ~7, u8(1) << (@size & 7))
+  symbols = row_of(0, k => if has_lane(lane, k) { symbol } else { @symbols[at + k] })
+  numbers = row_of(0.0, k => if has_lane(lane, k) { coefficient } else { @coefficients[at + k] })
+  store(edit @symbols, at, symbols)
+  store(edit @coefficients, at, numbers)
+  @size += 1
+  if lane == 0x80 { @store_blanks(@size) }
 }
 
 // Removes that many terms, and returns at least the sum of their magnitudes. Of terms that tie, the
@@ -154,6 +214,7 @@ fn Draft.drop_smallest(edit self, count: Size) -> F64 {
   }
 
   @size = kept
+  @store_blanks(@size)
   total_magnitude(magnitudes[..count])
 }
 

@@ -12,7 +12,10 @@ fn draw(edit rng: Rng, is_wild: Bool) -> Terms {
   for i in 0..min(rng.below(80), max_terms) {
     symbol += if i < gapless { 1 } else { rng.between(1, 3) }
     coefficient = if is_wild { samples.wild(edit rng) / 1e6 } else { samples.ordinary(edit rng) }
-    if coefficient != 0.0 { terms.push_unless_zero(symbol, coefficient) }
+    if coefficient == 0.0 { continue }
+    terms.symbols[terms.size] = symbol
+    terms.coefficients[terms.size] = coefficient
+    terms.size += 1
   }
 
   terms.radius = total_magnitude(terms.coefficients[..terms.size])

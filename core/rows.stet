@@ -1,0 +1,76 @@
+// Rows of eight numbers. Inside a `simd fn`, a row is one vector, and each of these helpers is a
+// few instructions. A mask is a set of a row's lanes, with bit k for lane k.
+
+pub const lanes = 8
+
+pub type Lane = Int where 0 <= it < lanes
+
+pub inline fn has_lane(mask: u8, k: Lane) -> Bool { ((mask >> k) & 1) != 0 }
+
+pub inline fn mask_of(is_set: fn(Lane) -> Bool) -> u8 {
+  var mask: u8 = 0
+  for k in 0..lanes {
+    mask |= if is_set(k) { u8(1) << k } else { 0 }
+  }
+
+  mask
+}
+
+pub inline fn row_of<T: Plain + Copy>(zero: T, item: fn(Lane) -> T) -> [T; lanes] {
+  var row = [zero; lanes]
+  for k in 0..lanes { row[k] = item(k) }
+  row
+}
+
+pub inline fn store<T: Plain + Copy>(edit items: [T], at: Size, row: [T; lanes]) {
+  require at + lanes <= items.size
+
+  for k in 0..lanes { items[at + k] = row[k] }
+}
+
+// Deals items out to the lanes of the mask, in order, starting with `items[from]`. There have to be
+// enough of them left. The other lanes are taken from `others`.
+pub inline fn spread<T: Plain + Copy>(
+  items: [T; 64],
+  from: Size,
+  mask: u8,
+  others: [T; lanes],
+) -> [T; lanes] {
+  start = min(from, 64 - lanes)
+  window = row_of(others[0], k => items[start + k])
+  dealt = row_of(others[0], k => window[(Int(lanes_before[mask][k]) + (from - start)) & 7])
+  row_of(others[0], k => if has_lane(mask, k) { dealt[k] } else { others[k] })
+}
+
+// Moves the lanes of the mask to the front, in order. What follows them is of no use.
+pub inline fn pack<T: Plain + Copy>(row: [T; lanes], mask: u8) -> [T; lanes] {
+  var packed = copy row
+  for k in 0..lanes { packed[k] = row[Int(nth_lane[mask][k]) & 7] }
+  packed
+}
+
+// For each mask and lane, how many of the mask's lanes come before that one.
+pub const lanes_before = count_lanes_before()
+
+fn count_lanes_before() -> [[u8; lanes]; 256] {
+  var table = [[u8(0); lanes]; 256]
+  for mask in 0..256 {
+    for k in 0..lanes { table[mask][k] = u8((mask & ((1 << k) - 1)).count_ones()) }
+  }
+
+  table
+}
+
+// For each mask, its lanes in order.
+const nth_lane = list_lanes()
+
+fn list_lanes() -> [[u8; lanes]; 256] {
+  var table = [[u8(0); lanes]; 256]
+  for mask in 0..256 {
+    for k in 0..lanes {
+      if has_lane(u8(mask), k) { table[mask][lanes_before[mask][k]] = u8(k) }
+    }
+  }
+
+  table
+}
