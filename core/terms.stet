@@ -5,6 +5,7 @@ import math
 import sorted
 import ./merging { blank_symbol }
 import ./rounding { add_magnitudes, mul_magnitudes, next_magnitude, roundoff, underflow_margin }
+import ./sums { adds_last_in_turn, sum_of_magnitudes, upper_bound }
 import ./rows { has_lane, lanes, mask_of, pack, row_of, spread, store }
 
 pub const max_terms = 64
@@ -65,6 +66,8 @@ pub type Draft {
   symbols: [Int; draft_capacity] = [blank_symbol; draft_capacity],
   coefficients: [F64; draft_capacity] = [0.0; draft_capacity],
   size: DraftSize = 0,
+  // The sum of the coefficients' magnitudes when they were combined, rounded to nearest.
+  magnitude: F64 = 0.0,
   // At least the sum of the coefficients' magnitudes. It isn't finite if any of them overflowed.
   pub readonly radius: F64 = 0.0,
 }
@@ -88,7 +91,8 @@ pub inline fn Draft.combine(edit self, a: F64, x: Terms, b: F64, y: Terms) -> F6
     @merge(long_factor, long, short_factor, short)
   }
 
-  @radius = total_magnitude(@coefficients[..@size])
+  @magnitude = sum_of_magnitudes(@coefficients, @size)
+  @radius = upper_bound(@magnitude, @size)
 
   // Adding no error would change nothing, but would take as long as adding one.
   var error = scaling_error(a, x)
@@ -164,20 +168,31 @@ inline fn Draft.retain(edit self, choose: fn([F64; lanes]) -> u8) {
 // more than the limit, the fresh term takes in the smallest of the others too. The draft's radius
 // has to be finite, and the fresh symbol has to be later than any that's in use.
 pub inline fn Draft.finish(edit self, error: F64, fresh: Int, limit: TermLimit) -> Terms {
-  var carried = error
-  if @size + Int(error > 0.0) > limit {
-    carried = add_magnitudes(error, @drop_smallest(@size + 1 - limit))
+  is_too_long = @size + Int(error > 0.0) > limit
+  carried = if is_too_long {
+    add_magnitudes(error, @drop_smallest(@size + 1 - limit))
+  } else {
+    error
   }
 
-  if carried > 0.0 { @push(fresh, carried) }
+  if carried > 0.0 {
+    @push(fresh, carried)
+    is_sum_current = not is_too_long and adds_last_in_turn(@size)
+    sum = if is_sum_current {
+      @magnitude + carried
+    } else {
+      sum_of_magnitudes(@coefficients, @size)
+    }
 
-  var terms = Terms { size: @size }
+    @radius = upper_bound(sum, @size)
+  }
+
+  var terms = Terms { size: @size, radius: @radius }
   for row in 0..(terms.size + 7) >> 3 {
     store(edit terms.symbols, row * lanes, row_of(0, k => @symbols[row * lanes + k]))
     store(edit terms.coefficients, row * lanes, row_of(0.0, k => @coefficients[row * lanes + k]))
   }
 
-  terms.radius = total_magnitude(@coefficients[..@size])
   terms
 }
 
@@ -215,7 +230,7 @@ fn Draft.drop_smallest(edit self, count: Size) -> F64 {
 
   @size = kept
   @store_blanks(@size)
-  total_magnitude(magnitudes[..count])
+  upper_bound(math.sum(magnitudes[..count]), count)
 }
 
 // Leaves the `count` smallest numbers at the front, with the largest of those last.
@@ -253,13 +268,4 @@ inline fn scaling_error(factor: F64, terms: Terms) -> F64 {
   if scaled > underflow_margin { return next_magnitude(roundoff(scaled)) }
   hint.cold_path()
   add_magnitudes(roundoff(scaled), F64.smallest_normal())
-}
-
-// Returns at least the exact sum of the magnitudes.
-fn total_magnitude(numbers: [F64]) -> F64 {
-  sum = math.sum_of(numbers, number => number.abs())
-
-  // In whatever order they're done, each addition may have lost a unit roundoff. Allowing two
-  // covers how those compound.
-  mul_magnitudes(sum, 1.0 + F64(numbers.size - 1) * F64.epsilon())
 }

@@ -18,7 +18,7 @@ fn draw(edit rng: Rng, is_wild: Bool) -> Terms {
     terms.size += 1
   }
 
-  terms.radius = total_magnitude(terms.coefficients[..terms.size])
+  terms.radius = upper_bound(math.sum_of(terms.coefficients, number => number.abs()), terms.size)
   terms
 }
 
