@@ -1,10 +1,9 @@
 // The sparse sum of noise symbols in a value, and the two things that an operation does with such
 // sums: combine a pair of them, and condense the result until it fits.
 import hint
-import math
-import sorted
 import ./merging { blank_symbol }
 import ./rounding { add_magnitudes, mul_magnitudes, next_magnitude, roundoff, underflow_margin }
+import ./smallest
 import ./sums { adds_last_in_turn, sum_of_magnitudes, upper_bound }
 import ./rows { has_lane, lanes, mask_of, pack, row_of, spread, store }
 
@@ -65,6 +64,7 @@ type DraftSize = Int where 0 <= it <= max_draft_size
 pub type Draft {
   symbols: [Int; draft_capacity] = [blank_symbol; draft_capacity],
   coefficients: [F64; draft_capacity] = [0.0; draft_capacity],
+  scratch: [u64; draft_capacity] = [0; draft_capacity],
   size: DraftSize = 0,
   // The sum of the coefficients' magnitudes when they were combined, rounded to nearest.
   magnitude: F64 = 0.0,
@@ -146,15 +146,17 @@ inline fn Draft.merge(edit self, a: F64, long: Terms, b: F64, short: Terms) {
   if nonzero < @size { @drop_zeros() }
 }
 
-inline fn Draft.drop_zeros(edit self) { @retain(row => mask_of(k => row[k] != 0.0)) }
+inline fn Draft.drop_zeros(edit self) {
+  @retain((_, coefficients) => mask_of(k => coefficients[k] != 0.0))
+}
 
-// Keeps the lanes that `choose` picks from each row of coefficients. It mustn't pick a blank.
-inline fn Draft.retain(edit self, choose: fn([F64; lanes]) -> u8) {
+// Keeps the lanes that `choose` picks from each row of terms. It mustn't pick a blank.
+inline fn Draft.retain(edit self, choose: fn([Int; lanes], [F64; lanes]) -> u8) {
   var kept = 0
   for row in 0..=@size >> 3 {
     symbols = row_of(0, k => @symbols[row * lanes + k])
     coefficients = row_of(0.0, k => @coefficients[row * lanes + k])
-    mask = choose(coefficients)
+    mask = choose(symbols, coefficients)
     store(edit @symbols, kept, pack(symbols, mask))
     store(edit @coefficients, kept, pack(coefficients, mask))
     kept += mask.count_ones()
@@ -209,49 +211,33 @@ inline fn Draft.push(edit self, symbol: Int, coefficient: F64) {
 
 // Removes that many terms, and returns at least the sum of their magnitudes. Of terms that tie, the
 // oldest go first.
-fn Draft.drop_smallest(edit self, count: Size) -> F64 {
+simd fn Draft.drop_smallest(edit self, count: Size) -> F64 {
   require 1 <= count <= @size
 
-  var magnitudes = [0.0; draft_capacity]
-  for i in 0..@size { magnitudes[i] = @coefficients[i].abs() }
-  move_smallest_to_front(edit magnitudes[..@size], count)
-  cutoff = magnitudes[count - 1]
+  found = smallest.find(@coefficients, @size, count, edit @scratch)
+  cutoff = found.largest
+  var ties_to_keep = @size - count
+  for at in 0..@size by lanes {
+    ties_to_keep -= mask_of(k => @coefficients[at + k].abs() > cutoff).count_ones()
+  }
 
-  var ties_to_drop = magnitudes[..count].count(magnitude => magnitude == cutoff), kept = 0
-  for i in 0..@size {
-    magnitude = @coefficients[i].abs()
-    @symbols[kept] = @symbols[i]
-    @coefficients[kept] = @coefficients[i]
-    kept += Int(magnitude > cutoff)
-    if magnitude == cutoff {
-      if ties_to_drop > 0 { ties_to_drop -= 1 } else { kept += 1 }
+  var first_tie_kept = blank_symbol, at = @size
+  while ties_to_keep > 0 {
+    at -= 1
+    if @coefficients[at].abs() == cutoff {
+      first_tie_kept = @symbols[at]
+      ties_to_keep -= 1
     }
   }
 
-  @size = kept
-  @store_blanks(@size)
-  upper_bound(math.sum(magnitudes[..count]), count)
-}
+  @retain((symbols, coefficients) => {
+    mask_of(k => {
+      magnitude = coefficients[k].abs()
+      (magnitude > cutoff) | ((magnitude == cutoff) & (symbols[k] >= first_tie_kept))
+    })
+  })
 
-// Leaves the `count` smallest numbers at the front, with the largest of those last.
-fn move_smallest_to_front(edit numbers: [F64], count: Size) {
-  require 1 <= count <= numbers.size
-
-  if count > 4 {
-    return sorted.select_nth(edit numbers, count - 1, (a, b) => a < b)
-  }
-
-  // A full value usually has only a few terms too many, and then one pass that keeps the smallest
-  // in order is quicker.
-  for i in 1..numbers.size {
-    var at = min(i, count)
-    if numbers[i] >= numbers[at - 1] { continue }
-    numbers.swap(i, at)
-    while at > 0 and numbers[at] < numbers[at - 1] {
-      numbers.swap(at, at - 1)
-      at -= 1
-    }
-  }
+  upper_bound(found.sum, count)
 }
 
 inline fn is_rounded(factor: F64, terms: Terms) -> Bool {

@@ -1,3 +1,4 @@
+import math
 import random { Rng }
 import ../tests/exact { Exact }
 import ../tests/samples
@@ -105,15 +106,5 @@ test "a draft that overflows has no finite radius" {
   for b in [10.0, -10.0] {
     _ = draft.combine(10.0, huge, b, huge)
     expect not draft.radius.is_finite()
-  }
-}
-
-test "the smallest numbers are found, however few are wanted" (small_numbers: List<u8>) {
-  for count in 1..=small_numbers.size {
-    var numbers = small_numbers.map(n => F64(n))
-    smallest = numbers.sorted_by(n => n)
-    move_smallest_to_front(edit numbers, count)
-    expect numbers[..count].sorted_by(n => n) == smallest[..count]
-    expect numbers[count - 1] == smallest[count - 1]
   }
 }
