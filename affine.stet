@@ -10,7 +10,7 @@ pub module
 import math { pi }
 import ./core/bounds
 import ./core/curves { Line }
-import ./core/interval { Interval, around, point }
+import ./core/interval { Interval, around, point, product }
 import ./core/rounding { add_magnitudes }
 import ./core/terms { Draft, Terms, no_terms }
 import ./core/waves { Wave }
@@ -73,7 +73,7 @@ pub fn Affine.swing_from(self, dimension: Affine) -> F64 fails Refusal {
 }
 
 // How far the exact answer can be from the center, on each side.
-inline fn Affine.deviation(self) -> Interval { @range.sub(point(@center)) }
+inline fn Affine.deviation(self) -> Interval { @range.measured_from(@center) }
 
 // Hands out noise symbols, and does the arithmetic that needs them. It can't be copied, since two
 // copies would give one symbol to unrelated errors.
@@ -158,7 +158,7 @@ pub simd fn Workspace.mul(edit self, x: Affine, y: Affine) -> Affine fails Refus
   @check_owns(y)
 
   // (x0 + dx)(y0 + dy) is y0 dx + x0 dy + (x0 y0 + dx dy).
-  offset = point(x.center).scale(y.center).add(x.deviation().mul(y.deviation()))
+  offset = product(x.center, y.center).add(x.deviation().mul(y.deviation()))
   @combine(y.center, x.noise, x.center, y.noise, offset, x.range.mul(y.range))
 }
 
@@ -189,7 +189,7 @@ pub simd fn Workspace.div(edit self, x: Affine, y: Affine) -> Affine fails Refus
 
   // x / y is x0 / y + dx / y. The first part follows the reciprocal's line, apart from the rounding
   // of b, and the second is a dx, apart from how far 1 / y is from a.
-  rounding = point(x.center).scale(inverse.slope).sub(point(b)).mul(y.deviation())
+  rounding = product(x.center, inverse.slope).sub(point(b)).mul(y.deviation())
   cross = x.deviation().mul(inverse.values.sub(point(a)))
   offset = inverse.offset.scale(x.center).add(rounding.add(cross))
   @combine(a, x.noise, b, y.noise, offset, enclosure)
@@ -283,14 +283,18 @@ simd fn Workspace.combine(
   offset: Interval,
   enclosure: Interval,
 ) -> Affine fails Refusal {
-  if not offset.is_finite() { return @spanning(enclosure) }
+  (center, reach) = offset.center_and_reach() else return @spanning(enclosure)
+  error = add_magnitudes(reach, @draft.combine(a, x, b, y))
 
-  center = offset.middle()
-  error = add_magnitudes(offset.reach_from(center), @draft.combine(a, x, b, y))
-  radius = add_magnitudes(@draft.radius, error)
-  if radius.is_nan() or radius > max_radius { return @spanning(enclosure) }
+  // The enclosure is often plainly the tighter range, and then the terms' needn't be worked out.
+  rough_radius = @draft.radius + error
+  var range = enclosure
+  if not (rough_radius < max_radius and enclosure.is_inside(center, rough_radius)) {
+    radius = add_magnitudes(@draft.radius, error)
+    if radius.is_nan() or radius > max_radius { return @spanning(enclosure) }
+    range = enclosure.intersect(around(center, radius))
+  }
 
-  range = enclosure.intersect(around(center, radius))
   if not range.is_finite() { fail :overflow }
 
   // If the error alone covers the whole range, the terms would only widen what follows.

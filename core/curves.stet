@@ -2,7 +2,7 @@
 //
 // A slope only decides how tight a line is. It's chosen with ordinary floats, and the offset is
 // then worked out in interval arithmetic for whatever slope that gave.
-import ./interval { Interval, point }
+import ./interval { Interval, point, product }
 import ./rounding { add_down, add_up, div_up, mul_down, mul_up, sqrt_down }
 
 // For every t in the range that it was made for, f(t) is in `values`, and equals
@@ -11,7 +11,7 @@ pub data Line { slope: F64, offset: Interval, values: Interval }
 
 // t² is c² + 2c(t - c) + (t - c)².
 pub inline fn square(range: Interval, center: F64) -> Line {
-  offset = point(center).square().add(range.sub(point(center)).square())
+  offset = product(center, center).add(range.measured_from(center).square())
   Line { slope: 2.0 * center, offset, values: range.square() }
 }
 

@@ -2,7 +2,11 @@
 // worked out with these, so its rounding errors are accounted for by construction.
 //
 // It's all inline, so that an interval stays in one vector register inside a `simd fn`.
-import ./rounding { add_up, div_up, mul_up, sqrt_down, sqrt_up }
+import hint
+import ./rounding {
+  add_up, div_up, greater, lesser, mul_down, mul_magnitudes, mul_up, mul_up_unless_tiny, sqrt_down,
+  sqrt_up, underflow_margin,
+}
 
 // The real numbers from low to high. An end that has overflowed is infinite.
 pub type Interval {
@@ -37,6 +41,11 @@ pub inline fn Interval.contains(self, x: F64) -> Bool { @low() <= x <= @high() }
 // Rounds to nearest.
 pub inline fn Interval.width(self) -> F64 { @ends[1] + @ends[0] }
 
+// Whether both ends are strictly inside center ± radius, even when that's rounded to nearest.
+pub inline fn Interval.is_inside(self, center: F64, radius: F64) -> Bool {
+  @ends[0] < radius - center and @ends[1] < radius + center
+}
+
 // Returns a float near the middle. Halving first keeps the sum from overflowing.
 pub inline fn Interval.middle(self) -> F64 {
   halfway = 0.5 * @low() + 0.5 * @high()
@@ -45,8 +54,27 @@ pub inline fn Interval.middle(self) -> F64 {
 
 // Returns a distance from the center that reaches both ends.
 pub inline fn Interval.reach_from(self, center: F64) -> F64 {
-  reach = @sub(point(center))
-  reach.hull(reach.neg()).ends[0]
+  ends = @sub(point(center)).ends
+  max(ends[0], ends[1])
+}
+
+// Returns `middle` and the reach from it, or none if the interval isn't finite.
+pub inline fn Interval.center_and_reach(self) -> (F64, F64)? {
+  // An interval that's narrow for its distance from zero needs no care over rounding.
+  center = 0.5 * (@ends[1] - @ends[0])
+  reach = greater(@ends[0] + center, @ends[1] - center)
+  if reach + underflow_margin < 0.5 * center.abs() { return (center, reach) }
+
+  hint.cold_path()
+  if @is_finite() { (@middle(), @reach_from(@middle())) } else { none }
+}
+
+// Subtracts a center. That's exact for ends within a factor of two of it, by Sterbenz's lemma.
+pub inline fn Interval.measured_from(self, center: F64) -> Interval {
+  near = endwise(@ends, point(-center).ends, (end, shift) => end + shift)
+  sizes = endwise(near.ends, near.ends, (end, _) => end.abs()).ends
+  if greater(sizes[0], sizes[1]) < 0.5 * center.abs() { return near }
+  @sub(point(center))
 }
 
 pub inline fn Interval.hull(self, other: Interval) -> Interval { endwise(@ends, other.ends, max) }
@@ -62,30 +90,53 @@ pub inline fn Interval.add(self, other: Interval) -> Interval { endwise(@ends, o
 
 pub inline fn Interval.sub(self, other: Interval) -> Interval { @add(other.neg()) }
 
+// Covers a * b.
+pub inline fn product(a: F64, b: F64) -> Interval {
+  if (a * b).abs() > underflow_margin { return endwise(point(a).ends, [b; 2], mul_up_unless_tiny) }
+  hint.cold_path()
+  endwise(point(a).ends, [b; 2], mul_up)
+}
+
 pub inline fn Interval.scale(self, factor: F64) -> Interval {
-  Interval { ends: scale_ends(@ends, @neg().ends, [factor; 2]) }
+  endwise(if factor < 0.0 { @neg().ends } else { @ends }, [factor.abs(); 2], mul_up)
 }
 
+// Scales by each end of the other, in four lanes, and takes the hull.
 pub inline fn Interval.mul(self, other: Interval) -> Interval {
-  (p, q, low, high) = (@ends[0], @ends[1], other.low(), other.high())
-  ends = scale_ends([p, q, p, q], [q, p, q, p], [low, low, high, high])
-  endwise([ends[0], ends[1]], [ends[2], ends[3]], max)
-}
-
-// A negative factor makes an interval's ends change places, so it takes the mirrored one.
-inline fn scale_ends<n>(ends: [F64; n], mirrored: [F64; n], factors: [F64; n]) -> [F64; n] {
-  var scaled = [0.0; n]
-  for k in 0..n {
-    scaled[k] = mul_up(if factors[k] < 0.0 { mirrored[k] } else { ends[k] }, factors[k].abs())
+  ends = [@ends[0], @ends[1], @ends[0], @ends[1]]
+  mirrored = [@ends[1], @ends[0], @ends[1], @ends[0]]
+  factors = [other.low(), other.low(), other.high(), other.high()]
+  var a = [0.0; 4], b = [0.0; 4], scaled = [0.0; 4], tiny: u8 = 0
+  for k in 0..4 {
+    a[k] = if factors[k] < 0.0 { mirrored[k] } else { ends[k] }
   }
 
-  scaled
+  for k in 0..4 { b[k] = factors[k].abs() }
+  for k in 0..4 {
+    tiny |= if (a[k] * b[k]).abs() > underflow_margin { 0 } else { u8(1) << k }
+  }
+
+  if tiny == 0 {
+    for k in 0..4 { scaled[k] = mul_up_unless_tiny(a[k], b[k]) }
+    return endwise([scaled[0], scaled[1]], [scaled[2], scaled[3]], greater)
+  }
+
+  hint.cold_path()
+  for k in 0..4 { scaled[k] = mul_up(a[k], b[k]) }
+  endwise([scaled[0], scaled[1]], [scaled[2], scaled[3]], max)
 }
 
 pub inline fn Interval.square(self) -> Interval {
-  nearest = max(0.0, max(@low(), -@high()))
-  farthest = max(-@low(), @high())
-  endwise([-nearest, farthest], [nearest, farthest], mul_up)
+  nearest = greater(-lesser(@ends[0], @ends[1]), 0.0)
+  farthest = greater(@ends[0], @ends[1])
+  if nearest * nearest > underflow_margin {
+    return endwise([-nearest, farthest], [nearest, farthest], mul_up_unless_tiny)
+  }
+
+  Interval(
+    if nearest > 0.0 { mul_down(nearest, nearest) } else { -0.0 },
+    mul_magnitudes(farthest, farthest),
+  )
 }
 
 // Both have to be finite, and the divisor mustn't contain zero.

@@ -1,5 +1,6 @@
 import random
 import ../tests/exact { Exact }
+import ../tests/plain/interval as plain
 import ../tests/samples
 
 fn Interval.holds(self, x: Exact) -> Bool { x.is_within(@low(), @high()) }
@@ -30,4 +31,36 @@ test "an answer that floats can hold isn't widened" {
   expect span(-3.0, 2.0).square() == span(0.0, 9.0) and span(-3.0, -2.0).square() == span(4.0, 9.0)
   expect span(3.0, 6.0).div(span(-3.0, -1.0)) == span(-6.0, -1.0)
   expect span(0.0, 4.0).sqrt() == span(0.0, 2.0)
+}
+
+// A zero's sign counts, since it can become a center's.
+fn Interval.matches(self, wanted: plain.Interval) -> Bool {
+  @low().bits() == wanted.low.bits() and @high().bits() == wanted.high.bits()
+}
+
+// It's wild, or else narrow, so that its ends may be just within a factor of two of its center.
+fn draw(edit rng: random.Rng) -> Interval {
+  if rng.chance(0.5) { return samples.wild_interval(edit rng) }
+  a = samples.wild(edit rng)
+  b = a * [1.0, 0.5, 1.0 / 3.0, 0.3, rng.float()][rng.below(5)]
+  Interval(min(a, b), max(a, b))
+}
+
+test "the shortcuts give the plain version's ends, to the last bit" (seed: Int) {
+  var rng = random.new(seed)
+  for _ in 0..100 {
+    (a, b) = (draw(edit rng), draw(edit rng))
+    p = plain.Interval { low: a.low(), high: a.high() }
+    q = plain.Interval { low: b.low(), high: b.high() }
+    expect a.mul(b).matches(p.mul(q)) and a.square().matches(p.square())
+    expect a.mul(b).square().mul(a).matches(p.mul(q).square().mul(p))
+    expect product(a.low(), b.high()).matches(plain.point(p.low).scale(q.high))
+    for center in [a.middle(), a.low(), b.high()] {
+      expect a.measured_from(center).matches(p.sub(plain.point(center)))
+    }
+
+    (center, reach) = a.center_and_reach() else panic("it's finite")
+    expect center.bits() == p.middle().bits() and reach == p.reach_from(center)
+    expect (a.mul(b).center_and_reach() is none) == not p.mul(q).is_finite()
+  }
 }

@@ -12,14 +12,10 @@
 import hint
 
 pub inline fn add_up(a: F64, b: F64) -> F64 {
-  sum = a + b
-
-  // A sum that needs a step is never subnormal, but it may have overflowed downward.
-  next = sum.abs().mul_add(half_step, sum)
-  stepped = if next > -F64.max_value() { next } else { -F64.max_value() }
+  (sum, next) = (a + b, next_up(a + b))
 
   // Taking away the larger operand is exact, and taking away the other can't raise a false alarm.
-  if (sum - a < b) | (sum - b < a) { stepped } else { sum }
+  if (sum - a < b) | (sum - b < a) { next } else { sum }
 }
 
 pub inline fn add_down(a: F64, b: F64) -> F64 { -add_up(-a, -b) }
@@ -28,6 +24,12 @@ pub inline fn mul_up(a: F64, b: F64) -> F64 {
   product = a * b
   rounded = step_up_if(product, is_negative((-a).mul_add(b, product)))
   if (a == 0.0) | (b == 0.0) { 0.0 } else { rounded }
+}
+
+// Gives mul_up's answer sooner, if the product is further from zero than `underflow_margin`.
+pub inline fn mul_up_unless_tiny(a: F64, b: F64) -> F64 {
+  (product, next) = (a * b, next_up(a * b))
+  if (-a).mul_add(b, product) < 0.0 { next } else { product }
 }
 
 pub inline fn mul_down(a: F64, b: F64) -> F64 { -mul_up(-a, b) }
@@ -57,7 +59,7 @@ pub inline fn sqrt_down(x: F64) -> F64 {
 // for these. They give the answers of add_up and mul_up sooner, for operands that aren't negative.
 
 pub inline fn add_magnitudes(a: F64, b: F64) -> F64 {
-  (sum, larger, smaller) = (a + b, if a > b { a } else { b }, if a < b { a } else { b })
+  (sum, larger, smaller) = (a + b, greater(a, b), lesser(a, b))
   next = next_magnitude(sum)
   if sum - larger < smaller { next } else { sum }
 }
@@ -89,7 +91,10 @@ const unit_roundoff = F64.epsilon() / 2.0
 // rest.
 const half_step = unit_roundoff * (1.0 + F64.epsilon())
 
-// Returns the next float above x, which mustn't be negative, zero or subnormal.
+// Returns the next float above x, which mustn't be zero or subnormal, but may have overflowed.
+inline fn next_up(x: F64) -> F64 { greater(x.abs().mul_add(half_step, x), -F64.max_value()) }
+
+// The same, for an x that isn't negative.
 pub inline fn next_magnitude(x: F64) -> F64 { x.mul_add(half_step, x) }
 
 // x is never -0.0 when it's too low, since it has the sign of the exact answer.
@@ -101,3 +106,13 @@ inline fn step_up_if(x: F64, is_too_low: Bool) -> F64 {
 // A residual that's too small for a float still keeps its sign, so -0.0 counts as negative here.
 // One that's exactly zero comes out as 0.0.
 inline fn is_negative(x: F64) -> Bool { Int.wrap(x.bits()) < 0 }
+
+// Each of these is one instruction, where `max` and `min` take several. They return b on a tie, or
+// if either is NaN.
+pub inline fn greater(a: F64, b: F64) -> F64 {
+  if a > b { a } else { b }
+}
+
+pub inline fn lesser(a: F64, b: F64) -> F64 {
+  if a < b { a } else { b }
+}

@@ -1,6 +1,7 @@
 // Finds the smallest magnitudes among a draft's coefficients.
 import math
 import sorted
+import ./rounding { greater, lesser }
 import ./rows { has_lane, lanes, mask_of, row_of, store }
 
 // `sum` is rounded to nearest at each step, and `largest` is the last to be among the smallest.
@@ -43,7 +44,7 @@ inline fn find_few<depth>(numbers: [F64], size: Size, count: Size) -> Smallest {
     for level in 0..depth {
       held = copy least[level]
       least[level] = row_of(0.0, k => lesser(held[k], row[k]))
-      row = row_of(0.0, k => if held[k] > row[k] { held[k] } else { row[k] })
+      row = row_of(0.0, k => greater(held[k], row[k]))
     }
   }
 
@@ -67,9 +68,4 @@ inline fn least_of(row: [F64; lanes]) -> F64 {
   for k in 0..4 { fours[k] = lesser(row[k], row[k + 4]) }
   for k in 0..2 { twos[k] = lesser(fours[k], fours[k + 2]) }
   lesser(twos[0], twos[1])
-}
-
-// This is one instruction, where `min` takes several to allow for NaN and -0.0.
-inline fn lesser(a: F64, b: F64) -> F64 {
-  if a < b { a } else { b }
 }

@@ -13,7 +13,7 @@ pub inline fn Wave.line(self, range: Interval, center: F64) -> Line {
   values = @values(range)
   passed = if range.contains(center) { values } else { @values(range.hull(point(center))) }
   slope = @slope(center)
-  deviation = range.sub(point(center))
+  deviation = range.measured_from(center)
   tilt = covering(slope).sub(point(slope)).mul(deviation)
   bend = passed.scale(-0.5).mul(deviation.square())
   Line { slope, offset: covering(@height(center)).add(tilt.add(bend)), values }
