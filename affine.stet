@@ -13,7 +13,7 @@ import ./core/curves { Line }
 import ./core/interval { Interval, around, point, product }
 import ./core/rounding { add_magnitudes }
 import ./core/terms { Draft, Terms, no_terms }
-import ./core/waves { Wave }
+import ./core/waves { Samples, Wave }
 
 pub type Bounds = bounds.Bounds
 pub type Places = bounds.Places
@@ -77,7 +77,7 @@ inline fn Affine.deviation(self) -> Interval { @range.measured_from(@center) }
 
 // Hands out noise symbols, and does the arithmetic that needs them. It can't be copied, since two
 // copies would give one symbol to unrelated errors.
-pub unique type Workspace { id: Int, next_symbol: Int, draft: Draft }
+pub unique type Workspace { id: Int, next_symbol: Int, draft: Draft, samples: Samples }
   claim every method { @id == old @id and @next_symbol >= old @next_symbol }
 
 // Every workspace numbers its symbols from 0, so it takes a random id by which to refuse the values
@@ -86,7 +86,9 @@ pub fn Workspace.new() -> Workspace uses Random { Workspace.with_id(Random.below
 
 // For code that can't use Random. If the values of two workspaces with the same id meet, unrelated
 // errors will cancel, and the bounds will be wrong.
-pub fn Workspace.with_id(id: Int) -> Workspace { Workspace { id, next_symbol: 0, draft: Draft() } }
+pub fn Workspace.with_id(id: Int) -> Workspace {
+  Workspace { id, next_symbol: 0, draft: Draft(), samples: Samples() }
+}
 
 // Returns exactly this float. For a number that no float holds, use `near`.
 pub fn Workspace.constant(self, x: F64) -> Affine fails Refusal {
@@ -210,14 +212,14 @@ pub simd fn Workspace.sin(edit self, radians: Affine) -> Affine fails Refusal {
   claim never allocates
 
   @check_owns(radians)
-  @follow(radians, Wave.sine.line(radians.range, radians.center))
+  @follow(radians, Wave.sine.line(radians.range, radians.center, edit @samples))
 }
 
 pub simd fn Workspace.cos(edit self, radians: Affine) -> Affine fails Refusal {
   claim never allocates
 
   @check_owns(radians)
-  @follow(radians, Wave.cosine.line(radians.range, radians.center))
+  @follow(radians, Wave.cosine.line(radians.range, radians.center, edit @samples))
 }
 
 // Converts an angle, and allows for the error in the float that stands for pi / 180.

@@ -98,7 +98,12 @@ pub inline fn product(a: F64, b: F64) -> Interval {
 }
 
 pub inline fn Interval.scale(self, factor: F64) -> Interval {
-  endwise(if factor < 0.0 { @neg().ends } else { @ends }, [factor.abs(); 2], mul_up)
+  (ends, size) = (if factor < 0.0 { @neg().ends } else { @ends }, factor.abs())
+  if lesser(@ends[0].abs(), @ends[1].abs()) * size > underflow_margin {
+    return endwise(ends, [size; 2], mul_up_unless_tiny)
+  }
+
+  endwise(ends, [size; 2], mul_up)
 }
 
 // Scales by each end of the other, in four lanes, and takes the hull.

@@ -55,6 +55,7 @@ test "the shortcuts give the plain version's ends, to the last bit" (seed: Int) 
     expect a.mul(b).matches(p.mul(q)) and a.square().matches(p.square())
     expect a.mul(b).square().mul(a).matches(p.mul(q).square().mul(p))
     expect product(a.low(), b.high()).matches(plain.point(p.low).scale(q.high))
+    expect a.scale(b.low()).matches(p.scale(q.low))
     for center in [a.middle(), a.low(), b.high()] {
       expect a.measured_from(center).matches(p.sub(plain.point(center)))
     }

@@ -5,13 +5,13 @@ import ../tests/lines
 import ../tests/samples
 
 test "the lines for sine and cosine hold over their ranges" (seed: Int) {
-  var rng = random.new(seed)
+  var rng = random.new(seed), latest = Samples()
   for _ in 0..20 {
     (range, center) = lines.draw(edit rng)
     t = samples.inside(edit rng, range)
     (sine, cosine) = t.sin_cos()
-    expect lines.holds(Wave.sine.line(range, center), center, t, sine)
-    expect lines.holds(Wave.cosine.line(range, center), center, t, cosine)
+    expect lines.holds(Wave.sine.line(range, center, edit latest), center, t, sine)
+    expect lines.holds(Wave.cosine.line(range, center, edit latest), center, t, cosine)
   }
 }
 
@@ -37,12 +37,37 @@ test "the library's sine and cosine are as close as the bounds assume, at the ha
   }
 }
 
+fn Wave.height_at(self, angle: F64) -> F64 {
+  if self is :sine { angle.sin_full_range() } else { angle.cos_full_range() }
+}
+
+test "samples match the library's full-range functions, to the last bit" (seed: Int) {
+  var rng = random.new(seed)
+  for _ in 0..200 {
+    quarter_turns = F64(rng.below(1 << rng.below(30))) * (pi / 2.0)
+    angle = (rng.float() - 0.5).ldexp(rng.between(-40, 30))
+    center = if rng.chance(0.5) { samples.wild(edit rng) } else { angle }
+    found = sample(min(angle, quarter_turns), max(angle, quarter_turns), center)
+    for k, x in found.angles[..3] {
+      expect found.sines[k].bits() == x.sin_full_range().bits()
+      expect found.cosines[k].bits() == x.cos_full_range().bits()
+    }
+  }
+}
+
+test "samples are taken again if any of their angles has changed" {
+  var latest = sample(0.0, 1.0, 0.5)
+  (low, high, center) = each((-0.0, 1.0, 0.5), (0.25, 1.0, 0.5), (0.0, 2.0, 0.5), (0.0, 1.0, 0.25))
+  latest.update(Interval(low, high), center)
+  expect latest.sines.map(x => x.bits()) == sample(low, high, center).sines.map(x => x.bits())
+}
+
 test "a wave's values include each peak and trough in the range, and little else" {
   wave = each(Wave.all)
   for tenths in -70..70 by 3 {
     for width in [0.1, 1.0, 2.9, 3.0, 3.2, 4.7, 5.9, 7.0] {
       start = F64(tenths) / 10.0
-      heights = List.filled_by(201, i => wave.height(start + width * (F64(i) / 200.0)))
+      heights = List.filled_by(201, i => wave.height_at(start + width * (F64(i) / 200.0)))
       found = wave.values(Interval(start, start + width))
       expect heights.all(height => found.contains(height))
       expect heights.any(height => height < found.low() + 1e-3)
