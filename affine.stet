@@ -12,7 +12,7 @@ import ./core/bounds
 import ./core/curves { Line }
 import ./core/interval { Interval, around, point, product }
 import ./core/rounding { add_magnitudes }
-import ./core/terms { Draft, Terms, no_terms }
+import ./core/terms { Draft, Slots, Tally, Terms, no_terms }
 import ./core/waves { Samples, Wave }
 
 pub type Bounds = bounds.Bounds
@@ -41,7 +41,8 @@ pub Refusal is Shown {
 // center and terms add up to its exact answer.
 pub type Affine {
   pub readonly center: F64,
-  noise: Terms,
+  slots: Slots,
+  tally: Tally,
   // This holds the exact answer too. It's often tighter than the terms are after a curved step: it
   // knows that a square isn't negative, for one.
   range: Interval,
@@ -62,15 +63,17 @@ pub fn Affine.bounds(self) -> Bounds {
 }
 
 // Returns the value's terms, oldest symbol first.
-pub fn Affine.terms(self) -> List<Term> { @noise.list() }
+pub fn Affine.terms(self) -> List<Term> { @noise().list() }
 
 // Returns how far a dimension's tolerance moves this value, to each side, which shows the
 // tolerances that are worth tightening. It's an estimate, and not a bound, since it leaves out
 // whatever was approximated or condensed.
 pub fn Affine.swing_from(self, dimension: Affine) -> F64 fails Refusal {
   if dimension.workspace != @workspace { fail :wrong_workspace }
-  @noise.magnitude_on(dimension.noise)
+  @noise().magnitude_on(dimension.noise())
 }
+
+inline fn Affine.noise(self) -> Terms { Terms { slots: @slots, tally: @tally } }
 
 // How far the exact answer can be from the center, on each side.
 inline fn Affine.deviation(self) -> Interval { @range.measured_from(@center) }
@@ -95,7 +98,13 @@ pub fn Workspace.constant(self, x: F64) -> Affine fails Refusal {
   claim never allocates
 
   if not x.is_finite() { fail :not_finite }
-  Affine { center: x, noise: no_terms, range: point(x), workspace: @id }
+  Affine {
+    center: x,
+    slots: terms.blank_slots,
+    tally: terms.empty_tally,
+    range: point(x),
+    workspace: @id,
+  }
 }
 
 // Returns a new dimension, nominal ± tolerance, whose error is independent of every other.
@@ -106,8 +115,7 @@ pub fn Workspace.dimension(edit self, nominal: F64, tolerance: F64) -> Affine fa
   if tolerance < 0.0 { fail :negative_tolerance }
   range = around(nominal, tolerance)
   if not range.is_finite() { fail :overflow }
-  noise = Terms.single(@fresh_symbol(), tolerance)
-  Affine { center: nominal, noise, range, workspace: @id }
+  @independent(nominal, tolerance, range)
 }
 
 // Returns a new dimension that's given by its limits, as a fit is.
@@ -133,7 +141,7 @@ pub simd fn Workspace.add(edit self, x: Affine, y: Affine) -> Affine fails Refus
   @check_owns(x)
   @check_owns(y)
   offset = point(x.center).add(point(y.center))
-  @combine(1.0, x.noise, 1.0, y.noise, offset, x.range.add(y.range))
+  @combine(1.0, x.noise(), 1.0, y.noise(), offset, x.range.add(y.range))
 }
 
 pub simd fn Workspace.sub(edit self, x: Affine, y: Affine) -> Affine fails Refusal {
@@ -142,7 +150,7 @@ pub simd fn Workspace.sub(edit self, x: Affine, y: Affine) -> Affine fails Refus
   @check_owns(x)
   @check_owns(y)
   offset = point(x.center).sub(point(y.center))
-  @combine(1.0, x.noise, -1.0, y.noise, offset, x.range.sub(y.range))
+  @combine(1.0, x.noise(), -1.0, y.noise(), offset, x.range.sub(y.range))
 }
 
 pub simd fn Workspace.neg(edit self, x: Affine) -> Affine fails Refusal {
@@ -161,7 +169,7 @@ pub simd fn Workspace.mul(edit self, x: Affine, y: Affine) -> Affine fails Refus
 
   // (x0 + dx)(y0 + dy) is y0 dx + x0 dy + (x0 y0 + dx dy).
   offset = product(x.center, y.center).add(x.deviation().mul(y.deviation()))
-  @combine(y.center, x.noise, x.center, y.noise, offset, x.range.mul(y.range))
+  @combine(y.center, x.noise(), x.center, y.noise(), offset, x.range.mul(y.range))
 }
 
 pub simd fn Workspace.square(edit self, x: Affine) -> Affine fails Refusal {
@@ -194,7 +202,7 @@ pub simd fn Workspace.div(edit self, x: Affine, y: Affine) -> Affine fails Refus
   rounding = product(x.center, inverse.slope).sub(point(b)).mul(y.deviation())
   cross = x.deviation().mul(inverse.values.sub(point(a)))
   offset = inverse.offset.scale(x.center).add(rounding.add(cross))
-  @combine(a, x.noise, b, y.noise, offset, enclosure)
+  @combine(a, x.noise(), b, y.noise(), offset, enclosure)
 }
 
 // Refuses a value whose bounds dip below zero. They may end at zero.
@@ -238,12 +246,13 @@ pub simd fn Workspace.condense(edit self, x: Affine, limit: TermLimit) -> Affine
   claim if succeeds { identical(result.bounds(), x.bounds()) }
 
   @check_owns(x)
-  if x.noise.size <= limit { return x }
+  if x.tally.size <= limit { return x }
 
   // Multiplying by 1 is exact, so there's no error to carry.
-  _ = @draft.combine(1.0, x.noise, 0.0, no_terms)
+  _ = @draft.combine(1.0, x.noise(), 0.0, no_terms())
   fresh = @fresh_symbol()
-  Affine { ..x, noise: @draft.finish(0.0, fresh, limit) }
+  @draft.finish(0.0, fresh, limit)
+  Affine { ..x, slots: @draft.slots(), tally: @draft.tally() }
 }
 
 fn Workspace.check_owns(self, x: Affine) fails Refusal {
@@ -262,12 +271,25 @@ fn Workspace.fresh_symbol(edit self) -> Int {
 fn Workspace.spanning(edit self, range: Interval) -> Affine fails Refusal {
   if not range.is_finite() { fail :overflow }
   center = range.middle()
-  noise = Terms.single(@fresh_symbol(), range.reach_from(center))
-  Affine { center, noise, range, workspace: @id }
+  @independent(center, range.reach_from(center), range)
+}
+
+// Returns a value whose one term is on a fresh symbol.
+inline fn Workspace.independent(edit self, center: F64, reach: F64, range: Interval) -> Affine {
+  proved require range.is_finite()
+
+  fresh = @fresh_symbol()
+  Affine {
+    center,
+    slots: Slots.single(fresh, reach),
+    tally: Tally.single(reach),
+    range,
+    workspace: @id,
+  }
 }
 
 inline fn Workspace.follow(edit self, x: Affine, line: Line) -> Affine fails Refusal {
-  @combine(line.slope, x.noise, 0.0, no_terms, line.offset, line.values)
+  @combine(line.slope, x.noise(), 0.0, no_terms(), line.offset, line.values)
 }
 
 // Terms are kept only while they're well short of overflowing, which leaves room to round their sum
@@ -303,5 +325,6 @@ simd fn Workspace.combine(
   if 2.0 * error >= range.width() { return @spanning(range) }
 
   fresh = @fresh_symbol()
-  Affine { center, noise: @draft.finish(error, fresh, max_terms), range, workspace: @id }
+  @draft.finish(error, fresh, max_terms)
+  Affine { center, slots: @draft.slots(), tally: @draft.tally(), range, workspace: @id }
 }

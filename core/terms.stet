@@ -17,38 +17,55 @@ pub data Term { symbol: Int, coefficient: F64 }
 
 // The terms are stored in place, so nothing is allocated. Their symbols are in rising order, and no
 // coefficient is zero. After them come blanks, so that they can be worked on in whole rows.
-pub type Terms {
+pub type Slots {
   symbols: [Int; max_terms] = [blank_symbol; max_terms],
   coefficients: [F64; max_terms] = [0.0; max_terms],
-  pub readonly size: TermCount = 0,
-  // At least the sum of the coefficients' magnitudes.
-  pub readonly radius: F64 = 0.0,
 }
+
+// How many slots are in use, and at least the sum of their coefficients' magnitudes. Slots fill
+// whole cache lines, so these are kept apart, where they can share a line with the rest of a value.
+pub type Tally { pub readonly size: TermCount = 0, radius: F64 = 0.0 }
 
 type TermCount = Int where 0 <= it <= max_terms
 
-pub const no_terms = Terms {}
+// Slots and the tally that goes with them.
+pub data Terms { slots: read Slots, tally: Tally }
 
-pub inline fn Terms.single(symbol: Int, coefficient: F64) -> Terms {
-  var terms = Terms { radius: coefficient.abs() }
+pub const blank_slots = Slots {}
+pub const empty_tally = Tally {}
+
+pub inline fn no_terms() -> Terms { Terms { slots: blank_slots, tally: empty_tally } }
+
+// These two make a single term, or none if its coefficient is zero.
+
+pub inline fn Slots.single(symbol: Int, coefficient: F64) -> Slots {
+  var slots = Slots {}
   if coefficient != 0.0 {
-    store(edit terms.symbols, 0, row_of(0, k => if k == 0 { symbol } else { blank_symbol }))
-    store(edit terms.coefficients, 0, row_of(0.0, k => if k == 0 { coefficient } else { 0.0 }))
-    terms.size = 1
+    slots.symbols[0] = symbol
+    slots.coefficients[0] = coefficient
   }
 
-  terms
+  slots
+}
+
+pub inline fn Tally.single(coefficient: F64) -> Tally {
+  Tally { size: Int(coefficient != 0.0), radius: coefficient.abs() }
 }
 
 pub fn Terms.list(self) -> List<Term> {
-  List.filled_by(@size, i => Term { symbol: @symbols[i], coefficient: @coefficients[i] })
+  List.filled_by(@tally.size, i => Term {
+    symbol: @slots.symbols[i],
+    coefficient: @slots.coefficients[i],
+  })
 }
 
 // Adds up the magnitudes of the terms whose symbols the other has too.
 pub fn Terms.magnitude_on(self, other: Terms) -> F64 {
   var sum = 0.0
-  for i in 0..@size {
-    if other.symbols[..other.size].has(@symbols[i]) { sum += @coefficients[i].abs() }
+  for i in 0..@tally.size {
+    if other.slots.symbols[..other.tally.size].has(@slots.symbols[i]) {
+      sum += @slots.coefficients[i].abs()
+    }
   }
 
   sum
@@ -77,16 +94,17 @@ pub fn Draft.new() -> Draft { Draft {} }
 // Sets the draft to a * x + b * y, and returns a bound on its total rounding error. The factors
 // have to be finite.
 pub inline fn Draft.combine(edit self, a: F64, x: Terms, b: F64, y: Terms) -> F64 {
-  is_x_longer = x.size >= y.size
+  is_x_longer = x.tally.size >= y.tally.size
   long = if is_x_longer { x } else { y }
   short = if is_x_longer { y } else { x }
   (long_factor, short_factor) = if is_x_longer { (a, b) } else { (b, a) }
-  if short.size == 0 {
+  if short.tally.size == 0 {
     @scale(long_factor, long)
-  } else if short.size == 1 and short.symbols[0] > long.symbols[long.size - 1] {
+  } else if short.tally.size == 1
+      and short.slots.symbols[0] > long.slots.symbols[long.tally.size - 1] {
     @scale(long_factor, long)
-    coefficient = short_factor * short.coefficients[0]
-    if coefficient != 0.0 { @push(short.symbols[0], coefficient) }
+    coefficient = short_factor * short.slots.coefficients[0]
+    if coefficient != 0.0 { @push(short.slots.symbols[0], coefficient) }
   } else {
     @merge(long_factor, long, short_factor, short)
   }
@@ -99,7 +117,7 @@ pub inline fn Draft.combine(edit self, a: F64, x: Terms, b: F64, y: Terms) -> F6
   if is_rounded(b, y) { error = add_magnitudes(error, scaling_error(b, y)) }
 
   // Only the coefficients of a shared symbol are added, and a sum can't underflow.
-  if @size == x.size + y.size { return error }
+  if @size == x.tally.size + y.tally.size { return error }
   if is_rounded(a, x) or is_rounded(b, y) {
     add_magnitudes(roundoff(@radius), error)
   } else {
@@ -109,16 +127,16 @@ pub inline fn Draft.combine(edit self, a: F64, x: Terms, b: F64, y: Terms) -> F6
 
 inline fn Draft.scale(edit self, factor: F64, terms: Terms) {
   var nonzero = 0
-  for row in 0..(terms.size + 7) >> 3 {
-    products = row_of(0.0, k => factor * terms.coefficients[row * lanes + k])
-    store(edit @symbols, row * lanes, row_of(0, k => terms.symbols[row * lanes + k]))
+  for row in 0..(terms.tally.size + 7) >> 3 {
+    products = row_of(0.0, k => factor * terms.slots.coefficients[row * lanes + k])
+    store(edit @symbols, row * lanes, row_of(0, k => terms.slots.symbols[row * lanes + k]))
     store(edit @coefficients, row * lanes, products)
     nonzero += mask_of(k => products[k] != 0.0).count_ones()
   }
 
-  @size = terms.size
-  @store_blanks((terms.size + 7) & ~7)
-  if nonzero < terms.size { @drop_zeros() }
+  @size = terms.tally.size
+  @store_blanks((terms.tally.size + 7) & ~7)
+  if nonzero < terms.tally.size { @drop_zeros() }
 }
 
 inline fn Draft.store_blanks(edit self, at: DraftSize) {
@@ -127,15 +145,15 @@ inline fn Draft.store_blanks(edit self, at: DraftSize) {
 }
 
 inline fn Draft.merge(edit self, a: F64, long: Terms, b: F64, short: Terms) {
-  plan = merging.plan(long.symbols, long.size, short.symbols, short.size)
+  plan = merging.plan(long.slots.symbols, long.tally.size, short.slots.symbols, short.tally.size)
   var i = 0, j = 0, nonzero = 0
   for row in 0..=plan.size >> 3 {
     (in_long, in_short) = (plan.in_long[row], plan.in_short[row])
-    long_symbols = spread(long.symbols, i, in_long, [blank_symbol; lanes])
-    long_part = spread(long.coefficients, i, in_long, [0.0; lanes])
-    short_part = spread(short.coefficients, j, in_short, [0.0; lanes])
+    long_symbols = spread(long.slots.symbols, i, in_long, [blank_symbol; lanes])
+    long_part = spread(long.slots.coefficients, i, in_long, [0.0; lanes])
+    short_part = spread(short.slots.coefficients, j, in_short, [0.0; lanes])
     sums = row_of(0.0, k => a * long_part[k] + b * short_part[k])
-    store(edit @symbols, row * lanes, spread(short.symbols, j, in_short, long_symbols))
+    store(edit @symbols, row * lanes, spread(short.slots.symbols, j, in_short, long_symbols))
     store(edit @coefficients, row * lanes, sums)
     nonzero += mask_of(k => sums[k] != 0.0).count_ones()
     i += in_long.count_ones()
@@ -166,10 +184,10 @@ inline fn Draft.retain(edit self, choose: fn([Int; lanes], [F64; lanes]) -> u8) 
   @store_blanks(@size)
 }
 
-// Returns the draft's terms, and a last one on the fresh symbol that carries the error. If that's
+// Adds a last term, on the fresh symbol, that carries the error. If that makes
 // more than the limit, the fresh term takes in the smallest of the others too. The draft's radius
 // has to be finite, and the fresh symbol has to be later than any that's in use.
-pub inline fn Draft.finish(edit self, error: F64, fresh: Int, limit: TermLimit) -> Terms {
+pub inline fn Draft.finish(edit self, error: F64, fresh: Int, limit: TermLimit) {
   is_too_long = @size + Int(error > 0.0) > limit
   carried = if is_too_long {
     add_magnitudes(error, @drop_smallest(@size + 1 - limit))
@@ -188,15 +206,23 @@ pub inline fn Draft.finish(edit self, error: F64, fresh: Int, limit: TermLimit) 
 
     @radius = upper_bound(sum, @size)
   }
+}
 
-  var terms = Terms { size: @size, radius: @radius }
-  for row in 0..(terms.size + 7) >> 3 {
-    store(edit terms.symbols, row * lanes, row_of(0, k => @symbols[row * lanes + k]))
-    store(edit terms.coefficients, row * lanes, row_of(0.0, k => @coefficients[row * lanes + k]))
+// These two give a finished draft's terms.
+
+pub inline fn Draft.slots(self) -> Slots {
+  require @size <= max_terms
+
+  var slots = Slots {}
+  for row in 0..(@size + 7) >> 3 {
+    store(edit slots.symbols, row * lanes, row_of(0, k => @symbols[row * lanes + k]))
+    store(edit slots.coefficients, row * lanes, row_of(0.0, k => @coefficients[row * lanes + k]))
   }
 
-  terms
+  slots
 }
+
+pub inline fn Draft.tally(self) -> Tally { Tally { size: @size, radius: @radius } }
 
 // It writes a whole row, since loading a row soon after a store to one of its lanes would stall.
 inline fn Draft.push(edit self, symbol: Int, coefficient: F64) {
@@ -241,13 +267,13 @@ simd fn Draft.drop_smallest(edit self, count: Size) -> F64 {
 }
 
 inline fn is_rounded(factor: F64, terms: Terms) -> Bool {
-  terms.size > 0 and factor.abs() > 0.0 and factor.abs() != 1.0
+  terms.tally.size > 0 and factor.abs() > 0.0 and factor.abs() != 1.0
 }
 
 // Bounds the total error of multiplying each coefficient by the factor.
 inline fn scaling_error(factor: F64, terms: Terms) -> F64 {
   if not is_rounded(factor, terms) { return 0.0 }
-  scaled = mul_magnitudes(factor.abs(), terms.radius)
+  scaled = mul_magnitudes(factor.abs(), terms.tally.radius)
 
   // The smallest normal float is far more than all of the products can lose by underflowing. Adding
   // it to a much larger number just rounds that up.

@@ -6,21 +6,25 @@ import ../tests/samples
 // Later than every symbol that `draw` uses.
 const fresh = 1000
 
+data Drawn { slots: Slots, tally: Tally }
+
+fn Drawn.terms(self) -> Terms { Terms { slots: @slots, tally: @tally } }
+
 // Two draws may share all of their symbols, some or none.
-fn draw(edit rng: Rng, is_wild: Bool) -> Terms {
-  var terms = Terms {}, symbol = [0, 0, 200][rng.below(3)]
+fn draw(edit rng: Rng, is_wild: Bool) -> Drawn {
+  var slots = Slots {}, size = 0, symbol = [0, 0, 200][rng.below(3)]
   gapless = rng.below(2 * max_terms)
   for i in 0..min(rng.below(80), max_terms) {
     symbol += if i < gapless { 1 } else { rng.between(1, 3) }
     coefficient = if is_wild { samples.wild(edit rng) / 1e6 } else { samples.ordinary(edit rng) }
     if coefficient == 0.0 { continue }
-    terms.symbols[terms.size] = symbol
-    terms.coefficients[terms.size] = coefficient
-    terms.size += 1
+    slots.symbols[size] = symbol
+    slots.coefficients[size] = coefficient
+    size += 1
   }
 
-  terms.radius = upper_bound(math.sum_of(terms.coefficients, number => number.abs()), terms.size)
-  terms
+  radius = upper_bound(math.sum_of(slots.coefficients, number => number.abs()), size)
+  Drawn { slots, tally: Tally { size, radius } }
 }
 
 fn exact_radius(terms: [Term]) -> Exact {
@@ -58,8 +62,8 @@ fn exact_error(a: F64, x: Terms, b: F64, y: Terms, rounded: [Term]) -> Exact {
 test "a combination matches the plain one, and bounds its rounding" (seed: Int, is_wild: Bool) {
   var rng = random.new(seed), draft = Draft()
   for _ in 0..5 {
-    x = draw(edit rng, is_wild)
-    y = draw(edit rng, is_wild)
+    (first, second) = (draw(edit rng, is_wild), draw(edit rng, is_wild))
+    (x, y) = (first.terms(), second.terms())
     factors = [1.0, -1.0, 0.0, samples.ordinary(edit rng), samples.ordinary(edit rng) * 1e-310]
     a = factors[rng.below(factors.size)]
     b = factors[rng.below(factors.size)]
@@ -73,18 +77,23 @@ test "a combination matches the plain one, and bounds its rounding" (seed: Int, 
 test "terms that cancel leave nothing, not even an error" (seed: Int) {
   var rng = random.new(seed), draft = Draft()
   x = draw(edit rng, is_wild: true)
-  expect draft.combine(1.0, x, -1.0, x) == 0.0
-  expect draft.finish(0.0, fresh, max_terms).size == 0
+  expect draft.combine(1.0, x.terms(), -1.0, x.terms()) == 0.0
+  draft.finish(0.0, fresh, max_terms)
+  expect draft.tally().size == 0 and draft.slots() == Slots {}
 }
 
 test "condensing moves the smallest terms into the fresh one" (seed: Int, is_wild: Bool) {
   var rng = random.new(seed), draft = Draft()
   for limit in [1, 2, rng.between(3, max_terms), max_terms, max_terms] {
-    _ = draft.combine(1.0, draw(edit rng, is_wild), 1.0, draw(edit rng, is_wild))
+    (x, y) = (draw(edit rng, is_wild), draw(edit rng, is_wild))
+    _ = draft.combine(1.0, x.terms(), 1.0, y.terms())
     before = draft.list()
     error = if rng.chance(0.5) { 0.0 } else { rng.float() }
-    terms = draft.finish(error, fresh, limit)
-    after = terms.list()
+    draft.finish(error, fresh, limit)
+    finished = Drawn { slots: draft.slots(), tally: draft.tally() }
+    after = finished.terms().list()
+    expect finished.slots.symbols[after.size..].all(symbol => symbol == blank_symbol)
+    expect finished.slots.coefficients[after.size..].all(coefficient => coefficient == 0.0)
 
     fits = before.size + Int(error > 0.0) <= limit
     by_size = before.sorted_by(term => term.coefficient.abs())
@@ -95,16 +104,16 @@ test "condensing moves the smallest terms into the fresh one" (seed: Int, is_wil
     // The range grows by the error, and by next to nothing else.
     needed = exact_radius(before).add(Exact(error))
     expect exact_radius(after).sub(needed).sign() >= 0
-    expect exact_radius(after).compare(terms.radius) <= 0
-    expect needed.compare(terms.radius * (1.0 - 1e-12) - 1e-320) >= 0
+    expect exact_radius(after).compare(finished.tally.radius) <= 0
+    expect needed.compare(finished.tally.radius * (1.0 - 1e-12) - 1e-320) >= 0
   }
 }
 
 test "a draft that overflows has no finite radius" {
   var draft = Draft()
-  huge = Terms.single(1, 1e308)
+  huge = Drawn { slots: Slots.single(1, 1e308), tally: Tally.single(1e308) }
   for b in [10.0, -10.0] {
-    _ = draft.combine(10.0, huge, b, huge)
+    _ = draft.combine(10.0, huge.terms(), b, huge.terms())
     expect not draft.radius.is_finite()
   }
 }
