@@ -58,7 +58,7 @@ inline fn plan_in_rows(long: Symbols, long_size: Count, short: Symbols, short_si
   var in_short = Places {}, short_only = Places {}, added = 0
   for row in 0..(short_size + 7) >> 3 {
     wanted = row_of(0, k => short[row * lanes + k])
-    (earlier, is_missing) = search(columns, wanted)
+    (earlier, is_missing) = search(long, columns, wanted)
     is_real = mask_of(k => wanted[k] != blank_symbol)
     is_added = is_missing & is_real
     places = row_of(0, k => earlier[k] + added + Int(lanes_before[is_added][k]))
@@ -98,21 +98,24 @@ inline fn Places.word(self, which: Int) -> u64 {
   word
 }
 
-// A binary search in each lane, of a list that's been turned so that one shuffle reads a column. It
-// returns how many symbols come before each wanted one, and the lanes whose symbol isn't there.
-inline fn search(columns: [[Int; lanes]; lanes], wanted: [Int; lanes]) -> ([Int; lanes], u8) {
-  last = columns[lanes - 1]
-  var rows = row_of(0, k => if last[3] < wanted[k] { 4 } else { 0 })
-  for k in 0..lanes {
-    rows[k] += if last[(rows[k] + 1) & 7] < wanted[k] { 2 } else { 0 }
-  }
-
-  for k in 0..lanes {
-    rows[k] += if last[rows[k] & 7] < wanted[k] { 1 } else { 0 }
+// Returns how many of the long list's symbols come before each wanted one, and the lanes whose
+// symbol isn't there. Each lane finds its row by the rows' last symbols, and then does a binary
+// search of it. `columns` is the same list, turned so that one shuffle reads a column for every
+// lane.
+inline fn search(
+  long: Symbols,
+  columns: [[Int; lanes]; lanes],
+  wanted: [Int; lanes],
+) -> ([Int; lanes], u8) {
+  var rows = [0; lanes]
+  for row in 0..lanes - 1 {
+    for k in 0..lanes {
+      rows[k] += if long[row * lanes + lanes - 1] < wanted[k] { 1 } else { 0 }
+    }
   }
 
   var left = [[0; lanes]; lanes], earlier = row_of(0, k => rows[k] * lanes)
-  for column in 0..lanes { left[column] = row_of(0, k => columns[column][rows[k] & 7]) }
+  for column in 0..lanes { left[column] = row_of(0, k => columns[column][rows[k]]) }
   halve<4>(edit left, edit earlier, wanted)
   halve<2>(edit left, edit earlier, wanted)
   halve<1>(edit left, edit earlier, wanted)

@@ -36,6 +36,7 @@ pub inline fn spread<T: Plain + Copy>(
   mask: u8,
   others: [T; lanes],
 ) -> [T; lanes] {
+  // The window stops at the end of the items. An index only wraps in a lane that's dealt nothing.
   start = min(from, 64 - lanes)
   window = row_of(others[0], k => items[start + k])
   dealt = row_of(others[0], k => window[(Int(lanes_before[mask][k]) + (from - start)) & 7])
@@ -45,7 +46,7 @@ pub inline fn spread<T: Plain + Copy>(
 // Moves the lanes of the mask to the front, in order. What follows them is of no use.
 pub inline fn pack<T: Plain + Copy>(row: [T; lanes], mask: u8) -> [T; lanes] {
   var packed = copy row
-  for k in 0..lanes { packed[k] = row[Int(nth_lane[mask][k]) & 7] }
+  for k in 0..lanes { packed[k] = row[nth_lane[mask][k]] }
   packed
 }
 
@@ -64,11 +65,13 @@ fn count_lanes_before() -> [[u8; lanes]; 256] {
 // For each mask, its lanes in order.
 const nth_lane = list_lanes()
 
-fn list_lanes() -> [[u8; lanes]; 256] {
-  var table = [[u8(0); lanes]; 256]
+type SmallLane = u8 where it < lanes
+
+fn list_lanes() -> [[SmallLane; lanes]; 256] {
+  var table = [[SmallLane(0); lanes]; 256]
   for mask in 0..256 {
     for k in 0..lanes {
-      if has_lane(u8(mask), k) { table[mask][lanes_before[mask][k]] = u8(k) }
+      if has_lane(u8(mask), k) { table[mask][lanes_before[mask][k]] = SmallLane(k) }
     }
   }
 
