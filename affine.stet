@@ -57,6 +57,7 @@ pub Affine is Shown {
 // Returns bounds on the exact answer, for any choice of dimensions within tolerance.
 pub fn Affine.bounds(self) -> Bounds {
   claim result.low.is_finite() and result.high.is_finite()
+  claim result.low == @range.low() and result.high == @range.high()
 
   // Adding zero turns a -0.0 from rounding down into 0.0.
   Bounds { low: @range.low() + 0.0, high: @range.high() + 0.0 }
