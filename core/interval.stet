@@ -2,7 +2,6 @@
 // worked out with these, so its rounding errors are accounted for by construction.
 //
 // It's all inline, so that an interval stays in one vector register inside a `simd fn`.
-import hint
 import ./rounding {
   add_up, div_up, greater, lesser, mul_down, mul_magnitudes, mul_up, mul_up_unless_tiny, sqrt_down,
   sqrt_up, underflow_margin,
@@ -65,7 +64,6 @@ pub inline fn Interval.center_and_reach(self) -> (F64, F64)? {
   reach = greater(@ends[0] + center, @ends[1] - center)
   if reach + underflow_margin < 0.5 * center.abs() { return (center, reach) }
 
-  hint.cold_path()
   if @is_finite() { (@middle(), @reach_from(@middle())) } else { none }
 }
 
@@ -93,7 +91,6 @@ pub inline fn Interval.sub(self, other: Interval) -> Interval { @add(other.neg()
 // Covers a * b.
 pub inline fn product(a: F64, b: F64) -> Interval {
   if (a * b).abs() > underflow_margin { return endwise(point(a).ends, [b; 2], mul_up_unless_tiny) }
-  hint.cold_path()
   endwise(point(a).ends, [b; 2], mul_up)
 }
 
@@ -126,7 +123,6 @@ pub inline fn Interval.mul(self, other: Interval) -> Interval {
     return endwise([scaled[0], scaled[1]], [scaled[2], scaled[3]], greater)
   }
 
-  hint.cold_path()
   for k in 0..4 { scaled[k] = mul_up(a[k], b[k]) }
   endwise([scaled[0], scaled[1]], [scaled[2], scaled[3]], max)
 }

@@ -5,11 +5,9 @@
 // an exact answer stays exact, and a range that ends at zero doesn't creep across it.
 //
 // Rounding goes either way at random, so they choose between values and don't branch on it. That
-// also lets them run in the lanes of a vector.
+// also lets most of them run in the lanes of a vector.
 //
 // An infinite operand of a sum or a product stands for a finite number of unknown size.
-
-import hint
 
 pub inline fn add_up(a: F64, b: F64) -> F64 {
   (sum, next) = (a + b, next_up(a + b))
@@ -40,8 +38,6 @@ pub inline fn div_up(a: F64, b: F64) -> F64 {
   step_up_if(quotient, is_negative(quotient.mul_add(b.abs(), if b < 0.0 { a } else { -a })))
 }
 
-pub inline fn div_down(a: F64, b: F64) -> F64 { -div_up(-a, b) }
-
 // x mustn't be below zero.
 pub inline fn sqrt_up(x: F64) -> F64 {
   root = x.sqrt()
@@ -71,14 +67,12 @@ pub inline fn mul_magnitudes(a: F64, b: F64) -> F64 {
     return if (-a).mul_add(b, product) < 0.0 { next } else { product }
   }
 
-  hint.cold_path()
   mul_up(a, b)
 }
 
 // Bounds what rounding to nearest can lose from an answer of this magnitude, unless it underflows.
 pub inline fn roundoff(magnitude: F64) -> F64 {
   if magnitude > underflow_margin { return magnitude * unit_roundoff }
-  hint.cold_path()
   mul_up(magnitude, unit_roundoff)
 }
 

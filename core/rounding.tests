@@ -2,6 +2,9 @@ import random
 import ../tests/exact { Exact }
 import ../tests/samples
 
+// This is how an interval's low end is divided.
+fn div_down(a: F64, b: F64) -> F64 { -div_up(-a, b) }
+
 // Whether low and high are the closest floats on each side of the answer.
 fn is_tight(answer: Exact, low: F64, high: F64) -> Bool {
   if low == high { return answer.compare(low) == 0 }

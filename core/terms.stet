@@ -1,11 +1,10 @@
 // The sparse sum of noise symbols in a value, and the two things that an operation does with such
 // sums: combine a pair of them, and condense the result until it fits.
-import hint
 import ./merging { blank_symbol }
 import ./rounding { add_magnitudes, mul_magnitudes, next_magnitude, roundoff, underflow_margin }
+import ./rows { has_lane, lanes, mask_of, pack, row_of, spread, store }
 import ./smallest
 import ./sums { adds_last_in_turn, sum_of_magnitudes, upper_bound }
-import ./rows { has_lane, lanes, mask_of, pack, row_of, spread, store }
 
 pub const max_terms = 64
 
@@ -102,6 +101,7 @@ pub inline fn Draft.combine(edit self, a: F64, x: Terms, b: F64, y: Terms) -> F6
     @scale(long_factor, long)
   } else if short.tally.size == 1
       and short.slots.symbols[0] > long.slots.symbols[long.tally.size - 1] {
+    // A term that's later than all the others needs no merge.
     @scale(long_factor, long)
     coefficient = short_factor * short.slots.coefficients[0]
     if coefficient != 0.0 { @push(short.slots.symbols[0], coefficient) }
@@ -184,9 +184,9 @@ inline fn Draft.retain(edit self, choose: fn([Int; lanes], [F64; lanes]) -> u8) 
   @store_blanks(@size)
 }
 
-// Adds a last term, on the fresh symbol, that carries the error. If that makes
-// more than the limit, the fresh term takes in the smallest of the others too. The draft's radius
-// has to be finite, and the fresh symbol has to be later than any that's in use.
+// Adds a last term, on the fresh symbol, that carries the error. If that makes more than the limit,
+// the fresh term takes in the smallest of the others too. The draft's radius has to be finite, and
+// the fresh symbol has to be later than any that's in use.
 pub inline fn Draft.finish(edit self, error: F64, fresh: Int, limit: TermLimit) {
   is_too_long = @size + Int(error > 0.0) > limit
   carried = if is_too_long {
@@ -242,6 +242,8 @@ simd fn Draft.drop_smallest(edit self, count: Size) -> F64 {
 
   found = smallest.find(@coefficients, @size, count, edit @scratch)
   cutoff = found.largest
+
+  // Terms that equal the cutoff fill whatever room the larger ones leave, starting from the newest.
   var ties_to_keep = @size - count
   for at in 0..@size by lanes {
     ties_to_keep -= mask_of(k => @coefficients[at + k].abs() > cutoff).count_ones()
@@ -278,6 +280,5 @@ inline fn scaling_error(factor: F64, terms: Terms) -> F64 {
   // The smallest normal float is far more than all of the products can lose by underflowing. Adding
   // it to a much larger number just rounds that up.
   if scaled > underflow_margin { return next_magnitude(roundoff(scaled)) }
-  hint.cold_path()
   add_magnitudes(roundoff(scaled), F64.smallest_normal())
 }
