@@ -63,12 +63,22 @@ use Random can call `Workspace.with_id(n)`, and has to give each workspace a dif
   is bounded and goes into the same fresh term. Sine and cosine rely on the standard library's being
   within one unit in the last place, and allow for two.
 - **The term limit** is 64. Beyond that, the smallest terms go into the fresh one too. A value holds
-  its terms in place, in about 1 KB.
+  its terms in place, and takes 1,088 bytes.
 - **Bounds.** Each value also carries a plain interval, and reports the overlap of the two ranges.
   That keeps wide tolerances from running away.
 
-On one core of a Xeon server, an operation takes 0.2 to 0.5 µs on values of 36 terms, and up to 1.2 µs
-on full ones that need condensing. bench/main.stet does 4.5 million of them in about 3 seconds.
+## Speed
+
+bench/sweep.stet works frames of 12, 16 and 20 links through 20,000 positions each. Its ten million
+operations take about 2.3 seconds on one core of a Xeon server with AVX-512.
+
+    stet build bench/sweep.stet -o tmp/sweep && tmp/sweep
+
+bench/main.stet times each operation. One takes 0.1 to 0.35 µs on values of 36 terms, and up to 0.9 µs
+on full ones that need condensing.
+
+Terms are merged eight at a time, by shuffles that AVX2 has to piece together. With only AVX2, the
+sweep takes about 1.6 times as long, and an operation on two long values about twice as long.
 
 ## What's proved, and what's tested
 
@@ -85,5 +95,7 @@ Only tested:
   operations run beside big-number arithmetic, from the smallest floats to the largest. After each
   step, one setting of the symbols still has to give every value's exact answer.
 - Condensing takes the smallest terms, meets its limit, and never shrinks the range of the terms.
+- The tuned code gives the same centers, bounds, terms and refusals as the plain version in
+  tests/plain, to the last bit.
 - Printed bounds are rounded outward, and the demo's hold at every corner of its tolerances.
-- Nothing panics. A few indexes and sizes aren't proved, and are checked at run time.
+- Nothing panics. Some indexes and sizes aren't proved, and are checked at run time.
