@@ -8,7 +8,7 @@
   so a divisor or a root that only just clears zero may be refused, though never the other way round.
 - **Do the last bits of a bound have to stay the same?** The spec leaves the rounding method open, but
   tuning has to keep every answer, so they do. That fixes each directed rounding and the order of each
-  sum, which are now most of an operation's time. Looser last bits would allow a faster package.
+  sum, which are now much of an operation's time. Looser last bits would allow a faster package.
 
 ## Rules that must always hold
 1. Whatever dimensions I pick within tolerance, the exact answer is inside the reported bounds.

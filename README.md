@@ -78,7 +78,7 @@ bench/main.stet times each operation. One takes 0.1 to 0.35 µs on values of 36 
 on full ones that need condensing.
 
 Terms are merged eight at a time, by shuffles that AVX2 has to piece together. With only AVX2, the
-sweep takes about 1.6 times as long, and an operation on two long values about twice as long.
+sweep takes about 1.6 times as long, and merging two long values two or three times as long.
 
 ## What's proved, and what's tested
 
