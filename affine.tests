@@ -208,6 +208,13 @@ test "180 degrees is the true pi, whose sine is zero" {
   expect space.sin(space.to_radians(space.constant(180.0))).spans(0.0, 0.0, slack: 1e-14)
 }
 
+test "the cosine of a large angle is bounded, even where it's all but zero" {
+  var space = Workspace()
+  angle = 5848238277.541742
+  found = space.cos(space.constant(angle)).bounds()
+  expect Exact(angle).sin_cos().1.is_within(found.low, found.high)
+}
+
 test "a value says how far each dimension moves it" {
   var space = Workspace()
   width = space.dimension(10.0, 0.5)

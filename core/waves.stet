@@ -17,17 +17,16 @@ const at_center = 2
 
 pub fn Samples.new() -> Samples { sample(0.0, 0.0, 0.0) }
 
-// The library's quicker functions are as accurate as its full-range ones up to twice this angle.
+// Up to here, `quick_samples` is well within the angles that it may be given.
 const max_quick_angle = 1e8
 
 // The fourth lane only fills up the vector.
 simd fn sample(low: F64, high: F64, center: F64) -> Samples {
   angles = [low, high, center, center]
-  var sines = [0.0; 4], cosines = [0.0; 4]
-  if -max_quick_angle < low and high < max_quick_angle and center.abs() < max_quick_angle {
-    for k in 0..4 { sines[k] = angles[k].sin() }
-    for k in 0..4 { cosines[k] = angles[k].cos() }
-    return Samples { angles, sines, cosines }
+  if low.abs() < max_quick_angle
+      and high.abs() < max_quick_angle
+      and center.abs() < max_quick_angle {
+    return quick_samples(angles)
   }
 
   Samples {
@@ -35,6 +34,16 @@ simd fn sample(low: F64, high: F64, center: F64) -> Samples {
     sines: [low.sin_full_range(), high.sin_full_range(), center.sin_full_range(), 0.0],
     cosines: [low.cos_full_range(), high.cos_full_range(), center.cos_full_range(), 0.0],
   }
+}
+
+inline fn quick_samples(angles: [F64; 4]) -> Samples {
+  // The library only promises that `sin` and `cos` are within one unit in the last place this far.
+  proved require every angle in angles { angle.abs() <= 200e6 }
+
+  var sines = [0.0; 4], cosines = [0.0; 4]
+  for k in 0..4 { sines[k] = angles[k].sin() }
+  for k in 0..4 { cosines[k] = angles[k].cos() }
+  Samples { angles, sines, cosines }
 }
 
 // It goes by the bits, since 0.0 and -0.0 have different sines.

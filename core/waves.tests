@@ -1,5 +1,6 @@
 import math { pi }
 import random
+import ../tests/angles { near_quarter_turns }
 import ../tests/exact { Exact }
 import ../tests/lines
 import ../tests/samples
@@ -34,6 +35,23 @@ test "the library's sine and cosine are as close as the bounds assume, at the ha
   for (wave, answer) in [(Wave.sine, sine), (Wave.cosine, cosine)] {
     found = wave.values(point(angle))
     expect answer.is_within(found.low(), found.high()) and found.high() - found.low() < 2e-15
+  }
+}
+
+test "a sample is covered, at angles of each size that are all but a multiple of pi / 2" {
+  sign = each(1.0, -1.0)
+  for size in near_quarter_turns(up_to_bits: 64) {
+    angle = sign * size
+    (sine, cosine) = Exact(angle).sin_cos()
+
+    // Any one of the three angles may be the only large one.
+    for at in [at_low, at_high, at_center] {
+      angles = List.filled_by(3, k => if k == at { angle } else { 0.0 })
+      found = sample(angles[at_low], angles[at_high], angles[at_center])
+      for (estimate, answer) in [(found.sines[at], sine), (found.cosines[at], cosine)] {
+        expect answer.is_within(covering(estimate).low(), covering(estimate).high())
+      }
+    }
   }
 }
 
