@@ -244,6 +244,27 @@ test "a quotient keeps its whole range when its slope is too small for a float" 
   expect quotient.spans(5.0001e-301, 0.9999e-300, slack: 1e-303)
 }
 
+test "a quotient keeps its whole range when its slope is too large for a float" {
+  var space = Workspace()
+  quotient = space.div(space.between(1e200, 2e200), space.constant(1e-100))
+  expect quotient.spans(1.0001e300, 1.9999e300, slack: 1e297) and quotient.terms().size == 1
+}
+
+test "a product whose terms overflow keeps its range, even if they overflow both ways" {
+  var space = Workspace(), wobble = space.between(-1.0, 1.0)
+
+  // Each sine narrows the range, but leaves the first term as it is.
+  for _ in 0..400 { wobble = space.sin(wobble) }
+  (tenth, scale) = (space.constant(0.1), space.constant(5e154))
+  x = space.mul(scale, space.add(tenth, wobble))
+  y = space.mul(scale, each(space.add(tenth, wobble), space.sub(tenth, wobble)))
+  expect (y.center * x.swing_from(wobble)).abs() == F64.infinity()
+
+  found = space.mul(x, y)
+  expect found.spans(1e306, 8e307, slack: 1e307) and found.terms().size == 1
+  expect found.terms()[0].coefficient.is_finite()
+}
+
 test "a refusal says why" {
   expect "{Refusal.division_by_zero}" == "the divisor's range includes zero"
 }

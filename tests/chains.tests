@@ -112,9 +112,13 @@ fn Chain.run(edit self, steps: Size) {
     operation = Operation.all[@rng.below(Operation.all.size)]
     x = @pick()
     y = @pick()
-    @apply(operation, x, y) catch refusal {
-      expect refusal == :overflow and could_overflow(operation, x.value.bounds(), y.value.bounds())
-    }
+    @attempt(operation, x, y)
+  }
+}
+
+fn Chain.attempt(edit self, operation: Operation, x: Tracked, y: Tracked) {
+  @apply(operation, x, y) catch refusal {
+    expect refusal == :overflow and could_overflow(operation, x.value.bounds(), y.value.bounds())
   }
 }
 
@@ -154,6 +158,19 @@ test "the exact answer is always in reach, near overflow and underflow" (seed: I
   }
 
   chain.run(40)
+}
+
+test "the exact answer is always in reach, for every pair of extreme ranges" {
+  set_time_limit(120s)
+  var chain = Chain(each(1, 2))
+  for range in samples.extremes() { chain.add_limits(range) }
+  values = copy chain.values
+  for x in values {
+    for operation in [Operation.neg, :square, :sqrt, :sin, :cos] { chain.attempt(operation, x, x) }
+    for y in values {
+      for operation in [Operation.add, :sub, :mul, :div] { chain.attempt(operation, x, y) }
+    }
+  }
 }
 
 test "the exact answer is always in reach, when values have too many terms" (seed: Int) {

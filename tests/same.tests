@@ -120,6 +120,15 @@ test "chains from a few values agree, whatever their size" (seed: Int, is_wild: 
   twins.run(edit rng, values, steps: 100)
 }
 
+test "each operation agrees on every pair of extreme ranges" {
+  var twins = Twins()
+  values = samples.extremes().filter_map(range => twins.between(range.low(), range.high()))
+  operation = each(Operation.all)
+  for x in values {
+    for y in values { _ = twins.apply(operation, x, y) }
+  }
+}
+
 fn Twins.step(edit self, operation: Operation, x: Twin, y: Twin) -> Twin {
   @apply(operation, x, y) else panic("{operation} was refused")
 }

@@ -33,6 +33,13 @@ pub fn wild_interval(edit rng: Rng) -> Interval {
   Interval(min(a, b), max(a, b))
 }
 
+// Ranges of each shape, at sizes whose products, quotients and slopes just overflow or underflow.
+pub fn extremes() -> List<Interval> {
+  sizes = [5e-324, 1e-308, 1e-270, 1e-160, 1e-100, 1.0, 1e100, 1e154, 1e200, F64.max_value()]
+  shapes = [(1.0, 1.0), (1.0 - 1e-15, 1.0), (-1.0, -0.75), (1e-9, 1.0), (0.0, 1.0), (-1.0, 0.5)]
+  sizes.flat_map(size => shapes.map(((low, high)) => Interval(size * low, size * high)))
+}
+
 // A number in the interval. It's usually an end, since that's where a bound is tightest.
 pub fn inside(edit rng: Rng, range: Interval) -> Exact {
   match rng.below(3) {
