@@ -2,7 +2,11 @@
 //
 // Each step of a plain merge has to wait for the one before. This looks up the short list's symbols
 // in the long one instead, and those searches can all run at once.
-import ./rows { has_lane, lanes, lanes_before, mask_of, row_of }
+import ./rows {
+  count_before, counts_rise, tables_count, has_lane, lanes, lanes_before, mask_of, row_of,
+}
+
+part proofs/merging
 
 // The symbols rise, and are followed by blanks.
 pub type Symbols = [Int; 64]
@@ -12,14 +16,69 @@ pub type MergedCount = Int where 0 <= it <= 128
 // Later than every real symbol.
 pub const blank_symbol = Int.max_value()
 
+// The first `size` symbols rise, so none comes twice, and none of them is a blank.
+pub spec fn is_rising(symbols: [Int], size: Int) -> Bool {
+  0 <= size <= symbols.size and every j in 0..size {
+    symbols[j] < blank_symbol and every i in 0..j { symbols[i] < symbols[j] }
+  }
+}
+
+pub spec fn is_padded(symbols: Symbols, size: Int) -> Bool {
+  is_rising(symbols, size) and every i in size..64 { symbols[i] == blank_symbol }
+}
+
+// The plain merge, which a plan has to match. Each step takes the earlier of the two lists' next
+// symbols, from both lists if they both have it.
+
+pub spec data Cursor { long: Int, short: Int }
+
+pub spec fn symbol_at(symbols: Symbols, at: Int) -> Int {
+  if 0 <= at < 64 { symbols[at] } else { blank_symbol }
+}
+
+pub spec fn is_next(symbol: Int, other: Int) -> Bool { symbol != blank_symbol and symbol <= other }
+
+// How many symbols the merge has taken from each list, after this many steps.
+pub spec fn cursor(long: Symbols, short: Symbols, steps: Int) -> Cursor {
+  if steps <= 0 { return Cursor { long: 0, short: 0 } }
+  at = cursor(long, short, steps - 1)
+  (a, b) = (symbol_at(long, at.long), symbol_at(short, at.short))
+  Cursor { long: at.long + Int(is_next(a, b)), short: at.short + Int(is_next(b, a)) }
+}
+
+pub spec fn takes_long(long: Symbols, short: Symbols, step: Int) -> Bool {
+  at = cursor(long, short, step)
+  is_next(symbol_at(long, at.long), symbol_at(short, at.short))
+}
+
+pub spec fn takes_short(long: Symbols, short: Symbols, step: Int) -> Bool {
+  at = cursor(long, short, step)
+  is_next(symbol_at(short, at.short), symbol_at(long, at.long))
+}
+
 // For each row of the merged list, a mask of the lanes whose symbols are in each side. That goes as
 // far as the row that `size` indexes, even if it's empty.
 pub data Plan { size: MergedCount, in_long: [u8; 24], in_short: [u8; 24] }
+
+pub spec fn has_step(masks: [u8; 24], step: Int) -> Bool {
+  0 <= step < 24 * lanes and has_lane(masks[step / lanes], step % lanes)
+}
+
+pub spec fn Plan.matches(self, long: Symbols, short: Symbols) -> Bool {
+  every step in 0..(@size / lanes + 1) * lanes {
+    (step < @size) == (takes_long(long, short, step) or takes_short(long, short, step))
+      and has_step(@in_long, step) == takes_long(long, short, step)
+      and has_step(@in_short, step) == takes_short(long, short, step)
+  }
+}
 
 // Up to here it's quicker to look symbols up singly than to rearrange the long list for `search`.
 const few_symbols = 4
 
 pub inline fn plan(long: Symbols, long_size: Count, short: Symbols, short_size: Count) -> Plan {
+  proved require is_padded(long, long_size), is_padded(short, short_size)
+  claim result.matches(long, short)
+
   if short_size <= few_symbols and long_size + short_size < 64 {
     plan_singly(long, long_size, short, short_size)
   } else {
@@ -29,27 +88,49 @@ pub inline fn plan(long: Symbols, long_size: Count, short: Symbols, short_size: 
 
 inline fn plan_singly(long: Symbols, long_size: Count, short: Symbols, short_size: Count) -> Plan {
   require long_size + short_size < 64
+  proved require is_padded(long, long_size), is_padded(short, short_size)
+  claim result.matches(long, short)
 
   var in_short: u64 = 0, short_only: u64 = 0, added = 0
-  for wanted in short[..short_size] {
+  for done, wanted in short[..short_size] {
+    invariant added == added_before(long, short, done)
+    invariant every step in 0..64 {
+      has_bit(in_short, step) == is_short_step(long, short, done, step)
+    }
+
+    invariant every step in 0..64 {
+      has_bit(short_only, step) == is_added_step(long, short, done, step)
+    }
+
     var at = if long[31] < wanted { 32 } else { 0 }
     at = if long[at + 15] < wanted { at + 16 } else { at }
     at = if long[at + 7] < wanted { at + 8 } else { at }
-    place = at + mask_of(k => long[at + k] < wanted).count_ones() + added
+    earlier = mask_of(k => long[at + k] < wanted)
+    place = at + earlier.count_ones() + added
     is_added = Int(mask_of(k => long[at + k] == wanted) == 0)
+    proof rank_in_row(long, wanted, at, earlier)
+    prove place == place_of(long, short, done)
+    prove is_added == Int(not long.has(wanted))
+    proof place_is_its_step(long, long_size, short, short_size, done)
     in_short |= u64(1) << place
     short_only |= u64(is_added) << place
     added += is_added
   }
 
   size = long_size + added
-  var merged = Plan { size, in_long: [0; 24], in_short: [0; 24] }
-  merged.in_long.store_le64(0, ~short_only & ((u64(1) << size) - 1))
-  merged.in_short.store_le64(0, in_short)
-  merged
+  proof merge_ends(long, long_size, short, short_size)
+  in_long = ~short_only & ((u64(1) << size) - 1)
+  prove every step in 0..64 {
+    has_bit(in_long, step) == (step < size and not has_bit(short_only, step))
+  }
+
+  Plan { size, in_long: masks_of(in_long, 0), in_short: masks_of(in_short, 0) }
 }
 
 inline fn plan_in_rows(long: Symbols, long_size: Count, short: Symbols, short_size: Count) -> Plan {
+  proved require is_padded(long, long_size), is_padded(short, short_size)
+  claim result.matches(long, short)
+
   var columns = [[0; lanes]; lanes]
   for column in 0..lanes {
     for row in 0..lanes { columns[column][row] = long[row * lanes + column] }
@@ -57,31 +138,95 @@ inline fn plan_in_rows(long: Symbols, long_size: Count, short: Symbols, short_si
 
   var in_short = Places {}, short_only = Places {}, added = 0
   for row in 0..(short_size + 7) >> 3 {
+    invariant added == added_before(long, short, row * lanes)
+    invariant every step in 0..128 {
+      in_short.has(step) == is_short_step(long, short, row * lanes, step)
+    }
+
+    invariant every step in 0..128 {
+      short_only.has(step) == is_added_step(long, short, row * lanes, step)
+    }
+
     wanted = row_of(0, k => short[row * lanes + k])
     (earlier, is_missing) = search(long, columns, wanted)
     is_real = mask_of(k => wanted[k] != blank_symbol)
     is_added = is_missing & is_real
     places = row_of(0, k => earlier[k] + added + Int(lanes_before[is_added][k]))
+    proof added_in_row(long, short, row * lanes, is_added)
+    proof tables_count(is_added)
+    proof counts_rise(is_added)
+    prove every k in 0..lanes { places[k] == place_of(long, short, row * lanes + k) }
+    proof places_in_row(long, long_size, short, short_size, row * lanes, places, is_real, is_added)
     in_short.add(places, is_real)
     short_only.add(places, is_added)
     added += is_added.count_ones()
   }
 
+  proof merge_ends(long, long_size, short, short_size)
   size = MergedCount(long_size + added)
-  var merged = Plan { size, in_long: [0; 24], in_short: [0; 24] }
-  for word in 0..2 {
-    merged.in_long.store_le64(8 * word, ~short_only.word(word))
-    merged.in_short.store_le64(8 * word, in_short.word(word))
+  var merged = Plan {
+    size,
+    in_long: masks_of(~short_only.word(0), ~short_only.word(1)),
+    in_short: masks_of(in_short.word(0), in_short.word(1)),
   }
 
+  prove every step in 0..136 { has_step(merged.in_short, step) == in_short.has(step) }
+  prove every step in 0..136 {
+    has_step(merged.in_long, step) == (step < 128 and not short_only.has(step))
+  }
+
+  spec uncut = merged.in_long
   merged.in_long[size >> 3] &= (u8(1) << (size & 7)) - 1
+  prove every k in 0..lanes {
+    has_lane(merged.in_long[size / lanes], k)
+      == (has_lane(uncut[size / lanes], k) and k < size % lanes)
+  }
+
+  prove every step in 0..(size / lanes + 1) * lanes {
+    has_step(merged.in_long, step) == (has_step(uncut, step) and step < size)
+  }
+
   merged
+}
+
+// Cuts two words of bits into a mask for each row.
+inline fn masks_of(low: u64, high: u64) -> [u8; 24] {
+  claim every step in 0..136 {
+    has_step(result, step) == (has_bit(low, step) or has_bit(high, step - 64))
+  }
+
+  var masks = [u8(0); 24]
+  masks.store_le64(0, low)
+  masks.store_le64(8, high)
+  prove every row in 0..8 { masks[row] == u8.wrap(low >> (8 * row)) } by { cases row }
+  prove every row in 0..8 { masks[8 + row] == u8.wrap(high >> (8 * row)) } by { cases row }
+  prove every row in 0..8 {
+    every k in 0..lanes { has_lane(masks[row], k) == has_bit(low, 8 * row + k) }
+  }
+
+  prove every row in 0..8 {
+    every k in 0..lanes { has_lane(masks[8 + row], k) == has_bit(high, 8 * row + k) }
+  }
+
+  masks
 }
 
 // A set of places in the merged list, as two words of bits. Each lane collects its own.
 type Places { words: [[u64; lanes]; 2] = [[0; lanes]; 2] }
 
+spec fn Places.has(self, place: Int) -> Bool {
+  0 <= place < 128 and any k in 0..lanes { has_bit(@words[place / 64][k], place % 64) }
+}
+
 inline fn Places.add(edit self, places: [Int; lanes], mask: u8) {
+  proved require every k in 0..lanes {
+    if has_lane(mask, k) { 0 <= places[k] < 128 }
+  }
+
+  claim every place in 0..128 {
+    @has(place) == ((old self).has(place) or is_listed(places, mask, place))
+  }
+
   bits = row_of(u64(0), k => if has_lane(mask, k) { u64(1) << (places[k] & 63) } else { 0 })
   for k in 0..lanes {
     @words[0][k] |= if places[k] < 64 { bits[k] } else { 0 }
@@ -90,9 +235,28 @@ inline fn Places.add(edit self, places: [Int; lanes], mask: u8) {
   for k in 0..lanes {
     @words[1][k] |= if places[k] < 64 { 0 } else { bits[k] }
   }
+
+  prove every k in 0..lanes {
+    @words[0][k] == ((old @words)[0][k] | if places[k] < 64 { bits[k] } else { 0 })
+  }
+
+  prove every k in 0..lanes {
+    @words[1][k] == ((old @words)[1][k] | if places[k] < 64 { 0 } else { bits[k] })
+  }
+
+  prove every k in 0..lanes {
+    every place in 0..128 {
+      has_bit(@words[place / 64][k], place % 64)
+        == (has_bit((old @words)[place / 64][k], place % 64)
+          or (has_lane(mask, k) and places[k] == place))
+    }
+  }
 }
 
 inline fn Places.word(self, which: Int) -> u64 {
+  require 0 <= which < 2
+  claim every bit in 0..64 { has_bit(result, bit) == @has(64 * which + bit) }
+
   var word: u64 = 0
   for k in 0..lanes { word |= @words[which][k] }
   word
@@ -107,18 +271,44 @@ inline fn search(
   columns: [[Int; lanes]; lanes],
   wanted: [Int; lanes],
 ) -> ([Int; lanes], u8) {
+  proved require never_falls(long)
+  proved require every row in 0..lanes {
+    every column in 0..lanes { columns[column][row] == long[row * lanes + column] }
+  }
+
+  claim every k in 0..lanes { result.0[k] == rank(long, wanted[k]) }
+  claim every k in 0..lanes { has_lane(result.1, k) == not long.has(wanted[k]) }
+
   var rows = [0; lanes]
   for row in 0..lanes - 1 {
+    invariant every k in 0..lanes { rows[k] == min(row, rank(long, wanted[k]) / lanes) }
+
+    prove every k in 0..lanes {
+      (long[row * lanes + lanes - 1] < wanted[k]) == (row < rank(long, wanted[k]) / lanes)
+    }
+
     for k in 0..lanes {
       rows[k] += if long[row * lanes + lanes - 1] < wanted[k] { 1 } else { 0 }
     }
   }
 
   var left = [[0; lanes]; lanes], earlier = row_of(0, k => rows[k] * lanes)
-  for column in 0..lanes { left[column] = row_of(0, k => columns[column][rows[k]]) }
+  for column in 0..lanes {
+    invariant every i in 0..column {
+      every k in 0..lanes { left[i][k] == columns[i][rows[k]] }
+    }
+
+    left[column] = row_of(0, k => columns[column][rows[k]])
+  }
+
+  prove is_narrowed(long, wanted, left, earlier, 8)
   halve<4>(edit left, edit earlier, wanted)
+  prove is_narrowed(long, wanted, left, earlier, 4)
   halve<2>(edit left, edit earlier, wanted)
+  prove is_narrowed(long, wanted, left, earlier, 2)
   halve<1>(edit left, edit earlier, wanted)
+  prove is_narrowed(long, wanted, left, earlier, 1)
+  prove every k in 0..lanes { long.has(wanted[k]) == (left[0][k] == wanted[k]) }
   for k in 0..lanes {
     earlier[k] += if left[0][k] < wanted[k] { 1 } else { 0 }
   }
@@ -132,6 +322,12 @@ inline fn halve<half>(
   edit earlier: [Int; lanes],
   wanted: [Int; lanes],
 ) {
+  claim every k in 0..lanes {
+    skipped = if (old left)[half - 1][k] < wanted[k] { half } else { 0 }
+    earlier[k] == (old earlier)[k] + skipped
+      and every i in 0..half { left[i][k] == (old left)[skipped + i][k] }
+  }
+
   middle = copy left[half - 1]
   for k in 0..lanes {
     earlier[k] += if middle[k] < wanted[k] { half } else { 0 }
