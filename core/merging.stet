@@ -64,10 +64,15 @@ pub spec fn has_step(masks: [u8; 24], step: Int) -> Bool {
   0 <= step < 24 * lanes and has_lane(masks[step / lanes], step % lanes)
 }
 
+pub spec fn ends_at(long: Symbols, short: Symbols, size: Int) -> Bool {
+  every step in 0..136 {
+    (step < size) == (takes_long(long, short, step) or takes_short(long, short, step))
+  }
+}
+
 pub spec fn Plan.matches(self, long: Symbols, short: Symbols) -> Bool {
-  every step in 0..(@size / lanes + 1) * lanes {
-    (step < @size) == (takes_long(long, short, step) or takes_short(long, short, step))
-      and has_step(@in_long, step) == takes_long(long, short, step)
+  ends_at(long, short, @size) and every step in 0..(@size / lanes + 1) * lanes {
+    has_step(@in_long, step) == takes_long(long, short, step)
       and has_step(@in_short, step) == takes_short(long, short, step)
   }
 }
@@ -77,7 +82,7 @@ const few_symbols = 4
 
 pub inline fn plan(long: Symbols, long_size: Count, short: Symbols, short_size: Count) -> Plan {
   proved require is_padded(long, long_size), is_padded(short, short_size)
-  claim result.matches(long, short)
+  claim result.matches(long, short) and result.size <= long_size + short_size
 
   if short_size <= few_symbols and long_size + short_size < 64 {
     plan_singly(long, long_size, short, short_size)
@@ -89,7 +94,7 @@ pub inline fn plan(long: Symbols, long_size: Count, short: Symbols, short_size: 
 inline fn plan_singly(long: Symbols, long_size: Count, short: Symbols, short_size: Count) -> Plan {
   require long_size + short_size < 64
   proved require is_padded(long, long_size), is_padded(short, short_size)
-  claim result.matches(long, short)
+  claim result.matches(long, short) and result.size <= long_size + short_size
 
   var in_short: u64 = 0, short_only: u64 = 0, added = 0
   for done, wanted in short[..short_size] {
@@ -129,7 +134,7 @@ inline fn plan_singly(long: Symbols, long_size: Count, short: Symbols, short_siz
 
 inline fn plan_in_rows(long: Symbols, long_size: Count, short: Symbols, short_size: Count) -> Plan {
   proved require is_padded(long, long_size), is_padded(short, short_size)
-  claim result.matches(long, short)
+  claim result.matches(long, short) and result.size <= long_size + short_size
 
   var columns = [[0; lanes]; lanes]
   for column in 0..lanes {

@@ -1,10 +1,16 @@
 // The sparse sum of noise symbols in a value, and the two things that an operation does with such
 // sums: combine a pair of them, and condense the result until it fits.
-import ./merging { blank_symbol }
+import ./merging {
+  Cursor, Symbols, blank_symbol, cursor, ends_at, has_step, is_padded, is_rising, merge_is_in_order,
+  symbol_at, takes_long, takes_short,
+}
 import ./rounding { add_magnitudes, mul_magnitudes, next_magnitude, roundoff, underflow_margin }
-import ./rows { has_lane, lanes, mask_of, pack, row_of, spread, store }
+import ./rows { count_before, counts_rise, has_lane, lanes, mask_of, pack, row_of, spread, store }
 import ./smallest
+import ./sparse { coefficient_in, index_of, is_same }
 import ./sums { adds_last_in_turn, sum_of_magnitudes, upper_bound }
+
+part proofs/terms
 
 pub const max_terms = 64
 
@@ -29,6 +35,17 @@ type TermCount = Int where 0 <= it <= max_terms
 
 // Slots and the tally that goes with them.
 pub data Terms { slots: read Slots, tally: Tally }
+
+pub spec fn Terms.is_valid(self) -> Bool {
+  is_padded(@slots.symbols, @tally.size) and every i, coefficient in @slots.coefficients {
+    if i < @tally.size { coefficient.abs() > 0.0 } else { coefficient == 0.0 }
+  }
+}
+
+// The symbol's coefficient, which is zero if it has no term.
+pub spec fn Terms.on(self, symbol: Int) -> F64 {
+  coefficient_in(@slots.symbols, @slots.coefficients, @tally.size, symbol)
+}
 
 pub const blank_slots = Slots {}
 pub const empty_tally = Tally {}
@@ -90,23 +107,36 @@ pub type Draft {
 
 pub fn Draft.new() -> Draft { Draft {} }
 
-// Sets the draft to a * x + b * y, and returns a bound on its total rounding error. The factors
-// have to be finite.
+pub spec fn Draft.on(self, symbol: Int) -> F64 {
+  coefficient_in(@symbols, @coefficients, @size, symbol)
+}
+
+// Its symbols rise, and its last row is filled up with blanks.
+spec fn Draft.is_laid_out(self) -> Bool {
+  is_rising(@symbols, @size) and every i in @size..(@size / lanes + 1) * lanes {
+    @symbols[i] == blank_symbol and @coefficients[i] == 0.0
+  }
+}
+
+spec fn Draft.has_no_zeros(self) -> Bool {
+  every i in 0..@size { @coefficients[i] != 0.0 }
+}
+
+pub spec fn Draft.is_valid(self) -> Bool { @is_laid_out() and @has_no_zeros() }
+
+// Sets the draft to a * x + b * y, and returns a bound on its total rounding error.
 pub inline fn Draft.combine(edit self, a: F64, x: Terms, b: F64, y: Terms) -> F64 {
+  proved require a.is_finite(), b.is_finite(), x.is_valid(), y.is_valid()
+  claim @is_valid() and @size <= x.tally.size + y.tally.size
+  claim every symbol: Int { is_same(@on(symbol), a * x.on(symbol) + b * y.on(symbol)) }
+
   is_x_longer = x.tally.size >= y.tally.size
   long = if is_x_longer { x } else { y }
   short = if is_x_longer { y } else { x }
   (long_factor, short_factor) = if is_x_longer { (a, b) } else { (b, a) }
-  if short.tally.size == 0 {
-    @scale(long_factor, long)
-  } else if short.tally.size == 1
-      and short.slots.symbols[0] > long.slots.symbols[long.tally.size - 1] {
-    // A term that's later than all the others needs no merge.
-    @scale(long_factor, long)
-    coefficient = short_factor * short.slots.coefficients[0]
-    if coefficient != 0.0 { @push(short.slots.symbols[0], coefficient) }
-  } else {
-    @merge(long_factor, long, short_factor, short)
+  @set_terms(long_factor, long, short_factor, short)
+  prove every symbol: Int { is_same(@on(symbol), a * x.on(symbol) + b * y.on(symbol)) } by {
+    sum_commutes(a * x.on(symbol), b * y.on(symbol))
   }
 
   @magnitude = sum_of_magnitudes(@coefficients, @size)
@@ -125,17 +155,62 @@ pub inline fn Draft.combine(edit self, a: F64, x: Terms, b: F64, y: Terms) -> F6
   }
 }
 
+inline fn Draft.set_terms(edit self, a: F64, long: Terms, b: F64, short: Terms) {
+  proved require a.is_finite(), b.is_finite(), long.is_valid(), short.is_valid()
+  proved require long.tally.size >= short.tally.size
+  claim @is_valid() and @size <= long.tally.size + short.tally.size
+  claim every symbol: Int {
+    is_same(@on(symbol), a * long.on(symbol) + b * short.on(symbol))
+  }
+
+  if short.tally.size == 0 {
+    @scale(a, long)
+  } else if short.tally.size == 1
+      and short.slots.symbols[0] > long.slots.symbols[long.tally.size - 1] {
+    // A term that's later than all the others needs no merge.
+    @scale(a, long)
+    prove every i in 0..@size { @on(@symbols[i]) != 0.0 }
+    prove every i in 0..@size { long.on(@symbols[i]) != 0.0 }
+    coefficient = b * short.slots.coefficients[0]
+    if coefficient != 0.0 { @push(short.slots.symbols[0], coefficient) }
+  } else {
+    @merge(a, long, b, short)
+  }
+}
+
 inline fn Draft.scale(edit self, factor: F64, terms: Terms) {
+  proved require factor.is_finite(), terms.is_valid()
+  claim @is_valid() and @size <= terms.tally.size
+  claim every symbol: Int { is_same(@on(symbol), factor * terms.on(symbol)) }
+
   var nonzero = 0
   for row in 0..(terms.tally.size + 7) >> 3 {
+    invariant every i in 0..row * lanes {
+      @symbols[i] == terms.slots.symbols[i]
+        and identical(@coefficients[i], factor * terms.slots.coefficients[i])
+    }
+
+    invariant nonzero <= min(row * lanes, terms.tally.size)
+    invariant if nonzero == min(row * lanes, terms.tally.size) {
+      every i in 0..nonzero { @coefficients[i] != 0.0 }
+    }
+
     products = row_of(0.0, k => factor * terms.slots.coefficients[row * lanes + k])
     store(edit @symbols, row * lanes, row_of(0, k => terms.slots.symbols[row * lanes + k]))
     store(edit @coefficients, row * lanes, products)
-    nonzero += mask_of(k => products[k] != 0.0).count_ones()
+    is_nonzero = mask_of(k => products[k] != 0.0)
+    proof count_is_full(is_nonzero, terms.tally.size - row * lanes)
+    nonzero += is_nonzero.count_ones()
   }
 
   @size = terms.tally.size
   @store_blanks((terms.tally.size + 7) & ~7)
+  prove @is_laid_out()
+  prove every symbol: Int {
+    index_of(@symbols, @size, symbol) == index_of(terms.slots.symbols, @size, symbol)
+  }
+
+  prove every symbol: Int { is_same(@on(symbol), factor * terms.on(symbol)) }
   if nonzero < terms.tally.size { @drop_zeros() }
 }
 
@@ -145,43 +220,140 @@ inline fn Draft.store_blanks(edit self, at: DraftSize) {
 }
 
 inline fn Draft.merge(edit self, a: F64, long: Terms, b: F64, short: Terms) {
+  proved require a.is_finite(), b.is_finite(), long.is_valid(), short.is_valid()
+  claim @is_valid() and @size <= long.tally.size + short.tally.size
+  claim every symbol: Int {
+    is_same(@on(symbol), a * long.on(symbol) + b * short.on(symbol))
+  }
+
   plan = merging.plan(long.slots.symbols, long.tally.size, short.slots.symbols, short.tally.size)
   var i = 0, j = 0, nonzero = 0
-  for row in 0..=plan.size >> 3 {
+  for row in 0..(plan.size >> 3) + 1 {
+    invariant cursor(long.slots.symbols, short.slots.symbols, row * lanes)
+      == Cursor { long: i, short: j }
+    invariant has_merged(@symbols, @coefficients, a, long.slots, b, short.slots, row * lanes)
+    invariant nonzero <= min(row * lanes, plan.size)
+    invariant if nonzero == min(row * lanes, plan.size) {
+      every step in 0..nonzero { @coefficients[step] != 0.0 }
+    }
+
     (in_long, in_short) = (plan.in_long[row], plan.in_short[row])
-    long_symbols = spread(long.slots.symbols, i, in_long, [blank_symbol; lanes])
-    long_part = spread(long.slots.coefficients, i, in_long, [0.0; lanes])
-    short_part = spread(short.slots.coefficients, j, in_short, [0.0; lanes])
-    sums = row_of(0.0, k => a * long_part[k] + b * short_part[k])
-    store(edit @symbols, row * lanes, spread(short.slots.symbols, j, in_short, long_symbols))
+    prove every k in 0..lanes {
+      has_lane(in_long, k) == has_step(plan.in_long, row * lanes + k)
+        and has_lane(in_short, k) == has_step(plan.in_short, row * lanes + k)
+    }
+
+    proof cursor_in_row(long.slots.symbols, short.slots.symbols, row * lanes, in_long, in_short)
+    (symbols, sums) =
+      merge_row(a, long.slots, i, in_long, b, short.slots, j, in_short, proof_only(row * lanes))
+    store(edit @symbols, row * lanes, symbols)
     store(edit @coefficients, row * lanes, sums)
-    nonzero += mask_of(k => sums[k] != 0.0).count_ones()
+    is_nonzero = mask_of(k => sums[k] != 0.0)
+    proof blanks_follow(a, long.slots, b, short.slots, plan.size)
+    proof count_is_full(is_nonzero, plan.size - row * lanes)
+    nonzero += is_nonzero.count_ones()
     i += in_long.count_ones()
     j += in_short.count_ones()
   }
 
   @size = plan.size
+  proof merging_combines(self, a, long, b, short)
+  proof blanks_follow(a, long.slots, b, short.slots, plan.size)
+  prove @is_laid_out()
   if nonzero < @size { @drop_zeros() }
 }
 
-inline fn Draft.drop_zeros(edit self) {
-  @retain((_, coefficients) => mask_of(k => coefficients[k] != 0.0))
+// Returns the symbols and the sums for the row that starts at this step of the merge.
+inline fn merge_row(
+  a: F64,
+  long: Slots,
+  i: Size,
+  in_long: u8,
+  b: F64,
+  short: Slots,
+  j: Size,
+  in_short: u8,
+  step: ProofOnly<Int>,
+) -> ([Int; lanes], [F64; lanes]) {
+  proved require step >= 0,
+    cursor(long.symbols, short.symbols, step) == Cursor { long: i, short: j }
+  proved require is_row_of_steps(long.symbols, short.symbols, step, in_long, in_short)
+  claim every k in 0..lanes { result.0[k] == merged_symbol(long, short, step + k) }
+  claim every k in 0..lanes {
+    identical(result.1[k], merged_coefficient(a, long, b, short, step + k))
+  }
+
+  proof cursor_in_row(long.symbols, short.symbols, step, in_long, in_short)
+  long_symbols = spread(long.symbols, i, in_long, [blank_symbol; lanes])
+  long_part = spread(long.coefficients, i, in_long, [0.0; lanes])
+  short_part = spread(short.coefficients, j, in_short, [0.0; lanes])
+  sums = row_of(0.0, k => a * long_part[k] + b * short_part[k])
+  (spread(short.symbols, j, in_short, long_symbols), sums)
 }
 
-// Keeps the lanes that `choose` picks from each row of terms. It mustn't pick a blank.
-inline fn Draft.retain(edit self, choose: fn([Int; lanes], [F64; lanes]) -> u8) {
+inline fn Draft.drop_zeros(edit self) {
+  proved require @is_laid_out()
+  claim @is_valid() and @size <= old @size
+  claim every symbol: Int { is_same(@on(symbol), (old self).on(symbol)) }
+
+  @retain(Cut { magnitude: 0.0 })
+}
+
+// Keeps the terms that are larger than `magnitude`, and those that tie with it from the symbol
+// `first_tie` on. It never keeps a zero.
+data Cut { magnitude: F64, first_tie: Int = blank_symbol }
+
+inline fn Cut.keeps(self, symbol: Int, coefficient: F64) -> Bool {
+  size = coefficient.abs()
+  (coefficient != 0.0) & (not (size < @magnitude)) & ((size != @magnitude) | (symbol >= @first_tie))
+}
+
+spec fn Draft.is_cut_from(self, before: Draft, cut: Cut) -> Bool {
+  every symbol: Int {
+    identical(
+      @on(symbol),
+      if cut.keeps(symbol, before.on(symbol)) { before.on(symbol) } else { 0.0 },
+    )
+  }
+}
+
+inline fn Draft.retain(edit self, cut: Cut) {
+  proved require @is_laid_out()
+  claim @is_valid() and @is_cut_from(old self, cut)
+  claim @size == kept_before(old self, cut, old @size)
+
+  spec before = self
   var kept = 0
-  for row in 0..=@size >> 3 {
+  for row in 0..(@size >> 3) + 1 {
+    invariant kept == kept_before(before, cut, row * lanes)
+    invariant has_packed(@symbols, @coefficients, before, cut, row * lanes)
+    invariant every i in row * lanes..draft_capacity {
+      @symbols[i] == before.symbols[i] and identical(@coefficients[i], before.coefficients[i])
+    }
+
     symbols = row_of(0, k => @symbols[row * lanes + k])
     coefficients = row_of(0.0, k => @coefficients[row * lanes + k])
-    mask = choose(symbols, coefficients)
+    mask = mask_of(k => cut.keeps(symbols[k], coefficients[k]))
+    proof kept_in_row(before, cut, row * lanes, mask)
+    proof kept_rises(before, cut, row * lanes)
     store(edit @symbols, kept, pack(symbols, mask))
     store(edit @coefficients, kept, pack(coefficients, mask))
+    prove has_packed(@symbols, @coefficients, before, cut, row * lanes)
+    prove every k in 0..lanes {
+      if has_lane(mask, k) {
+        @symbols[kept + count_before(mask, k)] == symbols[k]
+          and identical(@coefficients[kept + count_before(mask, k)], coefficients[k])
+      }
+    }
+
     kept += mask.count_ones()
   }
 
+  proof kept_rises(before, cut, (before.size / lanes + 1) * lanes)
+  proof kept_rises(before, cut, before.size)
   @size = kept
   @store_blanks(@size)
+  proof packing_cuts(self, before, cut)
 }
 
 // Adds a last term, on the fresh symbol, that carries the error. If that makes more than the limit,
@@ -226,6 +398,13 @@ pub inline fn Draft.tally(self) -> Tally { Tally { size: @size, radius: @radius 
 
 // It writes a whole row, since loading a row soon after a store to one of its lanes would stall.
 inline fn Draft.push(edit self, symbol: Int, coefficient: F64) {
+  proved require @is_valid(), @size < max_draft_size, coefficient != 0.0
+  proved require symbol < blank_symbol, every i in 0..@size { @symbols[i] < symbol }
+  claim @is_valid() and @size == old @size + 1
+  claim every other: Int {
+    identical(@on(other), if other == symbol { coefficient } else { (old self).on(other) })
+  }
+
   (at, lane) = (@size & ~7, u8(1) << (@size & 7))
   symbols = row_of(0, k => if has_lane(lane, k) { symbol } else { @symbols[at + k] })
   numbers = row_of(0.0, k => if has_lane(lane, k) { coefficient } else { @coefficients[at + k] })
@@ -233,6 +412,15 @@ inline fn Draft.push(edit self, symbol: Int, coefficient: F64) {
   store(edit @coefficients, at, numbers)
   @size += 1
   if lane == 0x80 { @store_blanks(@size) }
+  prove every i in 0..old @size {
+    @symbols[i] == (old @symbols)[i] and identical(@coefficients[i], (old @coefficients)[i])
+  }
+
+  prove @symbols[old @size] == symbol and identical(@coefficients[old @size], coefficient)
+  prove every other: Int {
+    index_of(@symbols, @size, other)
+      == if other == symbol { old @size } else { index_of(old @symbols, old @size, other) }
+  }
 }
 
 // Removes that many terms, and returns at least the sum of their magnitudes. Of terms that tie, the
@@ -258,13 +446,7 @@ simd fn Draft.drop_smallest(edit self, count: Size) -> F64 {
     }
   }
 
-  @retain((symbols, coefficients) => {
-    mask_of(k => {
-      magnitude = coefficients[k].abs()
-      (magnitude > cutoff) | ((magnitude == cutoff) & (symbols[k] >= first_tie_kept))
-    })
-  })
-
+  @retain(Cut { magnitude: cutoff, first_tie: first_tie_kept })
   upper_bound(found.sum, count)
 }
 

@@ -1,0 +1,293 @@
+// Why merging and cutting a row at a time give each symbol the coefficient that it should have.
+part of terms
+
+// ## Cutting
+
+// How many of the first `count` terms a cut keeps.
+spec fn kept_before(draft: Draft, cut: Cut, count: Int) -> Int {
+  claim 0 <= result <= max(count, 0)
+
+  if count <= 0 {
+    0
+  } else {
+    kept_before(draft, cut, count - 1) + Int(is_kept(draft, cut, count - 1))
+  }
+}
+
+spec fn is_kept(draft: Draft, cut: Cut, at: Int) -> Bool {
+  0 <= at < draft.size and cut.keeps(draft.symbols[at], draft.coefficients[at])
+}
+
+// Where the kept term that ends up at this place comes from.
+spec fn source_of(draft: Draft, cut: Cut, count: Int, place: Int) -> Int {
+  claim if 0 <= place < kept_before(draft, cut, count) {
+    0 <= result < count and is_kept(draft, cut, result) and kept_before(draft, cut, result) == place
+  }
+
+  if count <= 0 { return 0 }
+  if place < kept_before(draft, cut, count - 1) {
+    source_of(draft, cut, count - 1, place)
+  } else {
+    count - 1
+  }
+}
+
+// The terms that the cut keeps of the first `count` have been moved to the front.
+spec fn has_packed(
+  symbols: [Int; draft_capacity],
+  coefficients: [F64; draft_capacity],
+  before: Draft,
+  cut: Cut,
+  count: Int,
+) -> Bool {
+  every i in 0..count {
+    if is_kept(before, cut, i) {
+      symbols[kept_before(before, cut, i)] == before.symbols[i]
+        and identical(coefficients[kept_before(before, cut, i)], before.coefficients[i])
+    }
+  }
+}
+
+proof fn kept_rises(draft: Draft, cut: Cut, count: Int) {
+  claim every i in 0..count {
+    kept_before(draft, cut, i) + Int(is_kept(draft, cut, i)) <= kept_before(draft, cut, count)
+  }
+
+  claim if count >= draft.size {
+    kept_before(draft, cut, count) == kept_before(draft, cut, draft.size)
+  }
+
+  if count > 0 { kept_rises(draft, cut, count - 1) }
+}
+
+proof fn kept_in_row(draft: Draft, cut: Cut, from: Int, mask: u8) {
+  require from >= 0, every k in 0..lanes { has_lane(mask, k) == is_kept(draft, cut, from + k) }
+  claim every k in 0..=lanes {
+    kept_before(draft, cut, from + k) == kept_before(draft, cut, from) + count_before(mask, k)
+  }
+
+  claim kept_before(draft, cut, from + lanes) == kept_before(draft, cut, from) + mask.count_ones()
+
+  counts_rise(mask)
+}
+
+proof fn packing_cuts(after: Draft, before: Draft, cut: Cut) {
+  require is_rising(before.symbols, before.size),
+    after.size == kept_before(before, cut, before.size)
+  require has_packed(after.symbols, after.coefficients, before, cut, before.size)
+  claim is_rising(after.symbols, after.size) and after.has_no_zeros()
+  claim after.is_cut_from(before, cut)
+
+  kept_rises(before, cut, before.size)
+  prove every j in 0..after.size {
+    after.symbols[j] == before.symbols[source_of(before, cut, before.size, j)]
+      and identical(
+        after.coefficients[j],
+        before.coefficients[source_of(before, cut, before.size, j)],
+      )
+  }
+
+  prove every j in 0..after.size {
+    every i in 0..j {
+      source_of(before, cut, before.size, i) < source_of(before, cut, before.size, j)
+    }
+  } by {
+    kept_rises(before, cut, source_of(before, cut, before.size, i))
+  }
+
+  prove is_rising(after.symbols, after.size)
+  prove every symbol: Int {
+    index_of(after.symbols, after.size, symbol)
+      == if is_kept(before, cut, index_of(before.symbols, before.size, symbol)) {
+        kept_before(before, cut, index_of(before.symbols, before.size, symbol))
+      } else {
+        -1
+      }
+  }
+}
+
+// A row's mask is full up to the size only if each of those lanes is set.
+proof fn count_is_full(mask: u8, size: Int) {
+  require size >= 0, every k in 0..lanes { k < size or not has_lane(mask, k) }
+  claim mask.count_ones() <= min(size, lanes)
+  claim if mask.count_ones() == min(size, lanes) {
+    every k in 0..min(size, lanes) { has_lane(mask, k) }
+  }
+
+  prove every k in 0..=lanes { count_before(mask, k) <= min(size, k) }
+  prove every k in 0..=lanes {
+    if count_before(mask, k) == min(size, k) {
+      every j in 0..min(size, k) { has_lane(mask, j) }
+    }
+  }
+
+  counts_rise(mask)
+}
+
+// ## Merging
+
+// The symbol that the plain merge takes at a step, or a blank once it's done.
+spec fn merged_symbol(long: Slots, short: Slots, step: Int) -> Int {
+  at = cursor(long.symbols, short.symbols, step)
+  min(symbol_at(long.symbols, at.long), symbol_at(short.symbols, at.short))
+}
+
+spec fn merged_coefficient(a: F64, long: Slots, b: F64, short: Slots, step: Int) -> F64 {
+  at = cursor(long.symbols, short.symbols, step)
+  long_part = if takes_long(long.symbols, short.symbols, step) {
+    long.coefficients[at.long]
+  } else {
+    0.0
+  }
+
+  short_part = if takes_short(long.symbols, short.symbols, step) {
+    short.coefficients[at.short]
+  } else {
+    0.0
+  }
+
+  a * long_part + b * short_part
+}
+
+spec fn has_merged(
+  symbols: [Int; draft_capacity],
+  coefficients: [F64; draft_capacity],
+  a: F64,
+  long: Slots,
+  b: F64,
+  short: Slots,
+  steps: Int,
+) -> Bool {
+  0 <= steps <= draft_capacity and every step in 0..steps {
+    symbols[step] == merged_symbol(long, short, step)
+      and identical(coefficients[step], merged_coefficient(a, long, b, short, step))
+  }
+}
+
+spec fn is_row_of_steps(
+  long: Symbols,
+  short: Symbols,
+  from: Int,
+  in_long: u8,
+  in_short: u8,
+) -> Bool {
+  every k in 0..lanes {
+    has_lane(in_long, k) == takes_long(long, short, from + k)
+      and has_lane(in_short, k) == takes_short(long, short, from + k)
+  }
+}
+
+proof fn blanks_follow(a: F64, long: Slots, b: F64, short: Slots, size: Int) {
+  require a.is_finite(), b.is_finite(), size >= 0, ends_at(long.symbols, short.symbols, size)
+  claim every step in size..draft_capacity {
+    merged_symbol(long, short, step) == blank_symbol
+      and merged_coefficient(a, long, b, short, step) == 0.0
+  }
+}
+
+proof fn cursor_in_row(long: Symbols, short: Symbols, from: Int, in_long: u8, in_short: u8) {
+  require from >= 0, is_row_of_steps(long, short, from, in_long, in_short)
+  claim cursor(long, short, from + lanes) == Cursor {
+    long: cursor(long, short, from).long + in_long.count_ones(),
+    short: cursor(long, short, from).short + in_short.count_ones(),
+  }
+
+  claim every k in 0..=lanes {
+    cursor(long, short, from + k).long == cursor(long, short, from).long + count_before(in_long, k)
+      and cursor(long, short, from + k).short
+        == cursor(long, short, from).short + count_before(in_short, k)
+  }
+
+  counts_rise(in_long)
+  counts_rise(in_short)
+  prove every k in 0..=lanes {
+    cursor(long, short, from + k).long == cursor(long, short, from).long + count_before(in_long, k)
+  }
+
+  prove every k in 0..=lanes {
+    cursor(long, short, from + k).short
+      == cursor(long, short, from).short + count_before(in_short, k)
+  }
+}
+
+// Up to any step, the merge has taken each symbol that comes before its next one, in order.
+proof fn merged_so_far(symbols: [Int; draft_capacity], long: Terms, short: Terms, steps: Int) {
+  require long.is_valid(), short.is_valid(), 0 <= steps <= max_draft_size
+  require every step in 0..steps {
+    symbols[step] == merged_symbol(long.slots, short.slots, step) and symbols[step] != blank_symbol
+  }
+
+  spec at = cursor(long.slots.symbols, short.slots.symbols, steps)
+  claim is_rising(symbols, steps)
+  claim every step in 0..steps {
+    symbols[step] < merged_symbol(long.slots, short.slots, steps)
+  }
+
+  claim every i in 0..max_terms {
+    if i < at.long { index_of(symbols, steps, long.slots.symbols[i]) >= 0 }
+  }
+
+  claim every j in 0..max_terms {
+    if j < at.short { index_of(symbols, steps, short.slots.symbols[j]) >= 0 }
+  }
+
+  if steps > 0 {
+    merged_so_far(symbols, long, short, steps - 1)
+    merge_is_in_order(
+      long.slots.symbols,
+      long.tally.size,
+      short.slots.symbols,
+      short.tally.size,
+      steps - 1,
+    )
+  }
+}
+
+proof fn step_combines(a: F64, long: Terms, b: F64, short: Terms, step: Int) {
+  require long.is_valid(), short.is_valid(), step >= 0
+
+  spec symbol = merged_symbol(long.slots, short.slots, step)
+  claim identical(
+    merged_coefficient(a, long.slots, b, short.slots, step),
+    a * long.on(symbol) + b * short.on(symbol),
+  )
+
+  merge_is_in_order(
+    long.slots.symbols, long.tally.size, short.slots.symbols, short.tally.size, step,
+  )
+  at = cursor(long.slots.symbols, short.slots.symbols, step)
+  prove index_of(long.slots.symbols, long.tally.size, symbol)
+    == if takes_long(long.slots.symbols, short.slots.symbols, step) { at.long } else { -1 }
+  prove index_of(short.slots.symbols, short.tally.size, symbol)
+    == if takes_short(long.slots.symbols, short.slots.symbols, step) { at.short } else { -1 }
+}
+
+proof fn merging_combines(draft: Draft, a: F64, long: Terms, b: F64, short: Terms) {
+  require long.is_valid(), short.is_valid(), a.is_finite(), b.is_finite()
+  require has_merged(draft.symbols, draft.coefficients, a, long.slots, b, short.slots, draft.size)
+  require every step in 0..=draft.size {
+    (step < draft.size) == (merged_symbol(long.slots, short.slots, step) != blank_symbol)
+  }
+
+  claim is_rising(draft.symbols, draft.size)
+  claim every symbol: Int {
+    is_same(draft.on(symbol), a * long.on(symbol) + b * short.on(symbol))
+  } by {
+    step = index_of(draft.symbols, draft.size, symbol)
+    if step >= 0 {
+      step_combines(a, long, b, short, step)
+    } else {
+      prove index_of(long.slots.symbols, long.tally.size, symbol) == -1
+      prove index_of(short.slots.symbols, short.tally.size, symbol) == -1
+    }
+  }
+
+  merged_so_far(draft.symbols, long, short, draft.size)
+  merge_is_in_order(
+    long.slots.symbols, long.tally.size, short.slots.symbols, short.tally.size, draft.size,
+  )
+  prove cursor(long.slots.symbols, short.slots.symbols, draft.size)
+    == Cursor { long: long.tally.size, short: short.tally.size }
+}
+
+proof fn sum_commutes(a: F64, b: F64) { claim identical(a + b, b + a) }
