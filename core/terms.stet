@@ -8,7 +8,7 @@ import ./rounding { add_magnitudes, mul_magnitudes, next_magnitude, roundoff, un
 import ./rows { count_before, counts_rise, has_lane, lanes, mask_of, pack, row_of, spread, store }
 import ./smallest
 import ./sparse { coefficient_in, index_of, is_same }
-import ./sums { adds_last_in_turn, sum_of_magnitudes, upper_bound }
+import ./sums { adds_last_in_turn, has_no_nan, sum_of_magnitudes, upper_bound }
 
 part proofs/terms
 
@@ -36,16 +36,21 @@ type TermCount = Int where 0 <= it <= max_terms
 // Slots and the tally that goes with them.
 pub data Terms { slots: read Slots, tally: Tally }
 
-pub spec fn Terms.is_valid(self) -> Bool {
-  is_padded(@slots.symbols, @tally.size) and every i, coefficient in @slots.coefficients {
-    if i < @tally.size { coefficient.abs() > 0.0 } else { coefficient == 0.0 }
+// The slots have this many terms, laid out as their type says, and no coefficient is NaN.
+pub spec fn Slots.hold(self, size: Int) -> Bool {
+  is_padded(@symbols, size) and every i, coefficient in @coefficients {
+    if i < size { coefficient.abs() > 0.0 } else { coefficient == 0.0 }
   }
 }
 
 // The symbol's coefficient, which is zero if it has no term.
-pub spec fn Terms.on(self, symbol: Int) -> F64 {
-  coefficient_in(@slots.symbols, @slots.coefficients, @tally.size, symbol)
+pub spec fn Slots.on(self, size: Int, symbol: Int) -> F64 {
+  coefficient_in(@symbols, @coefficients, size, symbol)
 }
+
+pub spec fn Terms.is_valid(self) -> Bool { @slots.hold(@tally.size) }
+
+pub spec fn Terms.on(self, symbol: Int) -> F64 { @slots.on(@tally.size, symbol) }
 
 pub const blank_slots = Slots {}
 pub const empty_tally = Tally {}
@@ -98,7 +103,7 @@ pub type Draft {
   symbols: [Int; draft_capacity] = [blank_symbol; draft_capacity],
   coefficients: [F64; draft_capacity] = [0.0; draft_capacity],
   scratch: [u64; draft_capacity] = [0; draft_capacity],
-  size: DraftSize = 0,
+  pub readonly size: DraftSize = 0,
   // The sum of the coefficients' magnitudes when they were combined, rounded to nearest.
   magnitude: F64 = 0.0,
   // At least the sum of the coefficients' magnitudes. It isn't finite if any of them overflowed.
@@ -122,12 +127,15 @@ spec fn Draft.has_no_zeros(self) -> Bool {
   every i in 0..@size { @coefficients[i] != 0.0 }
 }
 
+pub spec fn Draft.has_no_nan(self) -> Bool { has_no_nan(@coefficients, @size) }
+
 pub spec fn Draft.is_valid(self) -> Bool { @is_laid_out() and @has_no_zeros() }
 
 // Sets the draft to a * x + b * y, and returns a bound on its total rounding error.
 pub inline fn Draft.combine(edit self, a: F64, x: Terms, b: F64, y: Terms) -> F64 {
   proved require a.is_finite(), b.is_finite(), x.is_valid(), y.is_valid()
   claim @is_valid() and @size <= x.tally.size + y.tally.size
+  claim @radius.is_nan() or @has_no_nan()
   claim every symbol: Int { is_same(@on(symbol), a * x.on(symbol) + b * y.on(symbol)) }
 
   is_x_longer = x.tally.size >= y.tally.size
@@ -356,10 +364,34 @@ inline fn Draft.retain(edit self, cut: Cut) {
   proof packing_cuts(self, before, cut)
 }
 
+// The order in which terms are condensed: the smaller first, and the older of two that tie.
+pub spec fn goes_before(symbol: Int, coefficient: F64, other: Int, other_coefficient: F64) -> Bool {
+  coefficient.abs() < other_coefficient.abs()
+    or (coefficient.abs() == other_coefficient.abs() and symbol < other)
+}
+
 // Adds a last term, on the fresh symbol, that carries the error. If that makes more than the limit,
-// the fresh term takes in the smallest of the others too. The draft's radius has to be finite, and
-// the fresh symbol has to be later than any that's in use.
+// the fresh term takes in the smallest of the others too. The draft's radius has to be finite.
 pub inline fn Draft.finish(edit self, error: F64, fresh: Int, limit: TermLimit) {
+  proved require @is_valid(), @has_no_nan()
+  proved require fresh < blank_symbol, every symbol: Int { symbol < fresh or @on(symbol) == 0.0 }
+  spec before = old self
+  claim @is_valid() and @has_no_nan() and min(before.size, limit - 1) <= @size <= limit
+  claim every symbol: Int {
+    symbol == fresh
+      or @on(symbol) == before.on(symbol)
+      or (@on(symbol) == 0.0 and before.size >= limit)
+  }
+
+  claim every kept: Int {
+    every dropped: Int {
+      if kept != fresh and @on(kept) != 0.0 and @on(dropped) == 0.0 {
+        goes_before(dropped, before.on(dropped), kept, @on(kept))
+      }
+    }
+  }
+
+  proof numbers_on(self)
   is_too_long = @size + Int(error > 0.0) > limit
   carried = if is_too_long {
     add_magnitudes(error, @drop_smallest(@size + 1 - limit))
@@ -367,6 +399,9 @@ pub inline fn Draft.finish(edit self, error: F64, fresh: Int, limit: TermLimit) 
     error
   }
 
+  proof numbers_on(self)
+  spec trimmed = self
+  prove every i in 0..@size { @symbols[i] < fresh }
   if carried > 0.0 {
     @push(fresh, carried)
     is_sum_current = not is_too_long and adds_last_in_turn(@size)
@@ -378,17 +413,34 @@ pub inline fn Draft.finish(edit self, error: F64, fresh: Int, limit: TermLimit) 
 
     @radius = upper_bound(sum, @size)
   }
+
+  proof numbers_on(self)
 }
 
 // These two give a finished draft's terms.
 
 pub inline fn Draft.slots(self) -> Slots {
   require @size <= max_terms
+  proved require @is_valid(), @has_no_nan()
+  claim result.hold(@size)
+  claim every symbol: Int { identical(result.on(@size, symbol), @on(symbol)) }
 
   var slots = Slots {}
   for row in 0..(@size + 7) >> 3 {
+    invariant every i in 0..max_terms {
+      if i < row * lanes {
+        slots.symbols[i] == @symbols[i] and identical(slots.coefficients[i], @coefficients[i])
+      } else {
+        slots.symbols[i] == blank_symbol and slots.coefficients[i] == 0.0
+      }
+    }
+
     store(edit slots.symbols, row * lanes, row_of(0, k => @symbols[row * lanes + k]))
     store(edit slots.coefficients, row * lanes, row_of(0.0, k => @coefficients[row * lanes + k]))
+  }
+
+  prove every symbol: Int {
+    index_of(slots.symbols, @size, symbol) == index_of(@symbols, @size, symbol)
   }
 
   slots
@@ -427,27 +479,63 @@ inline fn Draft.push(edit self, symbol: Int, coefficient: F64) {
 // oldest go first.
 simd fn Draft.drop_smallest(edit self, count: Size) -> F64 {
   require 1 <= count <= @size
-
-  found = smallest.find(@coefficients, @size, count, edit @scratch)
-  cutoff = found.largest
-
-  // Terms that equal the cutoff fill whatever room the larger ones leave, starting from the newest.
-  var ties_to_keep = @size - count
-  for at in 0..@size by lanes {
-    ties_to_keep -= mask_of(k => @coefficients[at + k].abs() > cutoff).count_ones()
-  }
-
-  var first_tie_kept = blank_symbol, at = @size
-  while ties_to_keep > 0 {
-    at -= 1
-    if @coefficients[at].abs() == cutoff {
-      first_tie_kept = @symbols[at]
-      ties_to_keep -= 1
+  proved require @is_valid(), @has_no_nan()
+  spec before = old self
+  claim @is_valid() and @has_no_nan() and @size == before.size - count
+  claim every symbol: Int { @on(symbol) == before.on(symbol) or @on(symbol) == 0.0 }
+  claim every kept: Int {
+    every dropped: Int {
+      if @on(kept) != 0.0 and @on(dropped) == 0.0 {
+        goes_before(dropped, before.on(dropped), kept, @on(kept))
+      }
     }
   }
 
-  @retain(Cut { magnitude: cutoff, first_tie: first_tie_kept })
+  found = smallest.find(@coefficients, @size, count, edit @scratch)
+  cut = @cut_leaving(@size - count, found.largest)
+  spec uncut = self
+  proof numbers_on(self)
+  @retain(cut)
+  proof numbers_on(self)
+  prove every symbol: Int { identical(uncut.on(symbol), before.on(symbol)) }
   upper_bound(found.sum, count)
+}
+
+// Returns the cut at this magnitude that keeps just that many terms. Those that equal the magnitude
+// fill whatever room the larger ones leave, starting from the newest.
+inline fn Draft.cut_leaving(self, wanted: DraftSize, magnitude: F64) -> Cut {
+  proved require @is_valid()
+  claim kept_before(self, result, @size) == wanted
+
+  var cut = Cut { magnitude }, room: Int = wanted
+  for row in 0..(@size + 7) >> 3 {
+    invariant room == wanted - kept_before(self, cut, row * lanes)
+
+    larger = mask_of(k => cut.keeps(@symbols[row * lanes + k], @coefficients[row * lanes + k]))
+    proof kept_in_row(self, cut, row * lanes, larger)
+    room -= larger.count_ones()
+  }
+
+  proof kept_rises(self, cut, (@size + 7) / lanes * lanes)
+  var at = @size
+  while room > 0 and at > 0 {
+    invariant room == wanted - kept_before(self, cut, @size)
+    invariant every i in 0..@size {
+      if @coefficients[i].abs() == cut.magnitude { (@symbols[i] >= cut.first_tie) == (i >= at) }
+    }
+
+    at -= 1
+    if @coefficients[at].abs() == cut.magnitude {
+      spec before = cut
+      cut.first_tie = @symbols[at]
+      proof one_more_is_kept(self, before, cut, at, @size)
+      room -= 1
+    }
+  }
+
+  // `smallest.find` isn't proved, and this is all that the claims about condensing need of it.
+  if room != 0 { panic("the smallest terms weren't found") }
+  cut
 }
 
 inline fn is_rounded(factor: F64, terms: Terms) -> Bool {

@@ -1,6 +1,16 @@
 // Why merging and cutting a row at a time give each symbol the coefficient that it should have.
 part of terms
 
+// What's true of each symbol's coefficient is true of each term's, and the other way round.
+pub proof fn numbers_on(draft: Draft) {
+  require draft.is_valid()
+  claim every i in 0..draft.size { identical(draft.on(draft.symbols[i]), draft.coefficients[i]) }
+  claim draft.has_no_nan() == every symbol: Int { not draft.on(symbol).is_nan() }
+
+  prove every i in 0..draft.size { index_of(draft.symbols, draft.size, draft.symbols[i]) == i }
+  prove every i in 0..draft.size { identical(draft.on(draft.symbols[i]), draft.coefficients[i]) }
+}
+
 // ## Cutting
 
 // How many of the first `count` terms a cut keeps.
@@ -69,6 +79,17 @@ proof fn kept_in_row(draft: Draft, cut: Cut, from: Int, mask: u8) {
   claim kept_before(draft, cut, from + lanes) == kept_before(draft, cut, from) + mask.count_ones()
 
   counts_rise(mask)
+}
+
+proof fn one_more_is_kept(draft: Draft, before: Cut, after: Cut, at: Int, count: Int) {
+  require at >= 0, count <= draft.size, not is_kept(draft, before, at), is_kept(draft, after, at)
+  require every i in 0..draft.size {
+    i == at or is_kept(draft, before, i) == is_kept(draft, after, i)
+  }
+
+  claim kept_before(draft, after, count) == kept_before(draft, before, count) + Int(at < count)
+
+  if count > 0 { one_more_is_kept(draft, before, after, at, count - 1) }
 }
 
 proof fn packing_cuts(after: Draft, before: Draft, cut: Cut) {
