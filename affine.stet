@@ -12,7 +12,7 @@ import ./core/bounds
 import ./core/curves { Line }
 import ./core/interval { Interval, around, point, product }
 import ./core/rounding { add_magnitudes }
-import ./core/terms { Draft, Slots, Tally, Terms, no_terms }
+import ./core/terms { Draft, Slots, Tally, Terms, goes_before, is_list_of, no_terms, numbers_on }
 import ./core/waves { Samples, Wave }
 
 pub type Bounds = bounds.Bounds
@@ -47,8 +47,15 @@ pub type Affine {
   // knows that a square isn't negative, for one.
   range: Interval,
   workspace: Int,
+  // How many symbols its workspace had handed out, once it was made.
+  horizon: Int,
 }
   claim @range.low().is_finite() and @range.high().is_finite()
+  claim @center.is_finite() and @slots.hold(@tally.size)
+  claim every symbol: Int { symbol < @horizon or @slots.on(@tally.size, symbol) == 0.0 }
+
+// The symbol's coefficient, which is zero if the value has no term on it.
+pub spec fn Affine.on(self, symbol: Int) -> F64 { @slots.on(@tally.size, symbol) }
 
 pub Affine is Shown {
   fn text(self) -> Text { "{@bounds()}" }
@@ -64,7 +71,11 @@ pub fn Affine.bounds(self) -> Bounds {
 }
 
 // Returns the value's terms, oldest symbol first.
-pub fn Affine.terms(self) -> List<Term> { @noise().list() }
+pub fn Affine.terms(self) -> List<Term> {
+  claim result.size == @tally.size <= max_terms and is_list_of(result, @noise())
+
+  @noise().list()
+}
 
 // Returns how far a dimension's tolerance moves this value, to each side, which shows the
 // tolerances that are worth tightening. It's an estimate, and not a bound, since it leaves out
@@ -83,6 +94,12 @@ inline fn Affine.deviation(self) -> Interval { @range.measured_from(@center) }
 // copies would give one symbol to unrelated errors.
 pub unique type Workspace { id: Int, next_symbol: Int, draft: Draft, samples: Samples }
   claim every method { @id == old @id and @next_symbol >= old @next_symbol }
+
+// Whether the workspace could have made the value. If so, it will never hand out one of its
+// symbols.
+pub spec fn Workspace.owns(self, x: Affine) -> Bool {
+  x.workspace == @id and x.horizon <= @next_symbol
+}
 
 // Every workspace numbers its symbols from 0, so it takes a random id by which to refuse the values
 // of any other.
@@ -105,6 +122,7 @@ pub fn Workspace.constant(self, x: F64) -> Affine fails Refusal {
     tally: terms.empty_tally,
     range: point(x),
     workspace: @id,
+    horizon: @next_symbol,
   }
 }
 
@@ -184,7 +202,7 @@ pub simd fn Workspace.square(edit self, x: Affine) -> Affine fails Refusal {
 pub simd fn Workspace.div(edit self, x: Affine, y: Affine) -> Affine fails Refusal {
   claim never allocates
   claim if succeeds { not y.bounds().contains(0.0) }
-  claim if x.workspace == @id and y.workspace == @id {
+  claim if (old self).owns(x) and (old self).owns(y) {
     (fails :division_by_zero) == (y.bounds().low <= 0.0 and 0.0 <= y.bounds().high)
   }
 
@@ -210,7 +228,7 @@ pub simd fn Workspace.div(edit self, x: Affine, y: Affine) -> Affine fails Refus
 pub simd fn Workspace.sqrt(edit self, x: Affine) -> Affine fails Refusal {
   claim never allocates
   claim if succeeds { x.bounds().low >= 0.0 }
-  claim if x.workspace == @id { (fails :negative_root) == (x.bounds().low < 0.0) }
+  claim if (old self).owns(x) { (fails :negative_root) == (x.bounds().low < 0.0) }
 
   @check_owns(x)
   if x.range.low() < 0.0 { fail :negative_root }
@@ -243,7 +261,7 @@ pub fn Workspace.to_radians(edit self, degrees: Affine) -> Affine fails Refusal 
 // stay the same, but the errors that were moved no longer cancel.
 pub simd fn Workspace.condense(edit self, x: Affine, limit: TermLimit) -> Affine fails Refusal {
   claim never allocates
-  claim succeeds == (x.workspace == @id)
+  claim succeeds == (old self).owns(x)
   claim if succeeds { identical(result.bounds(), x.bounds()) }
 
   @check_owns(x)
@@ -251,13 +269,17 @@ pub simd fn Workspace.condense(edit self, x: Affine, limit: TermLimit) -> Affine
 
   // Multiplying by 1 is exact, so there's no error to carry.
   _ = @draft.combine(1.0, x.noise(), 0.0, no_terms())
+  proof numbers_on(@draft)
   fresh = @fresh_symbol()
   @draft.finish(0.0, fresh, limit)
-  Affine { ..x, slots: @draft.slots(), tally: @draft.tally() }
+  Affine { ..x, slots: @draft.slots(), tally: @draft.tally(), horizon: @next_symbol }
 }
 
 fn Workspace.check_owns(self, x: Affine) fails Refusal {
-  if x.workspace != @id { fail :wrong_workspace }
+  claim if @owns(x) { succeeds } else { fails :wrong_workspace }
+
+  // Even if two workspaces have the same id, a fresh symbol mustn't be one that the value has.
+  if x.workspace != @id or x.horizon > @next_symbol { fail :wrong_workspace }
 }
 
 fn Workspace.fresh_symbol(edit self) -> Int {
@@ -277,7 +299,7 @@ fn Workspace.spanning(edit self, range: Interval) -> Affine fails Refusal {
 
 // Returns a value whose one term is on a fresh symbol.
 inline fn Workspace.independent(edit self, center: F64, reach: F64, range: Interval) -> Affine {
-  proved require range.is_finite()
+  proved require range.is_finite(), center.is_finite(), not reach.is_nan()
 
   fresh = @fresh_symbol()
   Affine {
@@ -286,10 +308,14 @@ inline fn Workspace.independent(edit self, center: F64, reach: F64, range: Inter
     tally: Tally.single(reach),
     range,
     workspace: @id,
+    horizon: @next_symbol,
   }
 }
 
 inline fn Workspace.follow(edit self, x: Affine, line: Line) -> Affine fails Refusal {
+  proved require @owns(x)
+
+  if not line.slope.is_finite() { return @spanning(line.values) }
   @combine(line.slope, x.noise(), 0.0, no_terms(), line.offset, line.values)
 }
 
@@ -308,8 +334,14 @@ simd fn Workspace.combine(
   offset: Interval,
   enclosure: Interval,
 ) -> Affine fails Refusal {
+  proved require a.is_finite(), b.is_finite(), x.is_valid(), y.is_valid()
+  proved require every symbol: Int {
+    symbol < @next_symbol or (x.on(symbol) == 0.0 and y.on(symbol) == 0.0)
+  }
+
   (center, reach) = offset.center_and_reach() else return @spanning(enclosure)
   error = add_magnitudes(reach, @draft.combine(a, x, b, y))
+  prove every symbol: Int { symbol < @next_symbol or @draft.on(symbol) == 0.0 }
 
   // The enclosure is often plainly the tighter range, and then the terms' needn't be worked out.
   rough_radius = @draft.radius + error
@@ -327,5 +359,12 @@ simd fn Workspace.combine(
 
   fresh = @fresh_symbol()
   @draft.finish(error, fresh, max_terms)
-  Affine { center, slots: @draft.slots(), tally: @draft.tally(), range, workspace: @id }
+  Affine {
+    center,
+    slots: @draft.slots(),
+    tally: @draft.tally(),
+    range,
+    workspace: @id,
+    horizon: @next_symbol,
+  }
 }

@@ -77,6 +77,12 @@ test "another workspace's value is refused, since its symbols mean something els
   expect ours.condense(foreign, 1) fails :wrong_workspace
 }
 
+test "a value with symbols that a workspace has yet to hand out is refused, whatever its id" {
+  var ours = Workspace.with_id(7), theirs = Workspace.with_id(7)
+  foreign = theirs.dimension(100.0, 0.5)
+  expect ours.square(foreign) fails :wrong_workspace
+}
+
 test "a long stack keeps its whole range, and its largest tolerance still cancels" {
   var space = Workspace()
   tube = space.dimension(500.0, 8.0)

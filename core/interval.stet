@@ -13,7 +13,11 @@ pub type Interval {
   ends: [F64; 2],
 }
 
-pub inline fn Interval.new(low: F64, high: F64) -> Interval { Interval { ends: [-low, high] } }
+pub inline fn Interval.new(low: F64, high: F64) -> Interval {
+  claim identical(result.low(), low) and identical(result.high(), high)
+
+  Interval { ends: [-low, high] }
+}
 
 pub inline fn Interval.low(self) -> F64 { -@ends[0] }
 
@@ -47,22 +51,40 @@ pub inline fn Interval.is_inside(self, center: F64, radius: F64) -> Bool {
 
 // Returns a float near the middle. Halving first keeps the sum from overflowing.
 pub inline fn Interval.middle(self) -> F64 {
+  claim if @is_finite() { result.is_finite() }
+
+  proof halves_fit(@low(), @high())
   halfway = 0.5 * @low() + 0.5 * @high()
   if @low() == @high() { @low() } else { halfway }
 }
 
+proof fn halves_fit(a: F64, b: F64) {
+  claim if a.is_finite() and b.is_finite() { (0.5 * a + 0.5 * b).is_finite() }
+
+  if a.is_finite() and b.is_finite() {
+    (least, most) = (0.5 * -F64.max_value(), 0.5 * F64.max_value())
+    prove least <= 0.5 * a <= most and least <= 0.5 * b <= most
+    prove least + 0.5 * b <= 0.5 * a + 0.5 * b <= most + 0.5 * b
+    prove least + least <= least + 0.5 * b and most + 0.5 * b <= most + most
+  }
+}
+
 // Returns a distance from the center that reaches both ends.
 pub inline fn Interval.reach_from(self, center: F64) -> F64 {
+  claim if @is_finite() and center.is_finite() { not result.is_nan() }
+
   ends = @sub(point(center)).ends
   max(ends[0], ends[1])
 }
 
 // Returns `middle` and the reach from it, or none if the interval isn't finite.
 pub inline fn Interval.center_and_reach(self) -> (F64, F64)? {
+  claim if result is some((middle, _)) { middle.is_finite() }
+
   // An interval that's narrow for its distance from zero needs no care over rounding.
   center = 0.5 * (@ends[1] - @ends[0])
   reach = greater(@ends[0] + center, @ends[1] - center)
-  if reach + underflow_margin < 0.5 * center.abs() { return (center, reach) }
+  if reach.abs() + underflow_margin < 0.5 * center.abs() { return (center, reach) }
 
   if @is_finite() { (@middle(), @reach_from(@middle())) } else { none }
 }

@@ -60,6 +60,13 @@ pub inline fn no_terms() -> Terms { Terms { slots: blank_slots, tally: empty_tal
 // These two make a single term, or none if its coefficient is zero.
 
 pub inline fn Slots.single(symbol: Int, coefficient: F64) -> Slots {
+  proved require symbol < blank_symbol, not coefficient.is_nan()
+  spec size = Int(coefficient != 0.0)
+  claim result.hold(size)
+  claim every other: Int {
+    result.on(size, other) == if other == symbol { coefficient } else { 0.0 }
+  }
+
   var slots = Slots {}
   if coefficient != 0.0 {
     slots.symbols[0] = symbol
@@ -73,7 +80,26 @@ pub inline fn Tally.single(coefficient: F64) -> Tally {
   Tally { size: Int(coefficient != 0.0), radius: coefficient.abs() }
 }
 
+// The list has each symbol whose coefficient isn't zero, with that coefficient, in rising order.
+pub spec fn is_list_of(list: [Term], terms: Terms) -> Bool {
+  (every j, term in list {
+    term.coefficient.abs() > 0.0
+      and term.coefficient == terms.on(term.symbol)
+      and every i in 0..j { list[i].symbol < term.symbol }
+  })
+    and every symbol: Int {
+      terms.on(symbol) == 0.0 or any term in list { term.symbol == symbol }
+    }
+}
+
 pub fn Terms.list(self) -> List<Term> {
+  proved require @is_valid()
+  claim result.size == @tally.size and is_list_of(result, self)
+
+  prove every i in 0..@tally.size {
+    index_of(@slots.symbols, @tally.size, @slots.symbols[i]) == i
+  }
+
   List.filled_by(@tally.size, i => Term {
     symbol: @slots.symbols[i],
     coefficient: @slots.coefficients[i],
