@@ -12,7 +12,9 @@ import ./core/bounds
 import ./core/curves { Line }
 import ./core/interval { Interval, around, point, product }
 import ./core/rounding { add_magnitudes }
-import ./core/terms { Draft, Slots, Tally, Terms, goes_before, is_list_of, no_terms, numbers_on }
+import ./core/terms {
+  Draft, Slots, Tally, Terms, goes_before, is_list_of, no_terms, copying_is_exact,
+}
 import ./core/waves { Samples, Wave }
 
 pub type Bounds = bounds.Bounds
@@ -111,9 +113,71 @@ pub fn Workspace.with_id(id: Int) -> Workspace {
   Workspace { id, next_symbol: 0, draft: Draft(), samples: Samples() }
 }
 
+// The workspace made this value since `before`, and it shares no symbol with any earlier value.
+spec fn Workspace.has_made_new(self, before: Workspace, made: Affine) -> Bool {
+  @owns(made) and every symbol: Int { symbol >= before.next_symbol or made.on(symbol) == 0.0 }
+}
+
+// The workspace made this value since `before`, from a * x + b * y. Each earlier symbol has that
+// sum of its own two coefficients, or has been given up. Unless they've all been given up, as they
+// are when only a range is known, that only happens if x and y have too many terms between them.
+spec fn Workspace.has_combined(
+  self,
+  before: Workspace,
+  made: Affine,
+  a: F64,
+  x: Terms,
+  b: F64,
+  y: Terms,
+) -> Bool {
+  @has_made_new(before, made)
+    or (@owns(made) and every symbol: Int {
+      symbol >= before.next_symbol
+        or made.on(symbol) == a * x.on(symbol) + b * y.on(symbol)
+        or (made.on(symbol) == 0.0 and x.tally.size + y.tally.size >= max_terms)
+    })
+}
+
+// The same, for x times some slope.
+spec fn Workspace.has_scaled(self, before: Workspace, made: Affine, x: Affine) -> Bool {
+  any slope: F64 {
+    slope.is_finite() and @has_combined(before, made, slope, x.noise(), 0.0, no_terms())
+  }
+}
+
+// Each earlier symbol has the slope times x's coefficient, or has been given up.
+spec fn is_part_of(before: Workspace, made: Affine, slope: F64, x: Affine) -> Bool {
+  slope.is_finite() and every symbol: Int {
+    symbol >= before.next_symbol
+      or made.on(symbol) == slope * x.on(symbol)
+      or made.on(symbol) == 0.0
+  }
+}
+
+// The workspace made this value since `before`, from x. It has x's largest terms, unchanged: all of
+// them if they fit the limit, and otherwise as many as leave room for a fresh one.
+spec fn Workspace.has_condensed(
+  self,
+  before: Workspace,
+  made: Affine,
+  x: Affine,
+  limit: Int,
+) -> Bool {
+  @owns(made)
+    and (if x.tally.size <= limit { identical(made, x) } else { made.tally.size >= limit - 1 })
+    and every kept: Int {
+      if kept < before.next_symbol and made.on(kept) != 0.0 {
+        made.on(kept) == x.on(kept) and every dropped: Int {
+          made.on(dropped) != 0.0 or goes_before(dropped, x.on(dropped), kept, x.on(kept))
+        }
+      }
+    }
+}
+
 // Returns exactly this float. For a number that no float holds, use `near`.
 pub fn Workspace.constant(self, x: F64) -> Affine fails Refusal {
   claim never allocates
+  claim if succeeds { @owns(result) and result.terms().is_empty() }
 
   if not x.is_finite() { fail :not_finite }
   Affine {
@@ -129,6 +193,7 @@ pub fn Workspace.constant(self, x: F64) -> Affine fails Refusal {
 // Returns a new dimension, nominal ± tolerance, whose error is independent of every other.
 pub fn Workspace.dimension(edit self, nominal: F64, tolerance: F64) -> Affine fails Refusal {
   claim never allocates
+  claim if succeeds { @has_made_new(old self, result) }
 
   if not nominal.is_finite() or not tolerance.is_finite() { fail :not_finite }
   if tolerance < 0.0 { fail :negative_tolerance }
@@ -140,6 +205,7 @@ pub fn Workspace.dimension(edit self, nominal: F64, tolerance: F64) -> Affine fa
 // Returns a new dimension that's given by its limits, as a fit is.
 pub fn Workspace.between(edit self, low: F64, high: F64) -> Affine fails Refusal {
   claim never allocates
+  claim if succeeds { @has_made_new(old self, result) }
 
   if not low.is_finite() or not high.is_finite() { fail :not_finite }
   if low > high { fail :reversed_limits }
@@ -149,6 +215,7 @@ pub fn Workspace.between(edit self, low: F64, high: F64) -> Affine fails Refusal
 // Returns a value that covers every number that rounds to x, such as the true 0.1 or pi.
 pub fn Workspace.near(edit self, x: F64) -> Affine fails Refusal {
   claim never allocates
+  claim if succeeds { @has_made_new(old self, result) }
 
   if not x.is_finite() { fail :not_finite }
   @spanning(Interval(x.nextafter(-F64.infinity()), x.nextafter(F64.infinity())))
@@ -156,6 +223,10 @@ pub fn Workspace.near(edit self, x: F64) -> Affine fails Refusal {
 
 pub simd fn Workspace.add(edit self, x: Affine, y: Affine) -> Affine fails Refusal {
   claim never allocates
+  claim (fails :wrong_workspace) == not ((old self).owns(x) and (old self).owns(y))
+  claim if succeeds {
+    @has_combined(old self, result, 1.0, x.noise(), 1.0, y.noise())
+  }
 
   @check_owns(x)
   @check_owns(y)
@@ -165,6 +236,10 @@ pub simd fn Workspace.add(edit self, x: Affine, y: Affine) -> Affine fails Refus
 
 pub simd fn Workspace.sub(edit self, x: Affine, y: Affine) -> Affine fails Refusal {
   claim never allocates
+  claim (fails :wrong_workspace) == not ((old self).owns(x) and (old self).owns(y))
+  claim if succeeds {
+    @has_combined(old self, result, 1.0, x.noise(), -1.0, y.noise())
+  }
 
   @check_owns(x)
   @check_owns(y)
@@ -174,6 +249,10 @@ pub simd fn Workspace.sub(edit self, x: Affine, y: Affine) -> Affine fails Refus
 
 pub simd fn Workspace.neg(edit self, x: Affine) -> Affine fails Refusal {
   claim never allocates
+  claim (fails :wrong_workspace) == not (old self).owns(x)
+  claim if succeeds {
+    @has_combined(old self, result, -1.0, x.noise(), 0.0, no_terms())
+  }
 
   @check_owns(x)
   @follow(x, Line { slope: -1.0, offset: point(-x.center), values: x.range.neg() })
@@ -182,6 +261,10 @@ pub simd fn Workspace.neg(edit self, x: Affine) -> Affine fails Refusal {
 // To multiply a value by itself, use `square`, which knows that the result isn't negative.
 pub simd fn Workspace.mul(edit self, x: Affine, y: Affine) -> Affine fails Refusal {
   claim never allocates
+  claim (fails :wrong_workspace) == not ((old self).owns(x) and (old self).owns(y))
+  claim if succeeds {
+    @has_combined(old self, result, y.center, x.noise(), x.center, y.noise())
+  }
 
   @check_owns(x)
   @check_owns(y)
@@ -193,6 +276,8 @@ pub simd fn Workspace.mul(edit self, x: Affine, y: Affine) -> Affine fails Refus
 
 pub simd fn Workspace.square(edit self, x: Affine) -> Affine fails Refusal {
   claim never allocates
+  claim (fails :wrong_workspace) == not (old self).owns(x)
+  claim if succeeds { @has_scaled(old self, result, x) }
 
   @check_owns(x)
   @follow(x, curves.square(x.range, x.center))
@@ -201,6 +286,17 @@ pub simd fn Workspace.square(edit self, x: Affine) -> Affine fails Refusal {
 // Refuses a divisor whose bounds include zero, even at one end.
 pub simd fn Workspace.div(edit self, x: Affine, y: Affine) -> Affine fails Refusal {
   claim never allocates
+  claim (fails :wrong_workspace) == not ((old self).owns(x) and (old self).owns(y))
+  claim if succeeds {
+    any a: F64 {
+      any b: F64 {
+        a.is_finite()
+          and b.is_finite()
+          and @has_combined(old self, result, a, x.noise(), b, y.noise())
+      }
+    }
+  }
+
   claim if succeeds { not y.bounds().contains(0.0) }
   claim if (old self).owns(x) and (old self).owns(y) {
     (fails :division_by_zero) == (y.bounds().low <= 0.0 and 0.0 <= y.bounds().high)
@@ -227,6 +323,8 @@ pub simd fn Workspace.div(edit self, x: Affine, y: Affine) -> Affine fails Refus
 // Refuses a value whose bounds dip below zero. They may end at zero.
 pub simd fn Workspace.sqrt(edit self, x: Affine) -> Affine fails Refusal {
   claim never allocates
+  claim (fails :wrong_workspace) == not (old self).owns(x)
+  claim if succeeds { @has_scaled(old self, result, x) }
   claim if succeeds { x.bounds().low >= 0.0 }
   claim if (old self).owns(x) { (fails :negative_root) == (x.bounds().low < 0.0) }
 
@@ -237,6 +335,8 @@ pub simd fn Workspace.sqrt(edit self, x: Affine) -> Affine fails Refusal {
 
 pub simd fn Workspace.sin(edit self, radians: Affine) -> Affine fails Refusal {
   claim never allocates
+  claim (fails :wrong_workspace) == not (old self).owns(radians)
+  claim if succeeds { @has_scaled(old self, result, radians) }
 
   @check_owns(radians)
   @follow(radians, Wave.sine.line(radians.range, radians.center, edit @samples))
@@ -244,6 +344,8 @@ pub simd fn Workspace.sin(edit self, radians: Affine) -> Affine fails Refusal {
 
 pub simd fn Workspace.cos(edit self, radians: Affine) -> Affine fails Refusal {
   claim never allocates
+  claim (fails :wrong_workspace) == not (old self).owns(radians)
+  claim if succeeds { @has_scaled(old self, result, radians) }
 
   @check_owns(radians)
   @follow(radians, Wave.cosine.line(radians.range, radians.center, edit @samples))
@@ -252,9 +354,16 @@ pub simd fn Workspace.cos(edit self, radians: Affine) -> Affine fails Refusal {
 // Converts an angle, and allows for the error in the float that stands for pi / 180.
 pub fn Workspace.to_radians(edit self, degrees: Affine) -> Affine fails Refusal {
   claim never allocates
+  claim (fails :wrong_workspace) == not (old self).owns(degrees)
+  claim if succeeds {
+    @owns(result) and any slope: F64 { is_part_of(old self, result, slope, degrees) }
+  }
 
+  @check_owns(degrees)
   one_degree = @near(pi / 180.0)
-  @mul(degrees, one_degree)
+  radians = @mul(degrees, one_degree)
+  prove is_part_of(old self, radians, one_degree.center, degrees)
+  radians
 }
 
 // Returns x with at most `limit` terms, by moving the smallest onto one fresh symbol. Its bounds
@@ -263,13 +372,16 @@ pub simd fn Workspace.condense(edit self, x: Affine, limit: TermLimit) -> Affine
   claim never allocates
   claim succeeds == (old self).owns(x)
   claim if succeeds { identical(result.bounds(), x.bounds()) }
+  claim if succeeds {
+    result.terms().size <= limit and @has_condensed(old self, result, x, limit)
+  }
 
   @check_owns(x)
   if x.tally.size <= limit { return x }
 
   // Multiplying by 1 is exact, so there's no error to carry.
   _ = @draft.combine(1.0, x.noise(), 0.0, no_terms())
-  proof numbers_on(@draft)
+  proof copying_is_exact(@draft, x.noise())
   fresh = @fresh_symbol()
   @draft.finish(0.0, fresh, limit)
   Affine { ..x, slots: @draft.slots(), tally: @draft.tally(), horizon: @next_symbol }
@@ -292,6 +404,11 @@ fn Workspace.fresh_symbol(edit self) -> Int {
 
 // Returns a value of which nothing is known but its range.
 fn Workspace.spanning(edit self, range: Interval) -> Affine fails Refusal {
+  claim if range.is_finite() { succeeds } else { fails :overflow }
+  claim if succeeds {
+    @has_made_new(old self, result) and identical(result.range, range)
+  }
+
   if not range.is_finite() { fail :overflow }
   center = range.middle()
   @independent(center, range.reach_from(center), range)
@@ -300,6 +417,7 @@ fn Workspace.spanning(edit self, range: Interval) -> Affine fails Refusal {
 // Returns a value whose one term is on a fresh symbol.
 inline fn Workspace.independent(edit self, center: F64, reach: F64, range: Interval) -> Affine {
   proved require range.is_finite(), center.is_finite(), not reach.is_nan()
+  claim @has_made_new(old self, result) and identical(result.range, range)
 
   fresh = @fresh_symbol()
   Affine {
@@ -314,6 +432,12 @@ inline fn Workspace.independent(edit self, center: F64, reach: F64, range: Inter
 
 inline fn Workspace.follow(edit self, x: Affine, line: Line) -> Affine fails Refusal {
   proved require @owns(x)
+  claim succeeds or fails :overflow
+  claim if succeeds {
+    @has_made_new(old self, result)
+      or (line.slope.is_finite()
+        and @has_combined(old self, result, line.slope, x.noise(), 0.0, no_terms()))
+  }
 
   if not line.slope.is_finite() { return @spanning(line.values) }
   @combine(line.slope, x.noise(), 0.0, no_terms(), line.offset, line.values)
@@ -338,6 +462,9 @@ simd fn Workspace.combine(
   proved require every symbol: Int {
     symbol < @next_symbol or (x.on(symbol) == 0.0 and y.on(symbol) == 0.0)
   }
+
+  claim succeeds or fails :overflow
+  claim if succeeds { @has_combined(old self, result, a, x, b, y) }
 
   (center, reach) = offset.center_and_reach() else return @spanning(enclosure)
   error = add_magnitudes(reach, @draft.combine(a, x, b, y))

@@ -162,6 +162,7 @@ pub inline fn Draft.combine(edit self, a: F64, x: Terms, b: F64, y: Terms) -> F6
   proved require a.is_finite(), b.is_finite(), x.is_valid(), y.is_valid()
   claim @is_valid() and @size <= x.tally.size + y.tally.size
   claim @radius.is_nan() or @has_no_nan()
+  claim if a == 1.0 and y.tally.size == 0 { @size == x.tally.size }
   claim every symbol: Int { is_same(@on(symbol), a * x.on(symbol) + b * y.on(symbol)) }
 
   is_x_longer = x.tally.size >= y.tally.size
@@ -193,6 +194,7 @@ inline fn Draft.set_terms(edit self, a: F64, long: Terms, b: F64, short: Terms) 
   proved require a.is_finite(), b.is_finite(), long.is_valid(), short.is_valid()
   proved require long.tally.size >= short.tally.size
   claim @is_valid() and @size <= long.tally.size + short.tally.size
+  claim if a == 1.0 and short.tally.size == 0 { @size == long.tally.size }
   claim every symbol: Int {
     is_same(@on(symbol), a * long.on(symbol) + b * short.on(symbol))
   }
@@ -215,6 +217,7 @@ inline fn Draft.set_terms(edit self, a: F64, long: Terms, b: F64, short: Terms) 
 inline fn Draft.scale(edit self, factor: F64, terms: Terms) {
   proved require factor.is_finite(), terms.is_valid()
   claim @is_valid() and @size <= terms.tally.size
+  claim if factor == 1.0 { @size == terms.tally.size }
   claim every symbol: Int { is_same(@on(symbol), factor * terms.on(symbol)) }
 
   var nonzero = 0
@@ -245,6 +248,7 @@ inline fn Draft.scale(edit self, factor: F64, terms: Terms) {
   }
 
   prove every symbol: Int { is_same(@on(symbol), factor * terms.on(symbol)) }
+  prove if factor == 1.0 { @has_no_zeros() }
   if nonzero < terms.tally.size { @drop_zeros() }
 }
 
@@ -328,7 +332,13 @@ inline fn merge_row(
 inline fn Draft.drop_zeros(edit self) {
   proved require @is_laid_out()
   claim @is_valid() and @size <= old @size
+  claim if (old self).has_no_zeros() { @size == old @size }
   claim every symbol: Int { is_same(@on(symbol), (old self).on(symbol)) }
+
+  spec cut = Cut { magnitude: 0.0, first_tie: blank_symbol }
+  prove if @has_no_zeros() {
+    every count in 0..=@size { kept_before(self, cut, count) == count }
+  }
 
   @retain(Cut { magnitude: 0.0 })
 }

@@ -2,13 +2,24 @@
 part of terms
 
 // What's true of each symbol's coefficient is true of each term's, and the other way round.
-pub proof fn numbers_on(draft: Draft) {
+proof fn numbers_on(draft: Draft) {
   require draft.is_valid()
   claim every i in 0..draft.size { identical(draft.on(draft.symbols[i]), draft.coefficients[i]) }
   claim draft.has_no_nan() == every symbol: Int { not draft.on(symbol).is_nan() }
 
   prove every i in 0..draft.size { index_of(draft.symbols, draft.size, draft.symbols[i]) == i }
   prove every i in 0..draft.size { identical(draft.on(draft.symbols[i]), draft.coefficients[i]) }
+}
+
+pub proof fn copying_is_exact(draft: Draft, x: Terms) {
+  require draft.is_valid(), x.is_valid()
+  require every symbol: Int {
+    is_same(draft.on(symbol), 1.0 * x.on(symbol) + 0.0 * no_terms().on(symbol))
+  }
+
+  claim draft.has_no_nan() and every symbol: Int { draft.on(symbol) == x.on(symbol) }
+
+  numbers_on(draft)
 }
 
 // ## Cutting
