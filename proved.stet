@@ -1,0 +1,81 @@
+// Laws about several calls. This file is only here for its proofs, and users can't import it.
+import ./affine { Affine, TermLimit, Workspace }
+
+// Each call that makes a value.
+pub type Call =
+  | constant(F64)
+  | dimension(F64, F64)
+  | between(F64, F64)
+  | near(F64)
+  | add
+  | sub
+  | neg
+  | mul
+  | square
+  | div
+  | sqrt
+  | sin
+  | cos
+  | to_radians
+  | condense(TermLimit)
+
+// Two values' errors can only cancel on a symbol that they both have.
+pub spec fn are_unrelated(x: Affine, y: Affine) -> Bool {
+  every symbol: Int { x.on(symbol) == 0.0 or y.on(symbol) == 0.0 }
+}
+
+// No correlation is invented: a value that has nothing to do with the operands has nothing to do
+// with the result. And the workspace still accepts both, so that goes for a chain of any length.
+pub fn make(edit space: Workspace, call: Call, x: Affine, y: Affine) -> Affine {
+  claim if succeeds { space.owns(result) }
+  claim every other: Affine {
+    if (old space).owns(other) { space.owns(other) }
+  }
+
+  claim if succeeds {
+    every other: Affine {
+      if (old space).owns(other) and are_unrelated(other, x) and are_unrelated(other, y) {
+        are_unrelated(other, result)
+      }
+    }
+  }
+
+  match call {
+    :constant(number) => space.constant(number)
+    :dimension(nominal, tolerance) => space.dimension(nominal, tolerance)
+    :between(low, high) => space.between(low, high)
+    :near(number) => space.near(number)
+    :add => space.add(x, y)
+    :sub => space.sub(x, y)
+    :neg => space.neg(x)
+    :mul => space.mul(x, y)
+    :square => space.square(x)
+    :div => space.div(x, y)
+    :sqrt => space.sqrt(x)
+    :sin => space.sin(x)
+    :cos => space.cos(x)
+    :to_radians => space.to_radians(x)
+    :condense(limit) => space.condense(x, limit)
+  }
+}
+
+// Errors with a common source cancel: a value less itself depends on nothing that came before.
+pub fn subtract_itself(edit space: Workspace, x: Affine) -> Affine {
+  claim if succeeds {
+    every other: Affine {
+      if (old space).owns(other) { are_unrelated(other, result) }
+    }
+  }
+
+  prove every symbol: Int { not (1.0 * x.on(symbol) + -1.0 * x.on(symbol)).abs() > 0.0 } by {
+    cancels(x.on(symbol))
+  }
+
+  space.sub(x, x)
+}
+
+proof fn cancels(x: F64) {
+  claim not (1.0 * x + -1.0 * x).abs() > 0.0
+
+  prove identical(1.0 * x + -1.0 * x, x - x)
+}
