@@ -52,7 +52,7 @@ pub type Affine {
   // How many symbols its workspace had handed out, once it was made.
   horizon: Int,
 }
-  claim @range.low().is_finite() and @range.high().is_finite()
+  claim @range.low().is_finite() and @range.high().is_finite() and @range.low() <= @range.high()
   claim @center.is_finite() and @slots.hold(@tally.size)
   claim every symbol: Int { symbol < @horizon or @slots.on(@tally.size, symbol) == 0.0 }
 
@@ -65,7 +65,7 @@ pub Affine is Shown {
 
 // Returns bounds on the exact answer, for any choice of dimensions within tolerance.
 pub fn Affine.bounds(self) -> Bounds {
-  claim result.low.is_finite() and result.high.is_finite()
+  claim result.low.is_finite() and result.high.is_finite() and result.low <= result.high
   claim result.low == @range.low() and result.high == @range.high()
 
   // Adding zero turns a -0.0 from rounding down into 0.0.
@@ -177,6 +177,12 @@ spec fn Workspace.has_condensed(
 // Returns exactly this float. For a number that no float holds, use `near`.
 pub fn Workspace.constant(self, x: F64) -> Affine fails Refusal {
   claim never allocates
+  claim if x.is_finite() {
+    succeeds and result.bounds() == Bounds { low: x, high: x }
+  } else {
+    fails :not_finite
+  }
+
   claim if succeeds { @owns(result) and result.terms().is_empty() }
 
   if not x.is_finite() { fail :not_finite }
@@ -193,18 +199,43 @@ pub fn Workspace.constant(self, x: F64) -> Affine fails Refusal {
 // Returns a new dimension, nominal ± tolerance, whose error is independent of every other.
 pub fn Workspace.dimension(edit self, nominal: F64, tolerance: F64) -> Affine fails Refusal {
   claim never allocates
+  claim (fails :not_finite) == not (nominal.is_finite() and tolerance.is_finite())
+  claim if nominal.is_finite() and tolerance.is_finite() {
+    (fails :negative_tolerance) == (tolerance < 0.0)
+  }
+
+  // The prover only follows rounding for numbers of a limited size. Nor does it know that the
+  // first of these is nominal - tolerance.
+  claim if nominal.abs() <= 1e50 and 0.0 <= tolerance <= 1e50 {
+    succeeds
+      and result.bounds().contains(-(-nominal + tolerance))
+      and result.bounds().contains(nominal + tolerance)
+  }
+
+  claim if succeeds {
+    result.center == nominal and result.on(old @next_symbol) == tolerance
+  }
+
   claim if succeeds { @has_made_new(old self, result) }
 
   if not nominal.is_finite() or not tolerance.is_finite() { fail :not_finite }
   if tolerance < 0.0 { fail :negative_tolerance }
   range = around(nominal, tolerance)
-  if not range.is_finite() { fail :overflow }
+  check_range(range)
   @independent(nominal, tolerance, range)
 }
 
 // Returns a new dimension that's given by its limits, as a fit is.
 pub fn Workspace.between(edit self, low: F64, high: F64) -> Affine fails Refusal {
   claim never allocates
+  claim if not low.is_finite() or not high.is_finite() {
+    fails :not_finite
+  } else if low > high {
+    fails :reversed_limits
+  } else {
+    succeeds and result.bounds() == Bounds { low, high }
+  }
+
   claim if succeeds { @has_made_new(old self, result) }
 
   if not low.is_finite() or not high.is_finite() { fail :not_finite }
@@ -215,6 +246,14 @@ pub fn Workspace.between(edit self, low: F64, high: F64) -> Affine fails Refusal
 // Returns a value that covers every number that rounds to x, such as the true 0.1 or pi.
 pub fn Workspace.near(edit self, x: F64) -> Affine fails Refusal {
   claim never allocates
+  claim if not x.is_finite() {
+    fails :not_finite
+  } else if x.abs() == F64.max_value() {
+    fails :overflow
+  } else {
+    succeeds and result.bounds().low < x < result.bounds().high
+  }
+
   claim if succeeds { @has_made_new(old self, result) }
 
   if not x.is_finite() { fail :not_finite }
@@ -394,6 +433,14 @@ fn Workspace.check_owns(self, x: Affine) fails Refusal {
   if x.workspace != @id or x.horizon > @next_symbol { fail :wrong_workspace }
 }
 
+inline fn check_range(range: Interval) fails Refusal {
+  if not range.is_finite() { fail :overflow }
+
+  // A range holds an exact answer, so it can't be empty. That takes reasoning about real numbers,
+  // which the prover can't do. If it were ever wrong, a designer mustn't be given the bounds.
+  if range.low() > range.high() { panic("a value's lower bound is above its upper one") }
+}
+
 fn Workspace.fresh_symbol(edit self) -> Int {
   // The count never goes back, so no symbol is handed out twice.
   claim old @next_symbol <= result < @next_symbol
@@ -409,15 +456,19 @@ fn Workspace.spanning(edit self, range: Interval) -> Affine fails Refusal {
     @has_made_new(old self, result) and identical(result.range, range)
   }
 
-  if not range.is_finite() { fail :overflow }
+  check_range(range)
   center = range.middle()
   @independent(center, range.reach_from(center), range)
 }
 
 // Returns a value whose one term is on a fresh symbol.
 inline fn Workspace.independent(edit self, center: F64, reach: F64, range: Interval) -> Affine {
-  proved require range.is_finite(), center.is_finite(), not reach.is_nan()
+  proved require range.is_finite(),
+    range.low() <= range.high(),
+    center.is_finite(),
+    not reach.is_nan()
   claim @has_made_new(old self, result) and identical(result.range, range)
+  claim result.center == center and result.on(old @next_symbol) == reach
 
   fresh = @fresh_symbol()
   Affine {
@@ -479,7 +530,7 @@ simd fn Workspace.combine(
     range = enclosure.intersect(around(center, radius))
   }
 
-  if not range.is_finite() { fail :overflow }
+  check_range(range)
 
   // If the error alone covers the whole range, the terms would only widen what follows.
   if 2.0 * error >= range.width() { return @spanning(range) }

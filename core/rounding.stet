@@ -10,6 +10,8 @@
 // An infinite operand of a sum or a product stands for a finite number of unknown size.
 
 pub inline fn add_up(a: F64, b: F64) -> F64 {
+  claim if a.abs() <= 1e50 and b.abs() <= 1e50 { a + b <= result <= 1e51 }
+
   (sum, next) = (a + b, next_up(a + b))
 
   // Taking away the larger operand is exact, and taking away the other can't raise a false alarm.
