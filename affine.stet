@@ -7,6 +7,8 @@
 
 pub module
 
+must only panic explicitly
+
 import math { pi }
 import ./core/bounds
 import ./core/curves { Line }

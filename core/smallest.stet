@@ -37,6 +37,8 @@ pub inline fn find<n>(
 // Each lane keeps its `depth` smallest in rising order, and then the least of all is taken off, one
 // after another.
 inline fn find_few<depth>(numbers: [F64], size: Size, count: Size) -> Smallest {
+  require size + lanes <= numbers.size
+
   var least = [[F64.infinity(); lanes]; depth]
   for at in 0..size by lanes {
     var row =

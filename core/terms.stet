@@ -482,7 +482,11 @@ pub inline fn Draft.slots(self) -> Slots {
   slots
 }
 
-pub inline fn Draft.tally(self) -> Tally { Tally { size: @size, radius: @radius } }
+pub inline fn Draft.tally(self) -> Tally {
+  require @size <= max_terms
+
+  Tally { size: @size, radius: @radius }
+}
 
 // It writes a whole row, since loading a row soon after a store to one of its lanes would stall.
 inline fn Draft.push(edit self, symbol: Int, coefficient: F64) {
