@@ -1,3 +1,4 @@
+import math
 import ./tests/exact { Exact }
 
 fn span(low: F64, high: F64) -> Bounds { Bounds { low, high } }
@@ -75,6 +76,10 @@ test "another workspace's value is refused, since its symbols mean something els
   expect ours.cos(foreign) fails :wrong_workspace
   expect tube.swing_from(foreign) fails :wrong_workspace
   expect ours.condense(foreign, 1) fails :wrong_workspace
+}
+
+test "new workspaces don't share an id" {
+  expect Set.of(List.filled_by(10_000, _ => Workspace().id)).size == 10_000
 }
 
 test "a value with symbols that a workspace has yet to hand out is refused, whatever its id" {
@@ -256,11 +261,26 @@ test "a quotient keeps its whole range when its slope is too large for a float" 
   expect quotient.spans(1.0001e300, 1.9999e300, slack: 1e297) and quotient.terms().size == 1
 }
 
-test "a product whose terms overflow keeps its range, even if they overflow both ways" {
-  var space = Workspace(), wobble = space.between(-1.0, 1.0)
-
-  // Each sine narrows the range, but leaves the first term as it is.
+// Returns a value of about ±0.09 with a term of 1. Each sine narrows the range but keeps that term.
+fn draw_wobble(edit space: Workspace) -> Affine {
+  var wobble = space.between(-1.0, 1.0)
   for _ in 0..400 { wobble = space.sin(wobble) }
+  wobble
+}
+
+test "terms are given up well before their sum could overflow" {
+  var space = Workspace()
+  wobble = draw_wobble(edit space)
+  (share, is_kept) = each((0.45, true), (0.55, false), (1.5, false))
+  scale = share * (F64.max_value() / math.sum_of(wobble.terms(), term => term.coefficient.abs()))
+  huge = space.mul(wobble, space.constant(scale))
+  expect (huge.swing_from(wobble) > 0.0) == is_kept
+  expect huge.spans(-0.08 * scale, 0.08 * scale, slack: 0.01 * scale)
+}
+
+test "a product whose terms overflow keeps its range, even if they overflow both ways" {
+  var space = Workspace()
+  wobble = draw_wobble(edit space)
   (tenth, scale) = (space.constant(0.1), space.constant(5e154))
   x = space.mul(scale, space.add(tenth, wobble))
   y = space.mul(scale, each(space.add(tenth, wobble), space.sub(tenth, wobble)))

@@ -25,6 +25,21 @@ test "each operation holds the exact answer for any numbers in its operands" (se
   }
 }
 
+// Such a product is off by only 2^-104 of itself, so its error underflows long before it does.
+test "a product that's only just inexact is rounded outward, at every size" {
+  a = each(1.0 + F64.epsilon(), 1.0 - F64.epsilon(), -1.0 - F64.epsilon())
+  for exponent in -1074..=1022 {
+    b = F64(1.0 + F64.epsilon()).ldexp(exponent)
+    answer = Exact(a).mul(Exact(b))
+    expect product(a, b).holds(answer) and point(a).scale(b).holds(answer)
+    expect point(a).mul(point(b)).holds(answer)
+    expect answer.abs().compare(mul_magnitudes(a.abs(), b)) <= 0
+
+    root = a.ldexp(exponent / 2)
+    expect point(root).square().holds(Exact(root).mul(Exact(root)))
+  }
+}
+
 test "an answer that floats can hold isn't widened" {
   expect span(1.0, 2.0).sub(span(1.0, 4.0)) == span(-3.0, 1.0)
   expect span(-1.0, 2.0).mul(span(-3.0, 4.0)) == span(-6.0, 8.0)

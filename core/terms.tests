@@ -74,6 +74,21 @@ test "a combination matches the plain one, and bounds its rounding" (seed: Int, 
   }
 }
 
+fn single(coefficient: F64) -> Drawn {
+  Drawn { slots: Slots.single(1, coefficient), tally: Tally.single(coefficient) }
+}
+
+// The roundings of many terms average out. Those of one that's just above a power of two don't.
+test "the error covers both products and their sum, when all three round badly" (seed: Int) {
+  var rng = random.new(seed), draft = Draft()
+  for _ in 0..300 {
+    [a, b, c, d] = List.filled_by(4, _ => 1.0 + rng.float() / 64.0) else panic("there are four")
+    (x, y) = (single(c), single(if rng.chance(0.5) { d } else { -d }))
+    error = draft.combine(a, x.terms(), b, y.terms())
+    expect exact_error(a, x.terms(), b, y.terms(), draft.list()).compare(error) <= 0
+  }
+}
+
 test "terms that cancel leave nothing, not even an error" (seed: Int) {
   var rng = random.new(seed), draft = Draft()
   x = draw(edit rng, is_wild: true)
@@ -111,7 +126,7 @@ test "condensing moves the smallest terms into the fresh one" (seed: Int, is_wil
 
 test "a draft that overflows has no finite radius" {
   var draft = Draft()
-  huge = Drawn { slots: Slots.single(1, 1e308), tally: Tally.single(1e308) }
+  huge = single(1e308)
   for b in [10.0, -10.0] {
     _ = draft.combine(10.0, huge.terms(), b, huge.terms())
     expect not draft.radius.is_finite()

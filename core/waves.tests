@@ -93,3 +93,26 @@ test "a wave's values include each peak and trough in the range, and little else
     }
   }
 }
+
+test "a peak or a trough counts, however close it is to an end of the range" {
+  hair = each(1e-3, 1e-7, 1e-12)
+  for quarter_turns in -8..=8 {
+    turn = F64(quarter_turns) * (pi / 2.0)
+    wave = if quarter_turns % 2 == 0 { Wave.cosine } else { Wave.sine }
+    extreme = wave.height_at(turn).round()
+    for (before, after) in [(hair, 1.0), (1.0, hair), (hair, hair)] {
+      expect wave.values(Interval(turn - before, turn + after)).contains(extreme)
+    }
+
+    // With a turn at each end, the slopes there have the same sign, as if there were none.
+    expect wave.values(Interval(turn - hair, turn + pi + hair)) == full_swing
+  }
+}
+
+test "a sample is widened by all the error that the library is allowed" {
+  size = each(1e-300, 0.25, 0.3, 0.5 - F64.epsilon() / 4.0, 0.5, 0.9999999999)
+  estimate = size * each(1.0, -1.0)
+  last_place = size.nextafter(1.0) - size
+  expect covering(estimate).contains(estimate - last_place)
+  expect covering(estimate).contains(estimate + last_place)
+}

@@ -148,6 +148,20 @@ test "the exact answer is always in reach, for tolerances from loose to tiny" (s
   chain.run(60)
 }
 
+// Most steps on these are exact, so there's no slack from one rounding to hide the loss of another.
+test "the exact answer is always in reach, for numbers with few digits" (seed: Int) {
+  var rng = random.new(seed)
+  for _ in 0..50 {
+    var chain = Chain(rng.below(Int.max_value()))
+    for _ in 0..2 {
+      chain.add_dimension(samples.short(edit rng), samples.short(edit rng).abs())
+    }
+
+    (x, y) = (copy chain.values[0], copy chain.values[1])
+    for operation in [Operation.mul, :div, :square, :add] { chain.attempt(operation, x, y) }
+  }
+}
+
 test "the exact answer is always in reach, near overflow and underflow" (seed: Int) {
   var rng = random.new(seed), chain = Chain(seed)
   for _ in 0..4 {

@@ -12,6 +12,12 @@ pub fn ordinary(edit rng: Rng) -> F64 {
   }
 }
 
+// A number with so few digits that sums are exact, and with just enough that products may not be.
+pub fn short(edit rng: Rng) -> F64 {
+  size = if rng.chance(0.5) { 1.0 } else { F64(rng.below(1 << 28)).ldexp(rng.between(-48, -28)) }
+  if rng.chance(0.5) { size } else { -size }
+}
+
 // Any finite number, including those that are about to overflow or underflow.
 pub fn wild(edit rng: Rng) -> F64 {
   edges = [0.0, 5e-324, F64.smallest_normal(), 1.0, 1.0 + F64.epsilon(), F64.max_value()]
