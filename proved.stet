@@ -74,8 +74,4 @@ pub fn subtract_itself(edit space: Workspace, x: Affine) -> Affine {
   space.sub(x, x)
 }
 
-proof fn cancels(x: F64) {
-  claim not (1.0 * x + -1.0 * x).abs() > 0.0
-
-  prove identical(1.0 * x + -1.0 * x, x - x)
-}
+proof fn cancels(x: F64) { claim not (1.0 * x + -1.0 * x).abs() > 0.0 }

@@ -125,10 +125,6 @@ inline fn plan_singly(long: Symbols, long_size: Count, short: Symbols, short_siz
   size = long_size + added
   proof merge_ends(long, long_size, short, short_size)
   in_long = ~short_only & ((u64(1) << size) - 1)
-  prove every step in 0..64 {
-    has_bit(in_long, step) == (step < size and not has_bit(short_only, step))
-  }
-
   Plan { size, in_long: masks_of(in_long, 0), in_short: masks_of(in_short, 0) }
 }
 
@@ -157,9 +153,7 @@ inline fn plan_in_rows(long: Symbols, long_size: Count, short: Symbols, short_si
     is_real = mask_of(k => wanted[k] != blank_symbol)
     is_added = is_missing & is_real
     places = row_of(0, k => earlier[k] + added + Int(lanes_before[is_added][k]))
-    proof added_in_row(long, short, row * lanes, is_added)
     proof tables_count(is_added)
-    proof counts_rise(is_added)
     prove every k in 0..lanes { places[k] == place_of(long, short, row * lanes + k) }
     proof places_in_row(long, long_size, short, short_size, row * lanes, places, is_real, is_added)
     in_short.add(places, is_real)
@@ -175,22 +169,7 @@ inline fn plan_in_rows(long: Symbols, long_size: Count, short: Symbols, short_si
     in_short: masks_of(in_short.word(0), in_short.word(1)),
   }
 
-  prove every step in 0..136 { has_step(merged.in_short, step) == in_short.has(step) }
-  prove every step in 0..136 {
-    has_step(merged.in_long, step) == (step < 128 and not short_only.has(step))
-  }
-
-  spec uncut = merged.in_long
   merged.in_long[size >> 3] &= (u8(1) << (size & 7)) - 1
-  prove every k in 0..lanes {
-    has_lane(merged.in_long[size / lanes], k)
-      == (has_lane(uncut[size / lanes], k) and k < size % lanes)
-  }
-
-  prove every step in 0..(size / lanes + 1) * lanes {
-    has_step(merged.in_long, step) == (has_step(uncut, step) and step < size)
-  }
-
   merged
 }
 
@@ -203,14 +182,8 @@ inline fn masks_of(low: u64, high: u64) -> [u8; 24] {
   var masks = [u8(0); 24]
   masks.store_le64(0, low)
   masks.store_le64(8, high)
-  prove every row in 0..8 { masks[row] == u8.wrap(low >> (8 * row)) } by { cases row }
-  prove every row in 0..8 { masks[8 + row] == u8.wrap(high >> (8 * row)) } by { cases row }
   prove every row in 0..8 {
     every k in 0..lanes { has_lane(masks[row], k) == has_bit(low, 8 * row + k) }
-  }
-
-  prove every row in 0..8 {
-    every k in 0..lanes { has_lane(masks[8 + row], k) == has_bit(high, 8 * row + k) }
   }
 
   masks
@@ -288,10 +261,6 @@ inline fn search(
   for row in 0..lanes - 1 {
     invariant every k in 0..lanes { rows[k] == min(row, rank(long, wanted[k]) / lanes) }
 
-    prove every k in 0..lanes {
-      (long[row * lanes + lanes - 1] < wanted[k]) == (row < rank(long, wanted[k]) / lanes)
-    }
-
     for k in 0..lanes {
       rows[k] += if long[row * lanes + lanes - 1] < wanted[k] { 1 } else { 0 }
     }
@@ -310,10 +279,7 @@ inline fn search(
   halve<4>(edit left, edit earlier, wanted)
   prove is_narrowed(long, wanted, left, earlier, 4)
   halve<2>(edit left, edit earlier, wanted)
-  prove is_narrowed(long, wanted, left, earlier, 2)
   halve<1>(edit left, edit earlier, wanted)
-  prove is_narrowed(long, wanted, left, earlier, 1)
-  prove every k in 0..lanes { long.has(wanted[k]) == (left[0][k] == wanted[k]) }
   for k in 0..lanes {
     earlier[k] += if left[0][k] < wanted[k] { 1 } else { 0 }
   }

@@ -64,7 +64,6 @@ pub inline fn spread<T: Plain + Copy>(
     }
   }
 
-  proof counts_rise(mask)
   proof tables_count(mask)
 
   // The window stops at the end of the items. An index only wraps in a lane that's dealt nothing.
@@ -80,7 +79,6 @@ pub inline fn pack<T: Plain + Copy>(row: [T; lanes], mask: u8) -> [T; lanes] {
     if has_lane(mask, k) { identical(result[count_before(mask, k)], row[k]) }
   }
 
-  proof counts_rise(mask)
   proof tables_count(mask)
   var packed = copy row
   for k in 0..lanes { packed[k] = row[nth_lane[mask][k]] }

@@ -96,10 +96,6 @@ pub fn Terms.list(self) -> List<Term> {
   proved require @is_valid()
   claim result.size == @tally.size and is_list_of(result, self)
 
-  prove every i in 0..@tally.size {
-    index_of(@slots.symbols, @tally.size, @slots.symbols[i]) == i
-  }
-
   List.filled_by(@tally.size, i => Term {
     symbol: @slots.symbols[i],
     coefficient: @slots.coefficients[i],
@@ -243,11 +239,6 @@ inline fn Draft.scale(edit self, factor: F64, terms: Terms) {
   @size = terms.tally.size
   @store_blanks((terms.tally.size + 7) & ~7)
   prove @is_laid_out()
-  prove every symbol: Int {
-    index_of(@symbols, @size, symbol) == index_of(terms.slots.symbols, @size, symbol)
-  }
-
-  prove every symbol: Int { is_same(@on(symbol), factor * terms.on(symbol)) }
   prove if factor == 1.0 { @has_no_zeros() }
   if nonzero < terms.tally.size { @drop_zeros() }
 }
@@ -267,6 +258,7 @@ inline fn Draft.merge(edit self, a: F64, long: Terms, b: F64, short: Terms) {
   plan = merging.plan(long.slots.symbols, long.tally.size, short.slots.symbols, short.tally.size)
   var i = 0, j = 0, nonzero = 0
   for row in 0..(plan.size >> 3) + 1 {
+    // i and j are where the plain merge would be, after a step for each lane so far.
     invariant cursor(long.slots.symbols, short.slots.symbols, row * lanes)
       == Cursor { long: i, short: j }
     invariant has_merged(@symbols, @coefficients, a, long.slots, b, short.slots, row * lanes)
@@ -276,11 +268,6 @@ inline fn Draft.merge(edit self, a: F64, long: Terms, b: F64, short: Terms) {
     }
 
     (in_long, in_short) = (plan.in_long[row], plan.in_short[row])
-    prove every k in 0..lanes {
-      has_lane(in_long, k) == has_step(plan.in_long, row * lanes + k)
-        and has_lane(in_short, k) == has_step(plan.in_short, row * lanes + k)
-    }
-
     proof cursor_in_row(long.slots.symbols, short.slots.symbols, row * lanes, in_long, in_short)
     (symbols, sums) =
       merge_row(a, long.slots, i, in_long, b, short.slots, j, in_short, proof_only(row * lanes))
@@ -297,7 +284,6 @@ inline fn Draft.merge(edit self, a: F64, long: Terms, b: F64, short: Terms) {
   @size = plan.size
   proof merging_combines(self, a, long, b, short)
   proof blanks_follow(a, long.slots, b, short.slots, plan.size)
-  prove @is_laid_out()
   if nonzero < @size { @drop_zeros() }
 }
 
@@ -334,11 +320,6 @@ inline fn Draft.drop_zeros(edit self) {
   claim @is_valid() and @size <= old @size
   claim if (old self).has_no_zeros() { @size == old @size }
   claim every symbol: Int { is_same(@on(symbol), (old self).on(symbol)) }
-
-  spec cut = Cut { magnitude: 0.0, first_tie: blank_symbol }
-  prove if @has_no_zeros() {
-    every count in 0..=@size { kept_before(self, cut, count) == count }
-  }
 
   @retain(Cut { magnitude: 0.0 })
 }
@@ -393,8 +374,6 @@ inline fn Draft.retain(edit self, cut: Cut) {
     kept += mask.count_ones()
   }
 
-  proof kept_rises(before, cut, (before.size / lanes + 1) * lanes)
-  proof kept_rises(before, cut, before.size)
   @size = kept
   @store_blanks(@size)
   proof packing_cuts(self, before, cut)
@@ -427,7 +406,6 @@ pub inline fn Draft.finish(edit self, error: F64, fresh: Int, limit: TermLimit) 
     }
   }
 
-  proof numbers_on(self)
   is_too_long = @size + Int(error > 0.0) > limit
   carried = if is_too_long {
     add_magnitudes(error, @drop_smallest(@size + 1 - limit))
@@ -436,8 +414,6 @@ pub inline fn Draft.finish(edit self, error: F64, fresh: Int, limit: TermLimit) 
   }
 
   proof numbers_on(self)
-  spec trimmed = self
-  prove every i in 0..@size { @symbols[i] < fresh }
   if carried > 0.0 {
     @push(fresh, carried)
     is_sum_current = not is_too_long and adds_last_in_turn(@size)
@@ -475,10 +451,6 @@ pub inline fn Draft.slots(self) -> Slots {
     store(edit slots.coefficients, row * lanes, row_of(0.0, k => @coefficients[row * lanes + k]))
   }
 
-  prove every symbol: Int {
-    index_of(slots.symbols, @size, symbol) == index_of(@symbols, @size, symbol)
-  }
-
   slots
 }
 
@@ -506,12 +478,6 @@ inline fn Draft.push(edit self, symbol: Int, coefficient: F64) {
   if lane == 0x80 { @store_blanks(@size) }
   prove every i in 0..old @size {
     @symbols[i] == (old @symbols)[i] and identical(@coefficients[i], (old @coefficients)[i])
-  }
-
-  prove @symbols[old @size] == symbol and identical(@coefficients[old @size], coefficient)
-  prove every other: Int {
-    index_of(@symbols, @size, other)
-      == if other == symbol { old @size } else { index_of(old @symbols, old @size, other) }
   }
 }
 
@@ -556,7 +522,6 @@ inline fn Draft.cut_leaving(self, wanted: DraftSize, magnitude: F64) -> Cut {
     room -= larger.count_ones()
   }
 
-  proof kept_rises(self, cut, (@size + 7) / lanes * lanes)
   var at = @size
   while room > 0 and at > 0 {
     invariant room == wanted - kept_before(self, cut, @size)

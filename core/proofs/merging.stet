@@ -95,10 +95,10 @@ proof fn steps_add_up(long: Symbols, long_size: Int, short: Symbols, short_size:
   if step > 0 {
     steps_add_up(long, long_size, short, short_size, step - 1)
     merge_is_in_order(long, long_size, short, short_size, step - 1)
-    step_finds_its_place(long, long_size, short, short_size, step - 1)
   }
 }
 
+// When the merge takes a short symbol, it has passed just the long ones that come before it.
 proof fn step_finds_its_place(
   long: Symbols,
   long_size: Int,
@@ -121,27 +121,6 @@ proof fn step_finds_its_place(
   merge_is_in_order(long, long_size, short, short_size, step)
 }
 
-proof fn added_rises(long: Symbols, short: Symbols, from: Int, to: Int) {
-  require 0 <= from <= to
-  claim 0 <= added_before(long, short, to) - added_before(long, short, from) <= to - from
-
-  if from < to { added_rises(long, short, from, to - 1) }
-}
-
-proof fn places_rise(
-  long: Symbols,
-  long_size: Int,
-  short: Symbols,
-  short_size: Int,
-  from: Int,
-  to: Int,
-) {
-  require is_padded(long, long_size), is_padded(short, short_size), 0 <= from < to < short_size
-  claim place_of(long, short, from) < place_of(long, short, to)
-
-  added_rises(long, short, from + 1, to)
-}
-
 // The merge has taken a symbol just when it has passed that symbol's place.
 proof fn taken_after_place(
   long: Symbols,
@@ -158,12 +137,10 @@ proof fn taken_after_place(
     taken_after_place(long, long_size, short, short_size, at, step - 1)
     merge_is_in_order(long, long_size, short, short_size, step - 1)
     steps_add_up(long, long_size, short, short_size, step - 1)
-    step_finds_its_place(long, long_size, short, short_size, step - 1)
-    next = cursor(long, short, step - 1).short
-    if next < at { places_rise(long, long_size, short, short_size, next, at) }
   }
 }
 
+// Exactly one step takes each short symbol, and it's the one at that symbol's place.
 proof fn place_is_its_step(
   long: Symbols,
   long_size: Int,
@@ -188,6 +165,7 @@ proof fn place_is_its_step(
   step_finds_its_place(long, long_size, short, short_size, place)
 }
 
+// The merge has a step for each long symbol and each added one, and no more.
 proof fn merge_ends(long: Symbols, long_size: Int, short: Symbols, short_size: Int) {
   require is_padded(long, long_size), is_padded(short, short_size)
 
@@ -201,10 +179,7 @@ proof fn merge_ends(long: Symbols, long_size: Int, short: Symbols, short_size: I
       and (step < size) == (takes_long(long, short, step) or takes_short(long, short, step))
   } by {
     merge_is_in_order(long, long_size, short, short_size, step)
-    merge_is_in_order(long, long_size, short, short_size, step + 1)
     steps_add_up(long, long_size, short, short_size, step)
-    steps_add_up(long, long_size, short, short_size, step + 1)
-    added_rises(long, short, cursor(long, short, step + 1).short, short_size)
   }
 }
 
@@ -213,19 +188,9 @@ proof fn rank_in_row(long: Symbols, wanted: Int, at: Int, mask: u8) {
   require every k in 0..lanes { has_lane(mask, k) == (long[at + k] < wanted) }
   claim rank(long, wanted) == at + mask.count_ones()
   claim long.has(wanted) == (long[rank(long, wanted)] == wanted)
-
-  counts_rise(mask)
-  prove at <= rank(long, wanted) < at + lanes
-  prove every k in 0..=lanes { count_before(mask, k) == min(k, rank(long, wanted) - at) }
 }
 
-proof fn added_in_row(long: Symbols, short: Symbols, from: Int, mask: u8) {
-  require from >= 0, every k in 0..lanes { has_lane(mask, k) == is_added(long, short, from + k) }
-  claim every k in 0..=lanes {
-    added_before(long, short, from + k) == added_before(long, short, from) + count_before(mask, k)
-  }
-}
-
+// The same as `place_is_its_step`, for a row of the short list at once.
 proof fn places_in_row(
   long: Symbols,
   long_size: Int,
@@ -245,8 +210,6 @@ proof fn places_in_row(
 
   claim every k in 0..lanes {
     if has_lane(real, k) { 0 <= places[k] < 128 }
-  } by {
-    place_is_its_step(long, long_size, short, short_size, from + k)
   }
 
   claim every step in 0..128 {
@@ -255,7 +218,6 @@ proof fn places_in_row(
       and is_added_step(long, short, from + lanes, step)
         == (is_added_step(long, short, from, step) or is_listed(places, added, step))
   } by {
-    merge_is_in_order(long, long_size, short, short_size, step)
     prove every k in 0..lanes {
       if from + k < short_size {
         (places[k] == step)
@@ -264,11 +226,6 @@ proof fn places_in_row(
       }
     } by {
       place_is_its_step(long, long_size, short, short_size, from + k)
-    }
-
-    lane = cursor(long, short, step).short - from
-    prove if takes_short(long, short, step) and 0 <= lane < lanes {
-      has_lane(real, lane) and places[lane] == step
     }
   }
 }

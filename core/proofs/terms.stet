@@ -6,9 +6,6 @@ proof fn numbers_on(draft: Draft) {
   require draft.is_valid()
   claim every i in 0..draft.size { identical(draft.on(draft.symbols[i]), draft.coefficients[i]) }
   claim draft.has_no_nan() == every symbol: Int { not draft.on(symbol).is_nan() }
-
-  prove every i in 0..draft.size { index_of(draft.symbols, draft.size, draft.symbols[i]) == i }
-  prove every i in 0..draft.size { identical(draft.on(draft.symbols[i]), draft.coefficients[i]) }
 }
 
 pub proof fn copying_is_exact(draft: Draft, x: Terms) {
@@ -88,8 +85,6 @@ proof fn kept_in_row(draft: Draft, cut: Cut, from: Int, mask: u8) {
   }
 
   claim kept_before(draft, cut, from + lanes) == kept_before(draft, cut, from) + mask.count_ones()
-
-  counts_rise(mask)
 }
 
 proof fn one_more_is_kept(draft: Draft, before: Cut, after: Cut, at: Int, count: Int) {
@@ -110,31 +105,12 @@ proof fn packing_cuts(after: Draft, before: Draft, cut: Cut) {
   claim is_rising(after.symbols, after.size) and after.has_no_zeros()
   claim after.is_cut_from(before, cut)
 
-  kept_rises(before, cut, before.size)
   prove every j in 0..after.size {
     after.symbols[j] == before.symbols[source_of(before, cut, before.size, j)]
       and identical(
         after.coefficients[j],
         before.coefficients[source_of(before, cut, before.size, j)],
       )
-  }
-
-  prove every j in 0..after.size {
-    every i in 0..j {
-      source_of(before, cut, before.size, i) < source_of(before, cut, before.size, j)
-    }
-  } by {
-    kept_rises(before, cut, source_of(before, cut, before.size, i))
-  }
-
-  prove is_rising(after.symbols, after.size)
-  prove every symbol: Int {
-    index_of(after.symbols, after.size, symbol)
-      == if is_kept(before, cut, index_of(before.symbols, before.size, symbol)) {
-        kept_before(before, cut, index_of(before.symbols, before.size, symbol))
-      } else {
-        -1
-      }
   }
 }
 
@@ -145,15 +121,6 @@ proof fn count_is_full(mask: u8, size: Int) {
   claim if mask.count_ones() == min(size, lanes) {
     every k in 0..min(size, lanes) { has_lane(mask, k) }
   }
-
-  prove every k in 0..=lanes { count_before(mask, k) <= min(size, k) }
-  prove every k in 0..=lanes {
-    if count_before(mask, k) == min(size, k) {
-      every j in 0..min(size, k) { has_lane(mask, j) }
-    }
-  }
-
-  counts_rise(mask)
 }
 
 // ## Merging
@@ -230,15 +197,9 @@ proof fn cursor_in_row(long: Symbols, short: Symbols, from: Int, in_long: u8, in
         == cursor(long, short, from).short + count_before(in_short, k)
   }
 
-  counts_rise(in_long)
   counts_rise(in_short)
   prove every k in 0..=lanes {
     cursor(long, short, from + k).long == cursor(long, short, from).long + count_before(in_long, k)
-  }
-
-  prove every k in 0..=lanes {
-    cursor(long, short, from + k).short
-      == cursor(long, short, from).short + count_before(in_short, k)
   }
 }
 
@@ -263,16 +224,7 @@ proof fn merged_so_far(symbols: [Int; draft_capacity], long: Terms, short: Terms
     if j < at.short { index_of(symbols, steps, short.slots.symbols[j]) >= 0 }
   }
 
-  if steps > 0 {
-    merged_so_far(symbols, long, short, steps - 1)
-    merge_is_in_order(
-      long.slots.symbols,
-      long.tally.size,
-      short.slots.symbols,
-      short.tally.size,
-      steps - 1,
-    )
-  }
+  if steps > 0 { merged_so_far(symbols, long, short, steps - 1) }
 }
 
 proof fn step_combines(a: F64, long: Terms, b: F64, short: Terms, step: Int) {
@@ -287,11 +239,6 @@ proof fn step_combines(a: F64, long: Terms, b: F64, short: Terms, step: Int) {
   merge_is_in_order(
     long.slots.symbols, long.tally.size, short.slots.symbols, short.tally.size, step,
   )
-  at = cursor(long.slots.symbols, short.slots.symbols, step)
-  prove index_of(long.slots.symbols, long.tally.size, symbol)
-    == if takes_long(long.slots.symbols, short.slots.symbols, step) { at.long } else { -1 }
-  prove index_of(short.slots.symbols, short.tally.size, symbol)
-    == if takes_short(long.slots.symbols, short.slots.symbols, step) { at.short } else { -1 }
 }
 
 proof fn merging_combines(draft: Draft, a: F64, long: Terms, b: F64, short: Terms) {
@@ -306,20 +253,13 @@ proof fn merging_combines(draft: Draft, a: F64, long: Terms, b: F64, short: Term
     is_same(draft.on(symbol), a * long.on(symbol) + b * short.on(symbol))
   } by {
     step = index_of(draft.symbols, draft.size, symbol)
-    if step >= 0 {
-      step_combines(a, long, b, short, step)
-    } else {
-      prove index_of(long.slots.symbols, long.tally.size, symbol) == -1
-      prove index_of(short.slots.symbols, short.tally.size, symbol) == -1
-    }
+    if step >= 0 { step_combines(a, long, b, short, step) }
   }
 
   merged_so_far(draft.symbols, long, short, draft.size)
   merge_is_in_order(
     long.slots.symbols, long.tally.size, short.slots.symbols, short.tally.size, draft.size,
   )
-  prove cursor(long.slots.symbols, short.slots.symbols, draft.size)
-    == Cursor { long: long.tally.size, short: short.tally.size }
 }
 
 proof fn sum_commutes(a: F64, b: F64) { claim identical(a + b, b + a) }
