@@ -290,7 +290,7 @@ pub simd fn Workspace.sub(edit self, x: Affine, y: Affine) -> Affine fails Refus
 
 pub simd fn Workspace.neg(edit self, x: Affine) -> Affine fails Refusal {
   claim never allocates
-  claim (fails :wrong_workspace) == not (old self).owns(x)
+  claim if (old self).owns(x) { succeeds } else { fails :wrong_workspace }
   claim if succeeds {
     @has_combined(old self, result, -1.0, x.noise(), 0.0, no_terms())
   }
@@ -485,7 +485,7 @@ inline fn Workspace.independent(edit self, center: F64, reach: F64, range: Inter
 
 inline fn Workspace.follow(edit self, x: Affine, line: Line) -> Affine fails Refusal {
   proved require @owns(x)
-  claim succeeds or fails :overflow
+  claim succeeds or (fails :overflow and not line.values.is_finite())
   claim if succeeds {
     @has_made_new(old self, result)
       or (line.slope.is_finite()
@@ -516,7 +516,7 @@ simd fn Workspace.combine(
     symbol < @next_symbol or (x.on(symbol) == 0.0 and y.on(symbol) == 0.0)
   }
 
-  claim succeeds or fails :overflow
+  claim succeeds or (fails :overflow and not enclosure.is_finite())
   claim if succeeds { @has_combined(old self, result, a, x, b, y) }
 
   (center, reach) = offset.center_and_reach() else return @spanning(enclosure)
@@ -528,7 +528,7 @@ simd fn Workspace.combine(
   var range = enclosure
   if not (rough_radius < max_radius and enclosure.is_inside(center, rough_radius)) {
     radius = add_magnitudes(@draft.radius, error)
-    if radius.is_nan() or radius > max_radius { return @spanning(enclosure) }
+    if not radius.is_finite() or radius > max_radius { return @spanning(enclosure) }
     range = enclosure.intersect(around(center, radius))
   }
 

@@ -10,6 +10,7 @@
 // An infinite operand of a sum or a product stands for a finite number of unknown size.
 
 pub inline fn add_up(a: F64, b: F64) -> F64 {
+  claim if a.is_finite() and b.is_finite() { result >= -F64.max_value() }
   claim if a.abs() <= 1e50 and b.abs() <= 1e50 { a + b <= result <= 1e51 }
 
   (sum, next) = (a + b, next_up(a + b))
