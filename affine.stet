@@ -51,7 +51,7 @@ pub type Affine {
   // knows that a square isn't negative, for one.
   range: Interval,
   workspace: Int,
-  // How many symbols its workspace had handed out, once it was made.
+  // How many symbols its workspace had handed out by the time that it was made.
   horizon: Int,
 }
   claim @range.low().is_finite() and @range.high().is_finite() and @range.low() <= @range.high()
@@ -156,8 +156,8 @@ spec fn is_part_of(before: Workspace, made: Affine, slope: F64, x: Affine) -> Bo
   }
 }
 
-// The workspace made this value since `before`, from x. It has x's largest terms, unchanged: all of
-// them if they fit the limit, and otherwise as many as leave room for a fresh one.
+// The workspace made this value since `before`, from x. It's x itself if that fits the limit, and
+// otherwise all but fills it. Those of x's terms that it has are the largest, and are unchanged.
 spec fn Workspace.has_condensed(
   self,
   before: Workspace,
@@ -411,7 +411,7 @@ pub fn Workspace.to_radians(edit self, degrees: Affine) -> Affine fails Refusal 
 // stay the same, but the errors that were moved no longer cancel.
 pub simd fn Workspace.condense(edit self, x: Affine, limit: TermLimit) -> Affine fails Refusal {
   claim never allocates
-  claim succeeds == (old self).owns(x)
+  claim if (old self).owns(x) { succeeds } else { fails :wrong_workspace }
   claim if succeeds { identical(result.bounds(), x.bounds()) }
   claim if succeeds {
     result.terms().size <= limit and @has_condensed(old self, result, x, limit)
