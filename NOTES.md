@@ -27,3 +27,5 @@
   terms that were condensed earlier can crowd out a single dimension's.
 - When terms tie for smallest, the oldest is condensed first.
 - A value from another workspace is refused even if it's a constant.
+- Two workspaces that are given the same id can't be told apart, except that one refuses a value that
+  the other made after handing out more symbols. Mixing their values may give wrong bounds, or panic.

@@ -82,20 +82,52 @@ sweep takes about 1.6 times as long, and merging two long values two or three ti
 
 ## What's proved, and what's tested
 
+The prover follows which symbol each coefficient belongs to, through all of the tuned code. It can't
+compare a float with a real number, so how large a bound or a fresh term has to be is only tested.
+
 Proved, for calls that return:
+- **No correlation is invented.** A result has terms only on its operands' symbols, and on fresh ones
+  that no earlier value has. So a value that shares no symbol with the operands shares none with the
+  result. proved.stet says that of every call.
+- **Errors with a common source are combined.** In a sum or a difference, a symbol's coefficient is
+  the rounded sum or difference of its two, so `sub(x, x)` has none of x's symbols. A product's and a
+  negation's are pinned down likewise. The other operations multiply all of an operand's coefficients
+  by one slope, whose size is only tested. These claims let a result give up all of its operands'
+  terms, or some if they have 64 or more between them or the call is `to_radians`. That it keeps them
+  when it should is only tested.
+- **`condense` meets its limit,** accepts any value of its workspace, and leaves its bounds exactly as
+  they were. The terms that it keeps are unchanged. They're the largest, and the newest of any that
+  tie. This rests on the second check below.
 - Given values of its own workspace, `div` fails with `division_by_zero` exactly when the divisor's
   bounds include zero, and `sqrt` with `negative_root` exactly when its operand's dip below it.
-- Bounds are never NaN or infinite.
-- `condense` accepts any value of its workspace, and leaves its bounds exactly as they were.
-- A workspace's count of symbols never goes back, and moves past each one that it hands out.
+- An operation fails with `wrong_workspace` exactly when an operand has another id, or was made after
+  more symbols than this workspace has handed out. It never does for the workspace's own values.
+- Bounds and centers are never NaN or infinite. A value has at most 64 terms, its symbols rise, and no
+  coefficient is zero or NaN.
+- `constant` and `between` have exactly the bounds that they're given, and `near`'s are on each side
+  of its float. `dimension`'s hold the floats nominal ± tolerance, if both are at most 1e50 in size.
+  Each refuses the bad arguments that are listed above.
+- The library's quick sine and cosine only get angles for which it promises their accuracy. That
+  promise is assumed, and tested at the floats that come closest to a multiple of pi / 2.
+- No index, size or shift is out of range, and no integer overflows but the count of symbols, after 2^63.
 - No call that makes an `Affine` allocates.
 
+Checked on every call, and a panic if it's ever false:
+- **A bound's low is at most its high.**
+- The search for the smallest terms gave a cutoff that leaves the right number of them.
+
 Only tested:
-- **The exact answer is inside the bounds, and no correlation is invented.** Random chains of
-  operations run beside big-number arithmetic, from the smallest floats to the largest. After each
-  step, one setting of the symbols still has to give every value's exact answer.
-- Condensing takes the smallest terms, meets its limit, and never shrinks the range of the terms.
+- **The exact answer is inside the bounds.** Random chains of operations run beside big-number
+  arithmetic, from the smallest floats to the largest, and so does every pair of 60 extreme ranges.
+  After each step, one setting of the symbols still has to give every value's exact answer. The
+  allowances for rounding are also tried at their worst cases.
+- The fresh term covers the terms that were condensed, so their range never shrinks. No more are
+  condensed than the limit needs.
+- A call is only refused for overflow if its operands' bounds could overflow, or nearly. No
+  coefficient is infinite.
 - The tuned code gives the same centers, bounds, terms and refusals as the plain version in
-  tests/plain, to the last bit.
-- Printed bounds are rounded outward, and the demo's hold at every corner of its tolerances.
-- Nothing panics. Some indexes and sizes aren't proved, and are checked at run time.
+  tests/plain, to the last bit. Its merging and its choice of terms are proved against models, as
+  above, but its rounding and the order of its sums aren't.
+- `swing_from` adds up the right terms, printed bounds are rounded outward, and the demo's hold at
+  every corner of its tolerances.
+- Millions of operations take seconds.
