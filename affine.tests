@@ -240,6 +240,12 @@ test "a value prints as its bounds" {
   expect "{space.dimension(0.25, 0.25)}" == "0 to 0.5"
 }
 
+test "a printed fifteenth starts below 0.0666..." {
+  var space = Workspace()
+  fifteenth = space.div(space.constant(1.0), space.constant(15.0))
+  expect "{fifteenth}" == "0.066666666666666665 to 0.06666666666666668"
+}
+
 test "one degree covers the true pi / 180" {
   var space = Workspace()
   degree = space.to_radians(space.constant(1.0)).bounds()
