@@ -1,4 +1,3 @@
-import big { Integer }
 import random
 import ../tests/exact { Exact }
 import ../tests/samples
@@ -10,22 +9,21 @@ test "printed bounds are rounded outward" {
   expect Bounds { low: 449.9, high: 450.1 }.to_fixed(0) == "449 to 451"
 }
 
-// Reads a printed number as a count of units in its last place.
-fn units(text: Str) -> Exact {
-  mantissa = Integer.parse_decimal(text.replace(".", "")) else panic("{text} isn't a number")
-  Exact { mantissa, exponent: 0 }
-}
-
 test "printed bounds hold the bounds, whatever their size" (seed: Int, places: Places) {
   var rng = random.new(seed)
-  scale = Exact(F64(Int(10).pow(places)))
   for _ in 0..20 {
     x = samples.wild(edit rng)
-    [low, "to", high] = Bounds { low: x, high: x }.to_fixed(places).words().list() else {
-      panic("it should be three words")
-    }
+    bounds = Bounds { low: x, high: x }
+    expect Exact(x).is_within_printed(bounds.to_fixed(places))
+    expect Exact(x).is_within_printed("{bounds}")
+  }
+}
 
-    scaled = Exact(x).mul(scale)
-    expect scaled.sub(units(low)).sign() >= 0 and units(high).sub(scaled).sign() >= 0
+test "bounds that are printed in full read back as the same floats" (seed: Int) {
+  var rng = random.new(seed)
+  for _ in 0..20 {
+    range = samples.wild_interval(edit rng)
+    text = "{Bounds { low: range.low(), high: range.high() }}"
+    expect text.words().filter_map(word => word.to_float()) == [range.low(), range.high()]
   }
 }

@@ -26,7 +26,7 @@ fn Chain.new(seed: Int) -> Chain { Chain { space: Workspace(), rng: random.strea
 fn Chain.track(edit self, value: Affine, answer: Exact) {
   bounds = value.bounds()
   expect bounds.low.is_finite() and bounds.high.is_finite()
-  expect answer.is_within(bounds.low, bounds.high)
+  expect answer.is_within(bounds.low, bounds.high) and answer.is_within_printed("{value}")
 
   terms = value.terms()
   expect terms.size <= affine.max_terms

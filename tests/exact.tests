@@ -95,6 +95,31 @@ pub fn Exact.is_within(self, low: F64, high: F64) -> Bool {
   @compare(low) >= 0 and @compare(high) <= 0
 }
 
+// Whether this is inside a printed range, such as "0.25 to 1.5e+30". It reads each end as a person
+// would, as an exact decimal, and not as the nearest float.
+pub fn Exact.is_within_printed(self, range: Str) -> Bool {
+  [low, "to", high] = range.words().list() else panic("{range} isn't a range")
+  @compare_decimal(low) >= 0 and @compare_decimal(high) <= 0
+}
+
+fn Exact.compare_decimal(self, text: Str) -> Int {
+  (digits, power) = text.cut('e')
+  (whole, fraction) = digits.cut('.')
+  places = fraction else ""
+  mantissa = Integer.parse_decimal("{whole}{places}") else panic("{text} isn't a number")
+  tens = ((power else "0").to_int() else panic("{text} has a bad exponent")) - places.size
+  decimal = Exact { mantissa, exponent: 0 }
+  scale = Exact { mantissa: Integer.from_int(10).pow(tens.abs()), exponent: 0 }
+  if tens < 0 { @mul(scale).sub(decimal).sign() } else { @sub(decimal.mul(scale)).sign() }
+}
+
+test "the reference reads printed numbers as exact decimals" {
+  expect Exact(-0.25).is_within_printed("-0.250 to -2.5e-1")
+  expect Exact(1e22).is_within_printed("1e+22 to 10000000000000000000000")
+  expect not Exact(0.1).is_within_printed("0 to 0.1")
+  expect not Exact(0.3).is_within_printed("0.3 to 1")
+}
+
 test "the reference keeps what floats lose" {
   expect Exact(1e300).add(Exact(5e-324)).sub(Exact(1e300)).compare(5e-324) == 0
   expect Exact(0.1).mul(Exact(10.0)).compare(1.0) == 1
