@@ -243,7 +243,7 @@ test "a value prints as its bounds" {
 test "a printed fifteenth starts below 0.0666..." {
   var space = Workspace()
   fifteenth = space.div(space.constant(1.0), space.constant(15.0))
-  expect "{fifteenth}" == "0.066666666666666665 to 0.06666666666666668"
+  expect "{fifteenth}" == "0.06666666666666666 to 0.06666666666666668"
 }
 
 test "one degree covers the true pi / 180" {
