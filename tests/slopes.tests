@@ -1,0 +1,49 @@
+// The claims let any result give up its operands' terms, and leave most slopes open. Plain
+// intervals would meet them, and pass the chains too. This checks that the terms are there to
+// cancel.
+import affine { Affine, Workspace }
+import math { pi }
+import random { Rng }
+
+// Small enough that every operation is all but straight over a dimension's range.
+const share = 1e-7
+
+// Returns a positive dimension from about 10^-digits to 10^digits.
+fn draw(edit space: Workspace, edit rng: Rng, digits: Int) -> Affine {
+  nominal = (1.0 + rng.float()) * F64.from_decimal(1, rng.between(-digits, digits))
+  space.dimension(nominal, share * nominal)
+}
+
+// Whether the value moves with the dimension at this rate.
+fn follows(value: Affine, dimension: Affine, slope: F64) -> Bool {
+  [source] = dimension.terms() else panic("a dimension has one term")
+  term = value.terms().first_where(t => t.symbol == source.symbol) else return false
+  (term.coefficient / source.coefficient / slope - 1.0).abs() < 1e-6
+}
+
+test "a result moves with each operand as calculus says it should" (seed: Int) {
+  var space = Workspace(), rng = random.new(seed)
+  for _ in 0..50 {
+    x = draw(edit space, edit rng, digits: 100)
+    y = draw(edit space, edit rng, digits: 100)
+    (a, b) = (x.center, y.center)
+    product = space.mul(x, y)
+    quotient = space.div(x, y)
+    expect follows(product, x, b) and follows(product, y, a)
+    expect follows(quotient, x, 1.0 / b) and follows(quotient, y, -a / b / b)
+    expect follows(space.div(x, space.neg(y)), y, a / b / b)
+    expect follows(space.add(x, x), x, 2.0)
+    expect follows(space.sub(space.neg(x), x), x, -2.0)
+    expect follows(space.square(x), x, 2.0 * a)
+    expect follows(space.sqrt(x), x, 0.5 / a.sqrt())
+    expect follows(space.to_radians(x), x, pi / 180.0)
+  }
+}
+
+test "a sine and a cosine move with their angle, in each quadrant" {
+  var space = Workspace()
+  radians = F64(each(-20..20)) / 3.0 + 0.1
+  angle = space.dimension(radians, share)
+  expect follows(space.sin(angle), angle, radians.cos())
+  expect follows(space.cos(angle), angle, -radians.sin())
+}
