@@ -46,14 +46,19 @@ It prints the gap, and how much each tolerance adds to it.
 
 | On an `Affine` | What it gives |
 |-|-|
-| `bounds()` | `low` and `high`. Print them with their `to_fixed(places)`, which rounds outward |
-| `swing_from(dimension)` | An estimate of how far that tolerance moves the value |
-| `center`, `terms()` | The center, and each symbol with its coefficient |
+| `bounds()` | `low` and `high`. Print them together, whole or with their `to_fixed(places)`, which both round outward |
+| `swing_from(dimension)` | An estimate of how far that tolerance moves the value. See below for when it's 0 |
+| `center`, `terms()` | The center, which needn't be the nominal answer, and each symbol with its coefficient |
 
 A call fails with a `Refusal` if a divisor's bounds include zero, a root's dip below it, an argument
 isn't finite, a tolerance is negative, limits are reversed, the result's bounds overflow, or a value
 came from another workspace. Use one workspace for all the values of a calculation. Code that can't
-use Random can call `Workspace.with_id(n)`, and has to give each workspace a different id.
+use Random can call `Workspace.with_id(n)`, and has to give each workspace a different id, or
+unrelated errors may cancel and the bounds be wrong.
+
+A swing of 0 doesn't show that a tolerance is harmless. `swing_from` only sees the dimension's own
+term, and there's none once it has been condensed, or at the top of a curve: a 400 mm arm at 0 ± 5°
+loses up to 1.5 mm of reach, which the bounds include and the swing doesn't.
 
 ## How it works
 
@@ -123,8 +128,8 @@ Only tested:
   allowances for rounding are also tried at their worst cases.
 - The fresh term covers the terms that were condensed, so their range never shrinks. No more are
   condensed than the limit needs.
-- A call is only refused for overflow if its operands' bounds could overflow, or nearly. No
-  coefficient is infinite.
+- Arithmetic on a workspace's own values succeeds, unless it's refused as above. It's only refused for
+  overflow if its operands' bounds could overflow, or nearly. No coefficient is infinite.
 - The tuned code gives the same centers, bounds, terms and refusals as the plain version in
   tests/plain, to the last bit. Its merging and its choice of terms are proved against models, as
   above, but its rounding and the order of its sums aren't.
