@@ -1,0 +1,40 @@
+#!/bin/sh
+# A program that imports the package can't choose a workspace's id. Each program here makes two
+# workspaces by one helper, and subtracts a tube of one from a tube of the other.
+set -e
+package=$PWD
+work=$(mktemp -d)
+trap 'rm -rf "$work"' EXIT
+
+cd "$work"
+stet new . tool empty
+stet add "$package" bikes/affine
+echo '  may use Random' >> package.stet
+
+# Runs the program with the helper that's on standard input, and expects it to end with these words.
+expect_stop() {
+  cat > src/main.stet <<END
+import bikes/affine { Workspace }
+$(cat)
+
+fn main() {
+  var front = make_workspace(), rear = make_workspace()
+  front_tube = front.dimension(100.0, 0.5)
+  rear_tube = rear.dimension(100.0, 0.5)
+  Console.print("{front.sub(front_tube, rear_tube)}")
+}
+END
+  if stet run src/main.stet > said 2>&1 || ! grep -q "$1" said; then
+    echo "This program should have been stopped with: $1"
+    cat src/main.stet said
+    exit 1
+  fi
+}
+
+expect_stop 'a value came from another workspace' <<'END'
+fn make_workspace() -> Workspace { Workspace() }
+END
+
+expect_stop 'error: .*with_id' <<'END'
+fn make_workspace() -> Workspace { Workspace.with_id(1) }
+END
