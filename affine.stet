@@ -12,6 +12,7 @@ must only panic explicitly
 import math { pi }
 import ./core/bounds
 import ./core/curves { Line }
+import ./core/identity { Identity }
 import ./core/interval { Interval, around, point, product }
 import ./core/rounding { add_magnitudes }
 import ./core/terms {
@@ -85,6 +86,8 @@ pub fn Affine.terms(self) -> List<Term> {
 // tolerances that are worth tightening. It's an estimate, and not a bound, since it leaves out
 // whatever was approximated or condensed.
 pub fn Affine.swing_from(self, dimension: Affine) -> F64 fails Refusal {
+  claim if dimension.workspace == @workspace { succeeds } else { fails :wrong_workspace }
+
   if dimension.workspace != @workspace { fail :wrong_workspace }
   @noise().magnitude_on(dimension.noise())
 }
@@ -96,13 +99,13 @@ inline fn Affine.deviation(self) -> Interval { @range.measured_from(@center) }
 
 // Hands out noise symbols, and does the arithmetic that needs them. It can't be copied, since two
 // copies would give one symbol to unrelated errors.
-pub unique type Workspace { id: Int, next_symbol: Int, draft: Draft, samples: Samples }
-  claim every method { @id == old @id and @next_symbol >= old @next_symbol }
+pub unique type Workspace { id: Identity, next_symbol: Int, draft: Draft, samples: Samples }
+  claim every method { @id.number == old @id.number and @next_symbol >= old @next_symbol }
 
 // Whether the workspace could have made the value. If so, it will never hand out one of its
 // symbols.
 pub spec fn Workspace.owns(self, x: Affine) -> Bool {
-  x.workspace == @id and x.horizon <= @next_symbol
+  x.workspace == @id.number and x.horizon <= @next_symbol
 }
 
 // Every workspace numbers its symbols from 0, so it takes a random id by which to refuse the values
@@ -193,7 +196,7 @@ pub fn Workspace.constant(self, x: F64) -> Affine fails Refusal {
     slots: terms.blank_slots,
     tally: terms.empty_tally,
     range: point(x),
-    workspace: @id,
+    workspace: @id.number,
     horizon: @next_symbol,
   }
 }
@@ -432,7 +435,7 @@ fn Workspace.check_owns(self, x: Affine) fails Refusal {
   claim if @owns(x) { succeeds } else { fails :wrong_workspace }
 
   // Even if two workspaces have the same id, a fresh symbol mustn't be one that the value has.
-  if x.workspace != @id or x.horizon > @next_symbol { fail :wrong_workspace }
+  if x.workspace != @id.number or x.horizon > @next_symbol { fail :wrong_workspace }
 }
 
 inline fn check_range(range: Interval) fails Refusal {
@@ -478,7 +481,7 @@ inline fn Workspace.independent(edit self, center: F64, reach: F64, range: Inter
     slots: Slots.single(fresh, reach),
     tally: Tally.single(reach),
     range,
-    workspace: @id,
+    workspace: @id.number,
     horizon: @next_symbol,
   }
 }
@@ -544,7 +547,7 @@ simd fn Workspace.combine(
     slots: @draft.slots(),
     tally: @draft.tally(),
     range,
-    workspace: @id,
+    workspace: @id.number,
     horizon: @next_symbol,
   }
 }

@@ -79,7 +79,7 @@ test "another workspace's value is refused, since its symbols mean something els
 }
 
 test "new workspaces don't share an id" {
-  expect Set.of(List.filled_by(10_000, _ => Workspace().id)).size == 10_000
+  expect Set.of(List.filled_by(10_000, _ => Workspace().id.number)).size == 10_000
 }
 
 test "a value with symbols that a workspace has yet to hand out is refused, whatever its id" {
