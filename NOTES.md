@@ -10,9 +10,6 @@
   a stack of 130 equal tolerances no dimension has its own term left, and one more that's half as
   large again is condensed at once. The bounds hold, but none of those errors cancel, and `swing_from`
   gives 0 for each. Merging the condensed terms with each other first would keep more dimensions.
-- **Should `with_id` stay?** It's there for code that can't use Random, and it's the one known way to
-  get wrong bounds. Take a 100 ± 0.5 from each of two workspaces with the same id: their difference
-  is reported as 0 to 0, with no refusal.
 - **Which range decides a refusal?** The reported bounds do. They can be wider than the true range,
   so a divisor or a root that only just clears zero may be refused, though never the other way round.
 - **Do the last bits of a bound have to stay the same?** The spec leaves the rounding method open, but
@@ -28,6 +25,8 @@
 4. Dividing by a range that includes zero, or taking the root of one that dips below it, is refused.
 5. I get finite bounds or a refusal, never a NaN or an infinity.
 6. A few million operations on values of a few dozen terms take seconds, with little allocation.
+7. Values from two workspaces are never combined into an answer. The call is refused.
+8. A workspace never refuses one of its own values as another's.
 
 ## Other rules
 - If an operation's error alone covers its result's range, as for the sine of a very wide angle, the
@@ -38,5 +37,6 @@
 - A fresh term is condensed by its size like any other.
 - When terms tie for smallest, the oldest is condensed first.
 - A value from another workspace is refused even if it's a constant.
-- Two workspaces that are given the same id can't be told apart, except that one refuses a value that
-  the other made after handing out more symbols. Mixing their values may give wrong bounds, or panic.
+- `wrong_workspace` comes before any other refusal, as when another workspace's zero is the divisor.
+- Two workspaces that happen to draw the same id can't be told apart, except that one refuses a value
+  that the other made after handing out more symbols. The owner accepts that chance.

@@ -52,13 +52,20 @@ It prints the gap, and how much each tolerance adds to it.
 
 A call fails with a `Refusal` if a divisor's bounds include zero, a root's dip below it, an argument
 isn't finite, a tolerance is negative, limits are reversed, the result's bounds overflow, or a value
-came from another workspace. Use one workspace for all the values of a calculation. Code that can't
-use Random can call `Workspace.with_id(n)`, and has to give each workspace a different id, or
-unrelated errors may cancel and the bounds be wrong.
+came from another workspace.
 
 A swing of 0 doesn't show that a tolerance is harmless. `swing_from` only sees the dimension's own
 term, and there's none once it has been condensed, or at the top of a curve: a 400 mm arm at 0 ± 5°
 loses up to 1.5 mm of reach, which the bounds include and the swing doesn't.
+
+## Workspaces
+
+Use one workspace for all the values of a calculation. Every call that takes a value, `swing_from`
+included, refuses one from another workspace with `wrong_workspace`.
+
+Workspaces are told apart by an id that `Workspace()` draws at random. The chance that two draw the
+same one is 1 in 2^63 - 1, or about 1 in 9 × 10^18. Among a million workspaces, the chance that any
+two do is about 1 in 18 million, and it only matters if the values of those two then meet.
 
 ## How it works
 

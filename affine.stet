@@ -100,7 +100,9 @@ inline fn Affine.deviation(self) -> Interval { @range.measured_from(@center) }
 // Hands out noise symbols, and does the arithmetic that needs them. It can't be copied, since two
 // copies would give one symbol to unrelated errors.
 pub unique type Workspace { id: Identity, next_symbol: Int, draft: Draft, samples: Samples }
-  claim every method { @id.number == old @id.number and @next_symbol >= old @next_symbol }
+  claim every method {
+    @id.number == old @id.number and @next_symbol >= old @next_symbol
+  }
 
 // Whether the workspace could have made the value. If so, it will never hand out one of its
 // symbols.
@@ -110,12 +112,8 @@ pub spec fn Workspace.owns(self, x: Affine) -> Bool {
 
 // Every workspace numbers its symbols from 0, so it takes a random id by which to refuse the values
 // of any other.
-pub fn Workspace.new() -> Workspace uses Random { Workspace.with_id(Random.below(Int.max_value())) }
-
-// For code that can't use Random. If the values of two workspaces with the same id meet, unrelated
-// errors will cancel, and the bounds will be wrong.
-pub fn Workspace.with_id(id: Int) -> Workspace {
-  Workspace { id, next_symbol: 0, draft: Draft(), samples: Samples() }
+pub fn Workspace.new() -> Workspace uses Random {
+  Workspace { id: Identity(), next_symbol: 0, draft: Draft(), samples: Samples() }
 }
 
 // The workspace made this value since `before`, and it shares no symbol with any earlier value.

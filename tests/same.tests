@@ -12,9 +12,7 @@ data Twin { tuned: Affine, plain: plain.Affine }
 
 type Twins { tuned: Workspace, plain: plain.Workspace }
 
-fn Twins.new() -> Twins {
-  Twins { tuned: Workspace(), plain: plain.Workspace.with_id(0) }
-}
+fn Twins.new() -> Twins { Twins { tuned: Workspace(), plain: plain.Workspace() } }
 
 // Makes the same call in each version, and returns none if both refuse it.
 fn Twins.both(

@@ -1,6 +1,7 @@
 // The package as it was before it was tuned, less its claims. The files in this folder are the
 // reference that same.tests compares the package with, bit for bit, so they share none of its
 // arithmetic. To change an answer on purpose, change it here first.
+import clock
 import math { pi }
 import ../../core/bounds
 import ./curves { Line }
@@ -61,9 +62,9 @@ fn Affine.deviation(self) -> Interval { @range.sub(point(@center)) }
 // copies would give one symbol to unrelated errors.
 pub unique type Workspace { id: Int, next_symbol: Int, draft: Draft }
 
-// For code that can't use Random. If the values of two workspaces with the same id meet, unrelated
-// errors will cancel, and the bounds will be wrong.
-pub fn Workspace.with_id(id: Int) -> Workspace { Workspace { id, next_symbol: 0, draft: Draft() } }
+pub fn Workspace.new() -> Workspace {
+  Workspace { id: clock.random_id(Int.max_value()), next_symbol: 0, draft: Draft() }
+}
 
 // Returns exactly this float. For a number that no float holds, use `near`.
 pub fn Workspace.constant(self, x: F64) -> Affine fails Refusal {
