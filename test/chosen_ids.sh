@@ -38,3 +38,17 @@ END
 expect_stop 'error: .*with_id' <<'END'
 fn make_workspace() -> Workspace { Workspace.with_id(1) }
 END
+
+# A provider that keeps state could be started again from the same state.
+expect_stop 'error: effect-not-allowed' <<'END'
+import random { Rng }
+
+type Seeded { rng: Rng }
+
+Seeded is Random {
+  fn below(edit self, n: Int) -> Int { @rng.below(n) }
+  fn bytes(edit self, n: Int) -> List<u8> { List.filled_by(n, _ => u8(@rng.below(256))) }
+}
+
+fn make_workspace() -> Workspace { with Random = Seeded { rng: random.new(1) } { Workspace() } }
+END
