@@ -52,3 +52,40 @@ Seeded is Random {
 
 fn make_workspace() -> Workspace { with Random = Seeded { rng: random.new(1) } { Workspace() } }
 END
+
+# It can't keep its state behind another port either.
+expect_stop 'error: effect-not-allowed' <<'END'
+port Count { next() -> u8 }
+
+shared type Counter { last: u8 = 0 }
+
+Counter is Count {
+  fn next(edit self) -> u8 {
+    @last = @last +% 1
+    @last
+  }
+}
+
+type Counted {}
+
+Counted is Random {
+  fn below(self, n: Int) -> Int { Int(Count.next()) % n }
+  fn bytes(self, n: Int) -> List<u8> { List.filled_by(n, _ => Count.next()) }
+}
+
+fn make_workspace() -> Workspace { with Count = Counter {}, Random = Counted {} { Workspace() } }
+END
+
+# One that keeps no state gives the same answer each time.
+for byte in 0 1 255; do
+  expect_stop 'Random repeats itself' <<END
+type Fixed {}
+
+Fixed is Random {
+  fn below(self, n: Int) -> Int { $byte % n }
+  fn bytes(self, n: Int) -> List<u8> { List.filled(n, u8($byte)) }
+}
+
+fn make_workspace() -> Workspace { with Random = Fixed {} { Workspace() } }
+END
+done
