@@ -1,6 +1,11 @@
 # Notes
 
 ## Open questions about the spec
+- **Is it enough to stop seeded and fixed providers of Random?** A fake in a .tests file, a host in
+  another language, or a provider that makes its answers from outside input can still repeat an id.
+  A package that's only granted Random can't tell those from the system. A private port with a default
+  would go around a program's providers, but every user would have to mark the package `trusted`,
+  which gives it all of their program's rights.
 - **Is 0.1 the decimal or the float?** Arguments are taken as the exact floats that they are.
   Widening each one would make a range such as 1 ± 1 dip below zero and lose its square root. For a
   number that no float holds, such as 0.1 or pi, `near` gives a value that covers it. It can decide a
@@ -37,6 +42,7 @@
 - A fresh term is condensed by its size like any other.
 - When terms tie for smallest, the oldest is condensed first.
 - A value from another workspace is refused even if it's a constant.
+- A program that imports the package can't choose a workspace's id, apart from the question above.
 - `wrong_workspace` comes before any other refusal, as when another workspace's zero is the divisor.
 - Two workspaces that happen to draw the same id can't be told apart, except that one refuses a value
   that the other made after handing out more symbols. The owner accepts that chance.

@@ -67,6 +67,14 @@ Workspaces are told apart by an id that `Workspace()` draws at random. The chanc
 same one is 1 in 2^63 - 1, or about 1 in 9 × 10^18. Among a million workspaces, the chance that any
 two do is about 1 in 18 million, and it only matters if the values of those two then meet.
 
+No call takes an id, and seeding Random doesn't choose one. Under a provider that keeps state,
+`Workspace()` doesn't compile, and under one that always gives the same answer it panics. So make
+your workspaces outside that `with`. You can still use them inside it.
+
+The package has to trust what answers Random from outside the program's own state: a fake in a .tests
+file, a host in another language, or a provider that makes its answers from the clock, a file or the
+real Random. If one of those gives two workspaces the same id, their errors can cancel.
+
 ## How it works
 
 - **Approximations.** A root or a reciprocal follows the line with the least error. Products, squares,

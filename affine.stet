@@ -111,7 +111,7 @@ pub spec fn Workspace.owns(self, x: Affine) -> Bool {
 }
 
 // Every workspace numbers its symbols from 0, so it takes a random id by which to refuse the values
-// of any other.
+// of any other. Call it outside any `with` that gives Random a seeded or a fixed provider.
 pub fn Workspace.new() -> Workspace uses Random {
   Workspace { id: Identity(), next_symbol: 0, draft: Draft(), samples: Samples() }
 }

@@ -7,7 +7,19 @@ import clock
 // caller chose, or one that another workspace holds.
 pub unique type Identity { pub readonly number: Int }
 
+// A caller could choose the id by providing Random itself. A provider that keeps state, as a seeded
+// one does, is rejected at compile time by `readonly`. One that keeps none repeats its answer.
 pub fn Identity.new() -> Identity uses Random {
-  // `Random.below` won't do, since a test with parameters often gets the same answer from it twice.
-  Identity { number: clock.random_id(Int.max_value()) }
+  number = without_edits(draw)
+  if without_edits(draw) == number {
+    panic("Random repeats itself, so workspaces can't be told apart. Make them outside its `with`.")
+  }
+
+  Identity { number }
 }
+
+// `Random.below` won't do, since a test with parameters often gets the same answer from it twice.
+fn draw() -> Int { clock.random_id(Int.max_value()) }
+
+// The limit also binds whichever provider answers the call.
+fn without_edits(call: readonly fn() -> Int) -> Int { call() }
