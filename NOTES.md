@@ -6,20 +6,6 @@
   A package that's only granted Random can't tell those from the system. A private port with a default
   would go around a program's providers, but every user would have to mark the package `trusted`,
   which gives it all of their program's rights.
-- **Is 0.1 the decimal or the float?** Arguments are taken as the exact floats that they are.
-  Widening each one would make a range such as 1 ± 1 dip below zero and lose its square root. For a
-  number that no float holds, such as 0.1 or pi, `near` gives a value that covers it. It can decide a
-  refusal: `dimension(0.4, 0.1)` less `constant(0.3)` clears zero by 3e-17, so dividing by it gives
-  bounds up to 3.6e16, where the drawing's decimals would be refused.
-- **Should condensed terms crowd out the dimensions?** The spec condenses the smallest, so they do. In
-  a stack of 130 equal tolerances no dimension has its own term left, and one more that's half as
-  large again is condensed at once. The bounds hold, but none of those errors cancel, and `swing_from`
-  gives 0 for each. Merging the condensed terms with each other first would keep more dimensions.
-- **Which range decides a refusal?** The reported bounds do. They can be wider than the true range,
-  so a divisor or a root that only just clears zero may be refused, though never the other way round.
-- **Do the last bits of a bound have to stay the same?** The spec leaves the rounding method open, but
-  tuning has to keep every answer, so they do. That fixes each directed rounding and the order of each
-  sum, which are now much of an operation's time. Looser last bits would allow a faster package.
 
 ## Rules that must always hold
 1. Whatever dimensions I pick within tolerance, the exact answer is inside the reported bounds, and
@@ -34,12 +20,15 @@
 8. A workspace never refuses one of its own values as another's.
 
 ## Other rules
+- The reported bounds decide a refusal. They can be wider than the true range, so a divisor or a root
+  that only just clears zero may be refused, though never the other way round.
+- The last bits of a bound aren't promised. A change may move them, so long as the bound stays outward
+  and is no wider in any digit that a designer reads.
 - If an operation's error alone covers its result's range, as for the sine of a very wide angle, the
   result keeps that range on one fresh symbol and gives up its other terms. So does one whose terms
   are about to overflow.
 - A quotient may give up its operands' terms if its divisor is above about 1e154 or below about
   1e-154 in size, or if the dividend over the divisor's square is too large or small for a float.
-- A fresh term is condensed by its size like any other.
 - When terms tie for smallest, the oldest is condensed first.
 - A value from another workspace is refused even if it's a constant.
 - A program that imports the package can't choose a workspace's id, apart from the question above.

@@ -54,6 +54,16 @@ A call fails with a `Refusal` if a divisor's bounds include zero, a root's dip b
 isn't finite, a tolerance is negative, limits are reversed, the result's bounds overflow, or a value
 came from another workspace.
 
+Arguments are the exact floats that they are, in `dimension` and `between` as in `constant`, and not
+the decimals on the drawing. So a fit that just touches on the drawing may come out a hair to either
+side of zero: `dimension(0.4, 0.1)` less `constant(0.3)` clears it by 3e-17, and dividing by that is
+accepted. Where that matters, `near` covers the drawing's decimals. Take `near(0.4)` plus `near(0.1)`
+times `dimension(0.0, 1.0)`, less `near(0.3)`, and dividing by it is refused.
+
+Once a value depends on more than about 60 dimensions, errors with a common source may stop cancelling
+altogether, though the bounds still hold. Add up 60 spacers of 10 ± 0.05 and take each off again, and
+the bounds are within 1e-9 of zero. With 65 spacers they're about ±6.5.
+
 A swing of 0 doesn't show that a tolerance is harmless. `swing_from` only sees the dimension's own
 term, and there's none once it has been condensed, or at the top of a curve: a 400 mm arm at 0 ± 5°
 loses up to 1.5 mm of reach, which the bounds include and the swing doesn't.
@@ -82,8 +92,8 @@ real Random. If one of those gives two workspaces the same id, their errors can 
 - **Rounding.** Centers and ranges are rounded outward to the very next float, and the terms' rounding
   is bounded and goes into the same fresh term. Sine and cosine rely on the standard library's being
   within one unit in the last place, and allow for two.
-- **The term limit** is 64. Beyond that, the smallest terms go into the fresh one too. A value holds
-  its terms in place, and takes 1,088 bytes.
+- **The term limit** is 64. Beyond that, the smallest terms go into the fresh one too, whether
+  they're dimensions or earlier fresh terms. A value holds its terms in place, and takes 1,088 bytes.
 - **Bounds.** Each value also carries a plain interval, and reports the overlap of the two ranges.
   That keeps wide tolerances from running away.
 

@@ -147,6 +147,20 @@ test "a long stack keeps its whole range, and its largest tolerance still cancel
   expect space.sub(stack, tube).spans(2000.0 - 50.0, 2000.0 + 50.0)
 }
 
+// Adds up spacers of 10 ± 0.05, and then takes each off in the same order.
+fn stack_and_unstack(count: Size) -> Affine {
+  var space = Workspace(), stack = space.constant(0.0)
+  spacers = List.filled_by(count, _ => space.dimension(10.0, 0.05))
+  for spacer in spacers { stack = space.add(stack, spacer) }
+  for spacer in spacers { stack = space.sub(stack, spacer) }
+  stack
+}
+
+test "sixty dimensions cancel, and with more the bounds still hold" {
+  expect stack_and_unstack(60).spans(0.0, 0.0, slack: 1e-9)
+  expect stack_and_unstack(65).spans(0.0, 0.0, slack: 6.51)
+}
+
 test "condensing keeps the bounds, and gives up the correlation of the smallest terms" {
   var space = Workspace()
   large = space.dimension(0.0, 8.0)
@@ -213,6 +227,18 @@ test "a divisor may come as close to zero as it likes" {
   expect space.div(space.constant(5e-324), sliver).bounds() == span(5e-324, 1.0)
   expect space.div(space.constant(1.0), sliver) fails :overflow
   expect space.div(space.constant(8.0), space.between(-4.0, -0.5)).bounds() == span(-16.0, -2.0)
+}
+
+test "a fit that just touches on the drawing clears zero in floats, unless it's given by near" {
+  var space = Workspace()
+  one = space.constant(1.0)
+  in_floats = space.sub(space.dimension(0.4, 0.1), space.constant(0.3))
+  expect 0.0 < in_floats.bounds().low < 1e-16
+  expect space.div(one, in_floats) succeeds
+
+  error = space.mul(space.near(0.1), space.dimension(0.0, 1.0))
+  as_drawn = space.sub(space.add(space.near(0.4), error), space.near(0.3))
+  expect space.div(one, as_drawn) fails :division_by_zero
 }
 
 test "a ratio of two lengths that grow together hardly moves" {
