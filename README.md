@@ -132,6 +132,8 @@ Proved, for calls that return:
   bounds include zero, and `sqrt` with `negative_root` exactly when its operand's dip below it.
 - An operation fails with `wrong_workspace` exactly when an operand has another id, or was made after
   more symbols than this workspace has handed out. It never does for the workspace's own values.
+  `swing_from` does exactly when its two values' ids differ. That two workspaces' ids differ is only
+  tested.
 - Bounds and centers are never NaN or infinite. A value has at most 64 terms, its symbols rise, and no
   coefficient is zero or NaN.
 - `constant` and `between` have exactly the bounds that they're given, and `near`'s are on each side
@@ -145,12 +147,16 @@ Proved, for calls that return:
 Checked on every call, and a panic if it's ever false:
 - **A bound's low is at most its high.**
 - The search for the smallest terms gave a cutoff that leaves the right number of them.
+- Random gave `Workspace()` two different answers in a row.
 
 Only tested:
 - **The exact answer is inside the bounds.** Random chains of operations run beside big-number
   arithmetic, from the smallest floats to the largest, and so does every pair of 60 extreme ranges.
   After each step, one setting of the symbols still has to give every value's exact answer. The
   allowances for rounding are also tried at their worst cases.
+- Each workspace gets its own id, of 63 random bits, so values from two are never combined. The
+  compiler keeps an id from being built or copied, and test/chosen_ids.sh tries seeded and fixed
+  providers of Random from an importing program.
 - The fresh term covers the terms that were condensed, so their range never shrinks. No more are
   condensed than the limit needs.
 - Arithmetic on a workspace's own values succeeds, unless it's refused as above. It's only refused for
