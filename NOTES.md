@@ -1,23 +1,22 @@
 # Notes
 
 ## Open questions about the spec
-- **Is it enough to stop seeded and fixed providers of Random?** A fake in a .tests file, a host in
-  another language, or a provider that makes its answers from outside input can still repeat an id.
-  A package that's only granted Random can't tell those from the system. A private port with a default
-  would go around a program's providers, but every user would have to mark the package `trusted`,
-  which gives it all of their program's rights.
+None.
 
 ## Rules that must always hold
 1. Whatever dimensions I pick within tolerance, the exact answer is inside the reported bounds, and
-   inside what's printed for them.
+   inside what's printed for them. That goes for an angle and a joint too.
 2. Errors cancel when they have a common source, and never when they don't.
 3. Condensing never shrinks a value's range or invents a correlation, and it gives up the smallest
    terms first.
 4. Dividing by a range that includes zero, or taking the root of one that dips below it, is refused.
 5. I get finite bounds or a refusal, never a NaN or an infinity.
 6. A few million operations on values of a few dozen terms take seconds, with little allocation.
+   So do a million angles, or a hundred thousand joints, with none.
 7. Values from two workspaces are never combined into an answer. The call is refused.
 8. A workspace never refuses one of its own values as another's.
+9. If I'm given a joint, the links meet there, on the side that I asked for, for every choice of
+   dimensions within tolerance.
 
 ## Other rules
 - The reported bounds decide a refusal. They can be wider than the true range, so a divisor or a root
@@ -29,9 +28,14 @@
   are about to overflow.
 - A quotient may give up its operands' terms if its divisor is above about 1e154 or below about
   1e-154 in size, or if the dividend over the divisor's square is too large or small for a float.
+- Apart from rounding, an arcsine's, an arccosine's or a direction's bounds are no wider than the true
+  function's range over its operands' bounds. Those three never overflow.
+- An angle, its degrees and a joint keep their operands' terms as a sine does, within the same limit.
+- A joint never fails with `division_by_zero` or `negative_root`.
 - When terms tie for smallest, the oldest is condensed first.
 - A value from another workspace is refused even if it's a constant.
-- A program that imports the package can't choose a workspace's id, apart from the question above.
+- A program that imports the package can't choose a workspace's id by a seeded or a fixed provider of
+  Random. Stopping those is enough, and users mustn't have to mark the package `trusted`.
 - `wrong_workspace` comes before any other refusal, as when another workspace's zero is the divisor.
 - Two workspaces that happen to draw the same id can't be told apart, except that one refuses a value
   that the other made after handing out more symbols. The owner accepts that chance.
