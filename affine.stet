@@ -10,6 +10,7 @@ pub module
 must only panic explicitly
 
 import math { pi }
+import ./core/arcs
 import ./core/bounds
 import ./core/curves { Line }
 import ./core/identity { Identity }
@@ -406,6 +407,16 @@ pub fn Workspace.to_radians(edit self, degrees: Affine) -> Affine fails Refusal 
   radians = @mul(degrees, one_degree)
   prove is_part_of(old self, radians, one_degree.center, degrees)
   radians
+}
+
+// Converts an angle, and allows for pi not being a float.
+pub simd fn Workspace.to_degrees(edit self, radians: Affine) -> Affine fails Refusal {
+  claim never allocates
+  claim (fails :wrong_workspace) == not (old self).owns(radians)
+  claim if succeeds { @has_scaled(old self, result, radians) }
+
+  @check_owns(radians)
+  @follow(radians, curves.scaled(radians.range, radians.center, arcs.degrees_per_radian))
 }
 
 // Returns x with at most `limit` terms, by moving the smallest onto one fresh symbol. Its bounds

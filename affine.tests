@@ -330,6 +330,18 @@ test "one degree covers the true pi / 180" {
   expect Exact(degree.high).mul(Exact(180.0)).sin_cos().0.sign() < 0
 }
 
+test "the float pi is a little less than 180 degrees" {
+  var space = Workspace()
+  degrees = space.to_degrees(space.constant(math.pi))
+  expect degrees.bounds().low < 180.0 and degrees.spans(180.0, 180.0, slack: 1e-13)
+}
+
+test "an angle that's converted to radians and back cancels with itself" {
+  var space = Workspace()
+  angle = space.dimension(120.0, 0.1)
+  expect space.sub(space.to_degrees(space.to_radians(angle)), angle).spans(0.0, 0.0, slack: 1e-12)
+}
+
 test "a quotient keeps its whole range when its slope is too small for a float" {
   var space = Workspace()
   quotient = space.div(space.constant(1e-200), space.between(1e100, 2e100))

@@ -17,6 +17,7 @@ pub type Call =
   | sin
   | cos
   | to_radians
+  | to_degrees
   | condense(TermLimit)
 
 // Two values' errors can only cancel on a symbol that they both have.
@@ -55,6 +56,7 @@ pub fn make(edit space: Workspace, call: Call, x: Affine, y: Affine) -> Affine {
     :sin => space.sin(x)
     :cos => space.cos(x)
     :to_radians => space.to_radians(x)
+    :to_degrees => space.to_degrees(x)
     :condense(limit) => space.condense(x, limit)
   }
 }

@@ -11,6 +11,7 @@ const unary: List<Call> = [
   :sin,
   :cos,
   :to_radians,
+  :to_degrees,
   :condense(1),
   :condense(64),
 ]

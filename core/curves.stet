@@ -9,6 +9,13 @@ import ./rounding { add_down, add_up, div_up, mul_down, mul_up, sqrt_down }
 // slope * (t - center) plus some number in `offset`.
 pub data Line { slope: F64, offset: Interval, values: Interval }
 
+// Multiplies by a number that's only known to be in `factor`.
+pub inline fn scaled(range: Interval, center: F64, factor: Interval) -> Line {
+  slope = factor.middle()
+  tilt = factor.measured_from(slope).mul(range.measured_from(center))
+  Line { slope, offset: factor.scale(center).add(tilt), values: range.mul(factor) }
+}
+
 // t² is c² + 2c(t - c) + (t - c)².
 pub inline fn square(range: Interval, center: F64) -> Line {
   offset = product(center, center).add(range.measured_from(center).square())

@@ -12,6 +12,17 @@ test "the line for a square holds over its range" (seed: Int) {
   }
 }
 
+test "the line for a multiple holds over its range, whichever the factor is" (seed: Int) {
+  var rng = random.new(seed)
+  factor = Interval(2.0, 3.0)
+  for _ in 0..50 {
+    (range, center) = lines.draw(edit rng)
+    t = samples.inside(edit rng, range)
+    answer = t.mul(samples.inside(edit rng, factor))
+    expect lines.holds(scaled(range, center, factor), center, t, answer)
+  }
+}
+
 test "the lines for a root and a reciprocal hold over their ranges" (seed: Int) {
   var rng = random.new(seed)
   for _ in 0..50 {

@@ -9,7 +9,7 @@ import ../core/interval { Interval }
 import ./exact { Exact }
 import ./samples
 
-type Operation = add | sub | neg | mul | square | div | sqrt | sin | cos | condense
+type Operation = add | sub | neg | mul | square | div | sqrt | sin | cos | to_degrees | condense
 
 data Tracked { value: Affine, answer: Exact }
 
@@ -98,6 +98,7 @@ fn Chain.apply(edit self, operation: Operation, x: Tracked, y: Tracked) {
     }
     :sin => @track(@space.sin(x.value), x.answer.sin_cos().0)
     :cos => @track(@space.cos(x.value), x.answer.sin_cos().1)
+    :to_degrees => @track(@space.to_degrees(x.value), x.answer.to_degrees())
     :condense => {
       limit = @rng.between(1, max(1, x.value.terms().size))
       condensed = @space.condense(x.value, limit)
@@ -131,6 +132,7 @@ fn could_overflow(operation: Operation, x: Bounds, y: Bounds) -> Bool {
       :mul => a * b
       :square => a * a
       :div => a / b
+      :to_degrees => a * 57.2957795131
       :neg | :sqrt | :sin | :cos | :condense => 0.0
     }
 
@@ -180,7 +182,10 @@ test "the exact answer is always in reach, for every pair of extreme ranges" {
   for range in samples.extremes() { chain.add_limits(range) }
   values = copy chain.values
   for x in values {
-    for operation in [Operation.neg, :square, :sqrt, :sin, :cos] { chain.attempt(operation, x, x) }
+    for operation in [Operation.neg, :square, :sqrt, :sin, :cos, :to_degrees] {
+      chain.attempt(operation, x, x)
+    }
+
     for y in values {
       for operation in [Operation.add, :sub, :mul, :div] { chain.attempt(operation, x, y) }
     }

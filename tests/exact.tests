@@ -71,6 +71,14 @@ pub fn Exact.sin_cos(self) -> (Exact, Exact) {
   (sine.truncated(precision), cosine.truncated(precision))
 }
 
+// Returns pi, to within 2^-precision.
+pub fn half_turn() -> Exact {
+  digits = "363771576891766324280234942777729862653393377328392429958772151117938894466185"
+  Exact { mantissa: Integer.parse_decimal(digits) else panic("pi isn't a number"), exponent: -256 }
+}
+
+pub fn Exact.to_degrees(self) -> Exact { @mul(Exact(180.0)).div(half_turn()) }
+
 // Rounds toward zero, to at most that many bits.
 pub fn Exact.truncated(self, bits: Size) -> Exact {
   excess = max(0, @mantissa.magnitude.bit_length() - bits)
@@ -134,4 +142,8 @@ test "the reference's sine and cosine match known values" {
   expect sine.is_within(-0.852200849767189, -0.852200849767188)
   expect cosine.is_within(0.523214785395138, 0.523214785395140)
   expect sine.mul(sine).add(cosine.mul(cosine)).sub(Exact(1.0)).is_within(-1e-70, 1e-70)
+}
+
+test "the reference's pi is where the sine is zero" {
+  expect half_turn().is_within(3.14, 3.15) and half_turn().sin_cos().0.is_within(-1e-70, 1e-70)
 }

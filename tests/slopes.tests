@@ -37,6 +37,7 @@ test "a result moves with each operand as calculus says it should" (seed: Int) {
     expect follows(space.square(x), x, 2.0 * a)
     expect follows(space.sqrt(x), x, 0.5 / a.sqrt())
     expect follows(space.to_radians(x), x, pi / 180.0)
+    expect follows(space.to_degrees(x), x, 180.0 / pi)
   }
 }
 
