@@ -37,6 +37,7 @@ pub table Refusal    | reason: Str {
   reversed_limits    | "a lower limit is above its upper limit"
   overflow           | "the result's bounds are too large for a float"
   wrong_workspace    | "a value came from another workspace"
+  outside_domain     | "the range of a sine or a cosine goes below -1 or above 1"
 }
 
 pub Refusal is Shown {
@@ -394,6 +395,35 @@ pub simd fn Workspace.cos(edit self, radians: Affine) -> Affine fails Refusal {
   @follow(radians, Wave.cosine.line(radians.range, radians.center, edit @samples))
 }
 
+// Returns radians, from -pi / 2 to pi / 2. The bounds of x may end at -1 or 1, but not go beyond.
+pub simd fn Workspace.asin(edit self, x: Affine) -> Affine fails Refusal {
+  claim never allocates
+  claim (fails :wrong_workspace) == not (old self).owns(x)
+  claim if succeeds { @has_scaled(old self, result, x) }
+  claim if (old self).owns(x) {
+    (fails :outside_domain) == (x.bounds().low < -1.0 or x.bounds().high > 1.0)
+  }
+
+  @check_owns(x)
+  check_domain(x.range)
+  @follow(x, arcs.asin(x.range, x.center))
+}
+
+// Returns radians, from 0 to pi. The bounds of x may end at -1 or 1, but not go beyond.
+pub simd fn Workspace.acos(edit self, x: Affine) -> Affine fails Refusal {
+  claim never allocates
+  claim (fails :wrong_workspace) == not (old self).owns(x)
+  claim if succeeds { @has_scaled(old self, result, x) }
+  claim if succeeds { result.bounds().low >= 0.0 }
+  claim if (old self).owns(x) {
+    (fails :outside_domain) == (x.bounds().low < -1.0 or x.bounds().high > 1.0)
+  }
+
+  @check_owns(x)
+  check_domain(x.range)
+  @follow(x, arcs.acos(x.range, x.center))
+}
+
 // Converts an angle, and allows for the error in the float that stands for pi / 180.
 pub fn Workspace.to_radians(edit self, degrees: Affine) -> Affine fails Refusal {
   claim never allocates
@@ -445,6 +475,10 @@ fn Workspace.check_owns(self, x: Affine) fails Refusal {
 
   // Even if two workspaces have the same id, a fresh symbol mustn't be one that the value has.
   if x.workspace != @id.number or x.horizon > @next_symbol { fail :wrong_workspace }
+}
+
+inline fn check_domain(range: Interval) fails Refusal {
+  if range.low() < -1.0 or range.high() > 1.0 { fail :outside_domain }
 }
 
 inline fn check_range(range: Interval) fails Refusal {

@@ -384,6 +384,42 @@ test "a product whose terms overflow keeps its range, even if they overflow both
   expect found.terms()[0].coefficient.is_finite()
 }
 
+test "an arcsine and an arccosine of one value add up to a right angle" {
+  var space = Workspace()
+  x = space.dimension(0.5, 0.01)
+  (acos, asin) = (space.to_degrees(space.acos(x)), space.to_degrees(space.asin(x)))
+  expect acos.bounds().to_fixed(2) == "59.33 to 60.66"
+  expect asin.bounds().to_fixed(2) == "29.34 to 30.67"
+  expect space.add(acos, asin).spans(90.0, 90.0, slack: 0.02)
+
+  unrelated = space.to_degrees(space.asin(space.dimension(0.5, 0.01)))
+  expect space.add(acos, unrelated).bounds().to_fixed(2) == "88.67 to 91.33"
+}
+
+// Whether the bounds hold the first span, and lie within the second.
+fn Affine.fits(self, inner: Bounds, outer: Bounds) -> Bool {
+  found = @bounds()
+  outer.low <= found.low <= inner.low and inner.high <= found.high <= outer.high
+}
+
+test "the operand of an arcsine or an arccosine may end at -1 or 1" {
+  var space = Workspace()
+  acos = space.to_degrees(space.acos(space.between(0.99, 1.0)))
+  expect acos.fits(span(0.0, 8.1096), span(0.0, 8.111))
+  expect space.to_degrees(space.asin(space.between(-1.0, 1.0))).spans(-90.0, 90.0)
+  expect space.to_degrees(space.acos(space.constant(-1.0))).spans(180.0, 180.0)
+  expect space.acos(space.constant(1.0)).bounds() == span(0.0, 0.0)
+}
+
+test "the operand of an arcsine or an arccosine is refused if it goes beyond -1 or 1" {
+  var ours = Workspace(), theirs = Workspace()
+  (nominal, tolerance) = each((0.95, 0.1), (-0.95, 0.1), (1.0, 1e-16), (-1.0, 1e-16), (5.0, 0.0))
+  expect ours.asin(ours.dimension(nominal, tolerance)) fails :outside_domain
+  expect ours.acos(ours.dimension(nominal, tolerance)) fails :outside_domain
+  expect ours.asin(theirs.dimension(nominal, tolerance)) fails :wrong_workspace
+  expect ours.acos(theirs.dimension(nominal, tolerance)) fails :wrong_workspace
+}
+
 test "a refusal says why" {
   expect "{Refusal.division_by_zero}" == "the divisor's range includes zero"
 }

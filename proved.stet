@@ -16,6 +16,8 @@ pub type Call =
   | sqrt
   | sin
   | cos
+  | asin
+  | acos
   | to_radians
   | to_degrees
   | condense(TermLimit)
@@ -55,6 +57,8 @@ pub fn make(edit space: Workspace, call: Call, x: Affine, y: Affine) -> Affine {
     :sqrt => space.sqrt(x)
     :sin => space.sin(x)
     :cos => space.cos(x)
+    :asin => space.asin(x)
+    :acos => space.acos(x)
     :to_radians => space.to_radians(x)
     :to_degrees => space.to_degrees(x)
     :condense(limit) => space.condense(x, limit)

@@ -10,6 +10,8 @@ const unary: List<Call> = [
   :sqrt,
   :sin,
   :cos,
+  :asin,
+  :acos,
   :to_radians,
   :to_degrees,
   :condense(1),

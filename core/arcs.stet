@@ -1,8 +1,84 @@
-// Angles, in radians.
+// Angles in radians, and straight lines that stand in for arcsine and arccosine.
+//
+// These rely on the standard library's promise that `atan2` is within two units in the last place.
+// It promises nothing of its `asin` and `acos`, so those aren't used.
 import math { pi }
-import ./interval { Interval, point }
+import ./curves { Line, level }
+import ./interval { Interval, around, point }
 
 // Covers the true pi, which is just above the float.
 const half_turn = Interval(pi, pi.nextafter(4.0))
+const quarter_turn = half_turn.scale(0.5)
 
 pub const degrees_per_radian = point(180.0).div(half_turn)
+
+// The range has to be within -1 to 1. The line is parallel to the chord, whose slope is finite even
+// if the range ends where the curve is vertical.
+pub simd fn asin(range: Interval, center: F64) -> Line {
+  (first, last) = (asin_at(range.low()), asin_at(range.high()))
+  values = first.hull(last)
+  if range.low() == range.high() { return level(values) }
+  slope = (last.middle() - first.middle()) / range.width()
+  var offset = offset_at(point(range.low()), first, center, slope)
+    .hull(offset_at(point(range.high()), last, center, slope))
+
+  // The curve is furthest from the line at an end, or where the two are parallel. Its own slope is
+  // 1 / sqrt(1 - t²), which is never below 1.
+  if slope > 1.0 {
+    parallel =
+      point(slope).sub(point(1.0)).mul(point(slope).add(point(1.0))).sqrt().div(point(slope))
+    for candidate in [parallel, parallel.neg()] {
+      if candidate.high() < range.low() or candidate.low() > range.high() { continue }
+      t = candidate.intersect(range)
+      offset = offset.hull(offset_at(t, asin_at(t.low()).hull(asin_at(t.high())), center, slope))
+    }
+  }
+
+  Line { slope, offset, values }
+}
+
+// It's a quarter turn less the arcsine. Its values are worked out afresh, since subtracting would
+// lose a small angle's digits, and take it below zero.
+pub simd fn acos(range: Interval, center: F64) -> Line {
+  mirror = asin(range, center)
+  values = acos_at(range.low()).hull(acos_at(range.high()))
+  Line { slope: -mirror.slope, offset: quarter_turn.sub(mirror.offset), values }
+}
+
+inline fn offset_at(t: Interval, angle: Interval, center: F64, slope: F64) -> Interval {
+  angle.sub(t.measured_from(center).scale(slope))
+}
+
+simd fn asin_at(t: F64) -> Interval {
+  x = other_leg(t)
+  angle = upper_angle(x.low(), t.abs()).hull(upper_angle(x.high(), t.abs()))
+  if t < 0.0 { angle.neg() } else { angle }
+}
+
+simd fn acos_at(t: F64) -> Interval {
+  y = other_leg(t)
+  upper_angle(t, y.low()).hull(upper_angle(t, y.high()))
+}
+
+// Covers sqrt(1 - t²), in a form that keeps its digits when t is close to -1 or 1.
+inline fn other_leg(t: F64) -> Interval {
+  point(1.0).sub(point(t)).mul(point(1.0).add(point(t))).sqrt()
+}
+
+const smallest_float = 5e-324
+
+// Covers the direction, from 0 to pi, of a point that's neither below the x axis nor the origin.
+simd fn upper_angle(x: F64, y: F64) -> Interval {
+  if x == 0.0 { return quarter_turn }
+  if y == 0.0 {
+    return if x > 0.0 { point(0.0) } else { half_turn }
+  }
+
+  covering(y.atan2(x))
+}
+
+// Covers the true angle, from 0 to pi, allowing twice the error that the library promises.
+inline fn covering(estimate: F64) -> Interval {
+  last_place = max(F64.epsilon() * estimate, smallest_float)
+  around(estimate, 4.0 * last_place).intersect(Interval(0.0, half_turn.high()))
+}

@@ -55,7 +55,7 @@ inline fn positive_reciprocal(range: Interval, center: F64) -> Line {
 }
 
 // The line for when there's no useful slope.
-inline fn level(values: Interval) -> Line { Line { slope: 0.0, offset: values, values } }
+pub inline fn level(values: Interval) -> Line { Line { slope: 0.0, offset: values, values } }
 
 // Covers f(t) - slope * (t - center) at both ends of the range.
 inline fn offset_at_ends(

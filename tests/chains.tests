@@ -9,7 +9,20 @@ import ../core/interval { Interval }
 import ./exact { Exact }
 import ./samples
 
-type Operation = add | sub | neg | mul | square | div | sqrt | sin | cos | to_degrees | condense
+type Operation =
+  | add
+  | sub
+  | neg
+  | mul
+  | square
+  | div
+  | sqrt
+  | sin
+  | cos
+  | asin
+  | acos
+  | to_degrees
+  | condense
 
 data Tracked { value: Affine, answer: Exact }
 
@@ -98,6 +111,12 @@ fn Chain.apply(edit self, operation: Operation, x: Tracked, y: Tracked) {
     }
     :sin => @track(@space.sin(x.value), x.answer.sin_cos().0)
     :cos => @track(@space.cos(x.value), x.answer.sin_cos().1)
+    :asin | :acos if x.value.bounds().low < -1.0 or x.value.bounds().high > 1.0 => {
+      expect @space.asin(x.value) fails :outside_domain
+      expect @space.acos(x.value) fails :outside_domain
+    }
+    :asin => @track(@space.asin(x.value), x.answer.asin())
+    :acos => @track(@space.acos(x.value), x.answer.acos())
     :to_degrees => @track(@space.to_degrees(x.value), x.answer.to_degrees())
     :condense => {
       limit = @rng.between(1, max(1, x.value.terms().size))
@@ -133,7 +152,7 @@ fn could_overflow(operation: Operation, x: Bounds, y: Bounds) -> Bool {
       :square => a * a
       :div => a / b
       :to_degrees => a * 57.2957795131
-      :neg | :sqrt | :sin | :cos | :condense => 0.0
+      :neg | :sqrt | :sin | :cos | :asin | :acos | :condense => 0.0
     }
 
     answer.abs() >= F64.max_value()
@@ -182,7 +201,7 @@ test "the exact answer is always in reach, for every pair of extreme ranges" {
   for range in samples.extremes() { chain.add_limits(range) }
   values = copy chain.values
   for x in values {
-    for operation in [Operation.neg, :square, :sqrt, :sin, :cos, :to_degrees] {
+    for operation in [Operation.neg, :square, :sqrt, :sin, :cos, :asin, :acos, :to_degrees] {
       chain.attempt(operation, x, x)
     }
 

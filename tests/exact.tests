@@ -77,6 +77,30 @@ pub fn half_turn() -> Exact {
   Exact { mantissa: Integer.parse_decimal(digits) else panic("pi isn't a number"), exponent: -256 }
 }
 
+// Returns the direction of a point other than the origin, from -pi to pi. It halves the angle until
+// Taylor's series is quick.
+pub fn angle_of(x: Exact, y: Exact) -> Exact {
+  if y.sign() < 0 { return angle_of(x, y.neg()).neg() }
+  if x.sign() < 0 { return half_turn().sub(angle_of(x.neg(), y)) }
+  (halvings, rise) = (5, y.truncated(precision))
+  var run = x.truncated(precision)
+  for _ in 0..halvings {
+    run = run.add(run.mul(run).add(rise.mul(rise)).truncated(precision).sqrt()).truncated(precision)
+  }
+
+  var power = rise.div(run).truncated(precision), sum = Exact(0.0)
+  ratio = power.mul(power).neg().truncated(precision)
+  for n in 0..precision / 8 {
+    sum = sum.add(power.div(Exact(F64(2 * n + 1))))
+    power = power.mul(ratio).truncated(precision)
+    if power.is_within(-1e-100, 1e-100) and n > 0 { break }
+  }
+
+  sum.mul(Exact(F64(1 << halvings))).truncated(precision)
+}
+
+pub fn Exact.asin(self) -> Exact { angle_of(Exact(1.0).sub(@mul(self)).sqrt(), self) }
+pub fn Exact.acos(self) -> Exact { angle_of(self, Exact(1.0).sub(@mul(self)).sqrt()) }
 pub fn Exact.to_degrees(self) -> Exact { @mul(Exact(180.0)).div(half_turn()) }
 
 // Rounds toward zero, to at most that many bits.
@@ -146,4 +170,10 @@ test "the reference's sine and cosine match known values" {
 
 test "the reference's pi is where the sine is zero" {
   expect half_turn().is_within(3.14, 3.15) and half_turn().sin_cos().0.is_within(-1e-70, 1e-70)
+}
+
+test "the reference's angle undoes its sine and cosine" {
+  angle = Exact(each(-3.0, -1.5, 1e-300, 1e-20, 0.3, 1.6, 3.14))
+  (sine, cosine) = angle.sin_cos()
+  expect angle_of(cosine, sine).div(angle).sub(Exact(1.0)).is_within(-1e-70, 1e-70)
 }

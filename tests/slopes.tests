@@ -48,3 +48,11 @@ test "a sine and a cosine move with their angle, in each quadrant" {
   expect follows(space.sin(angle), angle, radians.cos())
   expect follows(space.cos(angle), angle, -radians.sin())
 }
+
+test "an arcsine and an arccosine move with their operand" {
+  var space = Workspace()
+  t = F64(each(-9..=9)) / 9.01
+  x = space.dimension(t, share)
+  expect follows(space.asin(x), x, 1.0 / (1.0 - t * t).sqrt())
+  expect follows(space.acos(x), x, -1.0 / (1.0 - t * t).sqrt())
+}
