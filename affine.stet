@@ -15,6 +15,7 @@ import ./core/bounds
 import ./core/curves { Line }
 import ./core/identity { Identity }
 import ./core/interval { Interval, around, point, product }
+import ./core/planes { Operand, Plane }
 import ./core/rounding { add_magnitudes }
 import ./core/terms {
   Draft, Slots, Tally, Terms, goes_before, is_list_of, no_terms, copying_is_exact,
@@ -38,6 +39,7 @@ pub table Refusal    | reason: Str {
   overflow           | "the result's bounds are too large for a float"
   wrong_workspace    | "a value came from another workspace"
   outside_domain     | "the range of a sine or a cosine goes below -1 or above 1"
+  no_direction       | "a point's range includes the origin, which has no direction"
 }
 
 pub Refusal is Shown {
@@ -95,6 +97,8 @@ pub fn Affine.swing_from(self, dimension: Affine) -> F64 fails Refusal {
 }
 
 inline fn Affine.noise(self) -> Terms { Terms { slots: @slots, tally: @tally } }
+
+inline fn Affine.operand(self) -> Operand { Operand { center: @center, range: @range } }
 
 // How far the exact answer can be from the center, on each side.
 inline fn Affine.deviation(self) -> Interval { @range.measured_from(@center) }
@@ -424,6 +428,33 @@ pub simd fn Workspace.acos(edit self, x: Affine) -> Affine fails Refusal {
   @follow(x, arcs.acos(x.range, x.center))
 }
 
+// Returns the angle of the point (x, y) in radians, anticlockwise from the x axis, from -pi to pi.
+// But if x's bounds are below zero and y's include it, the angle is from 0 to 2 pi, so that its
+// bounds don't jump to a whole turn. Refuses a point whose bounds include the origin.
+pub simd fn Workspace.direction(edit self, x: Affine, y: Affine) -> Affine fails Refusal {
+  claim never allocates
+  claim (fails :wrong_workspace) == not ((old self).owns(x) and (old self).owns(y))
+  claim if succeeds {
+    any a: F64 {
+      any b: F64 {
+        a.is_finite()
+          and b.is_finite()
+          and @has_combined(old self, result, a, x.noise(), b, y.noise())
+      }
+    }
+  }
+
+  claim if (old self).owns(x) and (old self).owns(y) {
+    (fails :no_direction) == (x.bounds().contains(0.0) and y.bounds().contains(0.0))
+  }
+
+  @check_owns(x)
+  @check_owns(y)
+  if x.range.contains(0.0) and y.range.contains(0.0) { fail :no_direction }
+  plane = arcs.direction(x.operand(), y.operand(), (a, b) => range_of(edit @draft, a, x, b, y))
+  @combine(plane.a, x.noise(), plane.b, y.noise(), plane.offset, plane.values)
+}
+
 // Converts an angle, and allows for the error in the float that stands for pi / 180.
 pub fn Workspace.to_radians(edit self, degrees: Affine) -> Affine fails Refusal {
   claim never allocates
@@ -540,6 +571,17 @@ inline fn Workspace.follow(edit self, x: Affine, line: Line) -> Affine fails Ref
 
   if not line.slope.is_finite() { return @spanning(line.values) }
   @combine(line.slope, x.noise(), 0.0, no_terms(), line.offset, line.values)
+}
+
+// Covers a * x + b * y, with their common errors cancelled, but doesn't make a value of it.
+simd fn range_of(edit draft: Draft, a: F64, x: Affine, b: F64, y: Affine) -> Interval {
+  proved require a.is_finite(), b.is_finite()
+
+  plain = x.range.scale(a).add(y.range.scale(b))
+  error = draft.combine(a, x.noise(), b, y.noise())
+  radius = add_magnitudes(draft.radius, error)
+  by_terms = product(a, x.center).add(product(b, y.center)).add(Interval(-radius, radius))
+  if radius.is_finite() and by_terms.is_finite() { plain.intersect(by_terms) } else { plain }
 }
 
 // Terms are kept only while they're well short of overflowing, which leaves room to round their sum

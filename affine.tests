@@ -420,6 +420,46 @@ test "the operand of an arcsine or an arccosine is refused if it goes beyond -1 
   expect ours.acos(theirs.dimension(nominal, tolerance)) fails :wrong_workspace
 }
 
+fn Workspace.degrees_to(edit self, x: Affine, y: Affine) -> Affine { @to_degrees(@direction(x, y)) }
+
+test "a direction that may be straight back doesn't jump to a whole turn" {
+  var space = Workspace()
+  x = space.dimension(-400.0, 0.5)
+  expect space.degrees_to(x, space.dimension(0.0, 1.0)).bounds().to_fixed(2) == "179.85 to 180.15"
+  expect space.degrees_to(x, space.dimension(-2.0, 1.0)).bounds().to_fixed(2)
+    == "-179.86 to -179.56"
+  expect space.degrees_to(x, space.between(-2.0, each(0.0, -0.0)))
+    .fits(span(180.0, 180.286), span(179.999, 180.287))
+  expect space.degrees_to(x, space.between(-0.0, 2.0))
+    .fits(span(179.714, 180.0), span(179.713, 180.001))
+  expect space.degrees_to(x, space.constant(-0.0)).spans(180.0, 180.0)
+}
+
+test "a direction is only refused if both of its coordinates may be zero" {
+  var space = Workspace()
+  x = space.dimension(0.0, 1.0)
+  expect space.degrees_to(x, space.dimension(400.0, 0.5)).bounds().to_fixed(2) == "89.85 to 90.15"
+  expect space.degrees_to(x, space.between(5e-324, 5.0)).spans(1e-300, 180.0)
+  expect space.direction(x, space.between(0.0, 5.0)) fails :no_direction
+  expect space.direction(space.constant(0.0), space.constant(each(0.0, -0.0))) fails :no_direction
+}
+
+test "one saw's scale drops out of a direction, and two saws' don't" {
+  var space = Workspace()
+  (saw, other_saw) = (space.dimension(1.0, 0.002), space.dimension(1.0, 0.002))
+  x = space.mul(space.constant(400.0), saw)
+  by_one = space.degrees_to(x, space.mul(space.constant(300.0), saw)).bounds()
+  expect by_one.low.is_near(36.8699, 0.002) and by_one.high.is_near(36.8699, 0.002)
+  by_two = space.degrees_to(x, space.mul(space.constant(300.0), other_saw)).bounds()
+  expect by_two.to_fixed(2) == "36.75 to 36.98"
+}
+
+test "a wide direction keeps its terms" {
+  var space = Workspace()
+  (x, y) = (space.between(1.0, 3.0), space.between(1.0, 3.0))
+  expect space.direction(x, y).swing_from(x).is_near(0.25, 1e-9)
+}
+
 test "a refusal says why" {
   expect "{Refusal.division_by_zero}" == "the divisor's range includes zero"
 }

@@ -18,6 +18,7 @@ pub type Call =
   | cos
   | asin
   | acos
+  | direction
   | to_radians
   | to_degrees
   | condense(TermLimit)
@@ -59,6 +60,7 @@ pub fn make(edit space: Workspace, call: Call, x: Affine, y: Affine) -> Affine {
     :cos => space.cos(x)
     :asin => space.asin(x)
     :acos => space.acos(x)
+    :direction => space.direction(x, y)
     :to_radians => space.to_radians(x)
     :to_degrees => space.to_degrees(x)
     :condense(limit) => space.condense(x, limit)

@@ -1,10 +1,11 @@
-// Angles in radians, and straight lines that stand in for arcsine and arccosine.
+// Angles in radians, with lines that stand in for arcsine and arccosine, and a plane for direction.
 //
 // These rely on the standard library's promise that `atan2` is within two units in the last place.
 // It promises nothing of its `asin` and `acos`, so those aren't used.
 import math { pi }
 import ./curves { Line, level }
-import ./interval { Interval, around, point }
+import ./interval { Interval, around, point, product }
+import ./planes { Operand, Plane }
 
 // Covers the true pi, which is just above the float.
 const half_turn = Interval(pi, pi.nextafter(4.0))
@@ -63,6 +64,55 @@ simd fn acos_at(t: F64) -> Interval {
 // Covers sqrt(1 - t²), in a form that keeps its digits when t is close to -1 or 1.
 inline fn other_leg(t: F64) -> Interval {
   point(1.0).sub(point(t)).mul(point(1.0).add(point(t))).sqrt()
+}
+
+// The two ranges mustn't both contain zero. `range_of(a, b)` has to cover a * x + b * y. Where that
+// knows that x and y grow together, the plane has next to no error, however much they grow.
+pub inline fn direction(x: Operand, y: Operand, range_of: fn(F64, F64) -> Interval) -> Plane {
+  points_back = x.range.high() < 0.0 and y.range.contains(0.0)
+  values = at_corners(x.range, y.range, (s, t) => {
+    placed(upper_angle(s, t.abs()), is_below: t < 0.0, points_back: points_back)
+  })
+
+  (x0, y0) = (x.anchor(), y.anchor())
+  radius = x0.hypot(y0)
+  (a, b) = (-y0 / radius / radius, x0 / radius / radius)
+  if not a.is_finite() or not b.is_finite() { return planes.level(values) }
+
+  // These are the point's coordinates along and across the heading (b, -a), which are about 1
+  // and 0.
+  (along, across) = (range_of(b, -a), range_of(a, b))
+  if not (along.is_finite() and across.is_finite() and along.low() > 0.0) {
+    return planes.level(values)
+  }
+
+  // The direction is that heading's plus atan(q), where q is across / along. Now q is
+  // across + q(1 - along), and atan(q) is between q and q - q³ / 3.
+  heading = placed(upper_angle(b, a.abs()), is_below: y0 < 0.0, points_back: points_back)
+  q = narrow_tangent(across.div(along), values.sub(heading))
+  bend = q.mul(q.square()).div(point(-3.0)).hull(point(0.0))
+  planes.tilted(a, x, b, y, heading.add(q.mul(point(1.0).sub(along)).add(bend)), values)
+}
+
+// Narrows an angle's tangent by what's known of the angle, which lets a wide direction keep its
+// terms. A cosine is at least 1 - t² / 2, so while that's positive, tan(t) is between t and t over
+// that.
+inline fn narrow_tangent(tangent: Interval, angle: Interval) -> Interval {
+  cosine = point(1.0).sub(angle.square().scale(0.5)).hull(point(1.0))
+  if cosine.low() > 0.0 { tangent.intersect(angle.div(cosine)) } else { tangent }
+}
+
+// Covers f at each corner of a box. A box's directions are furthest apart at two of those.
+inline fn at_corners(x: Interval, y: Interval, f: fn(F64, F64) -> Interval) -> Interval {
+  at_bottom = f(x.low(), y.low()).hull(f(x.high(), y.low()))
+  at_bottom.hull(f(x.low(), y.high())).hull(f(x.high(), y.high()))
+}
+
+// Returns a point's direction, given that of the point or its mirror image above the x axis. If its
+// bounds point straight back, angles carry on past pi, and don't jump to -pi.
+inline fn placed(upper: Interval, is_below: Bool, points_back: Bool) -> Interval {
+  if not is_below { return upper }
+  if points_back { half_turn.scale(2.0).sub(upper) } else { upper.neg() }
 }
 
 const smallest_float = 5e-324

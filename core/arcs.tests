@@ -53,8 +53,8 @@ test "the line for arcsine holds where the curve is furthest from it" (seed: Int
 }
 
 // Whether the float is the exact number, apart from rounding.
-fn is_rounded_from(x: F64, exact: Exact) -> Bool {
-  exact.sub(Exact(x)).abs().compare(4e-15 * x.abs() + 1e-322) <= 0
+fn is_rounded_from(x: F64, answer: Exact) -> Bool {
+  answer.sub(Exact(x)).abs().compare(4e-15 * x.abs() + 1e-322) <= 0
 }
 
 test "an arcsine's and an arccosine's values are no wider than the true ones" (seed: Int) {
@@ -66,6 +66,31 @@ test "an arcsine's and an arccosine's values are no wider than the true ones" (s
     expect is_rounded_from(rising.low(), low.asin()) and is_rounded_from(rising.high(), high.asin())
     expect is_rounded_from(falling.low(), high.acos())
       and is_rounded_from(falling.high(), low.acos())
+  }
+}
+
+test "a direction's values are no wider than those of its box's corners" (seed: Int) {
+  var rng = random.new(seed)
+  for _ in 0..10 {
+    (x, x_center) = lines.draw(edit rng)
+    (y, y_center) = lines.draw(edit rng)
+    if x.contains(0.0) and y.contains(0.0) { continue }
+    turn = if x.high() < 0.0 and y.contains(0.0) {
+      exact.half_turn().mul(Exact(2.0))
+    } else {
+      Exact(0.0)
+    }
+
+    corners = [x.low(), x.high()].flat_map(s => [y.low(), y.high()].map(t => {
+      angle = angle_of(Exact(s), Exact(t))
+      if t < 0.0 { angle.add(turn) } else { angle }
+    }))
+
+    (run, rise) = (Operand { center: x_center, range: x }, Operand { center: y_center, range: y })
+    found = direction(run, rise, (a, b) => x.scale(a).add(y.scale(b))).values
+    expect corners.all(angle => angle.is_within(found.low(), found.high()))
+    expect corners.any(angle => is_rounded_from(found.low(), angle))
+    expect corners.any(angle => is_rounded_from(found.high(), angle))
   }
 }
 

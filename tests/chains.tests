@@ -6,7 +6,7 @@
 import affine { Affine, Bounds, Workspace }
 import random { Rng }
 import ../core/interval { Interval }
-import ./exact { Exact }
+import ./exact { Exact, angle_of, half_turn }
 import ./samples
 
 type Operation =
@@ -21,6 +21,7 @@ type Operation =
   | cos
   | asin
   | acos
+  | direction
   | to_degrees
   | condense
 
@@ -117,6 +118,11 @@ fn Chain.apply(edit self, operation: Operation, x: Tracked, y: Tracked) {
     }
     :asin => @track(@space.asin(x.value), x.answer.asin())
     :acos => @track(@space.acos(x.value), x.answer.acos())
+    :direction => if x.value.bounds().contains(0.0) and y.value.bounds().contains(0.0) {
+      expect @space.direction(x.value, y.value) fails :no_direction
+    } else {
+      @track(@space.direction(x.value, y.value), exact_direction(x, y))
+    }
     :to_degrees => @track(@space.to_degrees(x.value), x.answer.to_degrees())
     :condense => {
       limit = @rng.between(1, max(1, x.value.terms().size))
@@ -125,6 +131,12 @@ fn Chain.apply(edit self, operation: Operation, x: Tracked, y: Tracked) {
       @track(condensed, x.answer)
     }
   }
+}
+
+fn exact_direction(x: Tracked, y: Tracked) -> Exact {
+  angle = angle_of(x.answer, y.answer)
+  starts_at_zero = x.value.bounds().high < 0.0 and y.value.bounds().contains(0.0)
+  if starts_at_zero and angle.sign() < 0 { angle.add(half_turn()).add(half_turn()) } else { angle }
 }
 
 fn Chain.run(edit self, steps: Size) {
@@ -152,7 +164,7 @@ fn could_overflow(operation: Operation, x: Bounds, y: Bounds) -> Bool {
       :square => a * a
       :div => a / b
       :to_degrees => a * 57.2957795131
-      :neg | :sqrt | :sin | :cos | :asin | :acos | :condense => 0.0
+      :neg | :sqrt | :sin | :cos | :asin | :acos | :direction | :condense => 0.0
     }
 
     answer.abs() >= F64.max_value()
@@ -206,7 +218,9 @@ test "the exact answer is always in reach, for every pair of extreme ranges" {
     }
 
     for y in values {
-      for operation in [Operation.add, :sub, :mul, :div] { chain.attempt(operation, x, y) }
+      for operation in [Operation.add, :sub, :mul, :div, :direction] {
+        chain.attempt(operation, x, y)
+      }
     }
   }
 }

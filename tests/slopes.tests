@@ -56,3 +56,13 @@ test "an arcsine and an arccosine move with their operand" {
   expect follows(space.asin(x), x, 1.0 / (1.0 - t * t).sqrt())
   expect follows(space.acos(x), x, -1.0 / (1.0 - t * t).sqrt())
 }
+
+test "a direction moves with its point, in each quadrant and at any size" {
+  var space = Workspace()
+  (radians, radius) = (F64(each(-9..=9)) / 3.0 + 0.1, each(1e-290, 400.0, 1e290))
+  x = space.dimension(radius * radians.cos(), share * radius)
+  y = space.dimension(radius * radians.sin(), share * radius)
+  direction = space.direction(x, y)
+  expect follows(direction, x, -radians.sin() / radius)
+  expect follows(direction, y, radians.cos() / radius)
+}
