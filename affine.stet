@@ -316,10 +316,8 @@ pub simd fn Workspace.mul(edit self, x: Affine, y: Affine) -> Affine fails Refus
 
   @check_owns(x)
   @check_owns(y)
-
-  // (x0 + dx)(y0 + dy) is y0 dx + x0 dy + (x0 y0 + dx dy).
-  offset = product(x.center, y.center).add(x.deviation().mul(y.deviation()))
-  @combine(y.center, x.noise(), x.center, y.noise(), offset, x.range.mul(y.range))
+  plane = planes.times(x.operand(), y.operand())
+  @combine(plane.a, x.noise(), plane.b, y.noise(), plane.offset, plane.values)
 }
 
 pub simd fn Workspace.square(edit self, x: Affine) -> Affine fails Refusal {
@@ -577,11 +575,11 @@ inline fn Workspace.follow(edit self, x: Affine, line: Line) -> Affine fails Ref
 simd fn range_of(edit draft: Draft, a: F64, x: Affine, b: F64, y: Affine) -> Interval {
   proved require a.is_finite(), b.is_finite()
 
-  plain = x.range.scale(a).add(y.range.scale(b))
+  plane = planes.sum(a, x.operand(), b, y.operand())
   error = draft.combine(a, x.noise(), b, y.noise())
   radius = add_magnitudes(draft.radius, error)
-  by_terms = product(a, x.center).add(product(b, y.center)).add(Interval(-radius, radius))
-  if radius.is_finite() and by_terms.is_finite() { plain.intersect(by_terms) } else { plain }
+  by_terms = plane.offset.add(Interval(-radius, radius))
+  if radius.is_finite() { plane.values.intersect(by_terms) } else { plane.values }
 }
 
 // Terms are kept only while they're well short of overflowing, which leaves room to round their sum

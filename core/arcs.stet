@@ -3,7 +3,7 @@
 // These rely on the standard library's promise that `atan2` is within two units in the last place.
 // It promises nothing of its `asin` and `acos`, so those aren't used.
 import math { pi }
-import ./curves { Line, level }
+import ./curves { Line, level, other_leg }
 import ./interval { Interval, around, point, product }
 import ./planes { Operand, Plane }
 
@@ -51,19 +51,14 @@ inline fn offset_at(t: Interval, angle: Interval, center: F64, slope: F64) -> In
 }
 
 simd fn asin_at(t: F64) -> Interval {
-  x = other_leg(t)
+  x = other_leg(point(t))
   angle = upper_angle(x.low(), t.abs()).hull(upper_angle(x.high(), t.abs()))
   if t < 0.0 { angle.neg() } else { angle }
 }
 
 simd fn acos_at(t: F64) -> Interval {
-  y = other_leg(t)
+  y = other_leg(point(t))
   upper_angle(t, y.low()).hull(upper_angle(t, y.high()))
-}
-
-// Covers sqrt(1 - t²), in a form that keeps its digits when t is close to -1 or 1.
-inline fn other_leg(t: F64) -> Interval {
-  point(1.0).sub(point(t)).mul(point(1.0).add(point(t))).sqrt()
 }
 
 // The two ranges mustn't both contain zero. `range_of(a, b)` has to cover a * x + b * y. Where that

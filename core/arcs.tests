@@ -1,34 +1,12 @@
-import random { Rng }
+import random
 import ../tests/exact { Exact, angle_of }
 import ../tests/lines
 import ../tests/samples
 
-// A number from -1 to 1, which is often at or close to an end or zero.
-fn draw_sine(edit rng: Rng) -> F64 {
-  size = match rng.below(4) {
-    0 => 1.0 - rng.float().ldexp(-rng.below(60))
-    1 => min(samples.wild(edit rng).abs(), 1.0)
-    else => rng.float()
-  }
-
-  if rng.chance(0.5) { size } else { -size }
-}
-
-fn draw_sines(edit rng: Rng) -> Interval {
-  a = draw_sine(edit rng)
-  b = if rng.chance(0.5) {
-    draw_sine(edit rng)
-  } else {
-    a * (1.0 - rng.float().ldexp(-rng.below(60)))
-  }
-
-  Interval(min(a, b), max(a, b))
-}
-
 test "the lines for arcsine and arccosine hold over their ranges" (seed: Int) {
   var rng = random.new(seed)
   for _ in 0..20 {
-    range = draw_sines(edit rng)
+    range = samples.sines(edit rng)
     center = if rng.chance(0.8) { range.middle() } else { samples.ordinary(edit rng) }
     t = samples.inside(edit rng, range)
     expect lines.holds(asin(range, center), center, t, t.asin())
@@ -39,7 +17,7 @@ test "the lines for arcsine and arccosine hold over their ranges" (seed: Int) {
 test "the line for arcsine holds where the curve is furthest from it" (seed: Int) {
   var rng = random.new(seed)
   for _ in 0..20 {
-    range = draw_sines(edit rng)
+    range = samples.sines(edit rng)
     line = asin(range, range.middle())
     if line.slope < 1.0 { continue }
     cosine = Exact(1.0).div(Exact(line.slope))
@@ -60,7 +38,7 @@ fn is_rounded_from(x: F64, answer: Exact) -> Bool {
 test "an arcsine's and an arccosine's values are no wider than the true ones" (seed: Int) {
   var rng = random.new(seed)
   for _ in 0..10 {
-    range = draw_sines(edit rng)
+    range = samples.sines(edit rng)
     (low, high) = (Exact(range.low()), Exact(range.high()))
     (rising, falling) = (asin(range, 0.0).values, acos(range, 0.0).values)
     expect is_rounded_from(rising.low(), low.asin()) and is_rounded_from(rising.high(), high.asin())

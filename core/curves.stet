@@ -54,6 +54,28 @@ inline fn positive_reciprocal(range: Interval, center: F64) -> Line {
   Line { slope: -steepness, offset: Interval(trough, ends.high()), values }
 }
 
+// Covers sqrt(1 - t²), in a form that keeps its digits when t is close to -1 or 1.
+pub inline fn other_leg(t: Interval) -> Interval { point(1.0).sub(t).mul(point(1.0).add(t)).sqrt() }
+
+// sqrt(1 - t²), for a range within -1 to 1. The line is parallel to the chord.
+pub inline fn semicircle(range: Interval, center: F64) -> Line {
+  (first, last) = (other_leg(point(range.low())), other_leg(point(range.high())))
+  values = if range.contains(0.0) {
+    Interval(first.hull(last).low(), 1.0)
+  } else {
+    first.hull(last)
+  }
+
+  slope = -(range.low() + range.high()) / (first.high() + last.high())
+  if not slope.is_finite() { return level(values) }
+
+  // The curve bends down, so it's lowest against the line at an end. And sqrt(1 - t²) - st is at
+  // most sqrt(1 + s²).
+  ends = offset_at_ends(range, center, slope, other_leg)
+  peak = product(slope, slope).add(point(1.0)).sqrt().add(product(slope, center))
+  Line { slope, offset: Interval(ends.low(), peak.high()), values }
+}
+
 // The line for when there's no useful slope.
 pub inline fn level(values: Interval) -> Line { Line { slope: 0.0, offset: values, values } }
 

@@ -35,6 +35,16 @@ test "the lines for a root and a reciprocal hold over their ranges" (seed: Int) 
   }
 }
 
+test "the line for a semicircle holds over its range" (seed: Int) {
+  var rng = random.new(seed)
+  for _ in 0..50 {
+    range = samples.sines(edit rng)
+    center = if rng.chance(0.8) { range.middle() } else { samples.ordinary(edit rng) }
+    t = samples.inside(edit rng, range)
+    expect lines.holds(semicircle(range, center), center, t, Exact(1.0).sub(t.mul(t)).sqrt())
+  }
+}
+
 fn Line.error(self) -> F64 { (@offset.high() - @offset.low()) / 2.0 }
 
 test "the lines for a root and a reciprocal have the least error that any line could" {

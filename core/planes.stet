@@ -1,5 +1,6 @@
 // Planes that stand in for curved functions of two values, as lines do for functions of one.
-import ./interval { Interval, product }
+import ./curves { Line }
+import ./interval { Interval, point, product }
 
 // For every x and y that it was made for, f(x, y) is in `values`, and equals
 // a * (x - x's center) + b * (y - y's center) plus some number in `offset`.
@@ -27,4 +28,77 @@ pub inline fn tilted(
   values: Interval,
 ) -> Plane {
   Plane { a, b, offset: product(a, x.center).add(product(b, y.center)).add(rest), values }
+}
+
+// The plane for a function of x alone.
+pub inline fn of_line(line: Line) -> Plane {
+  Plane { a: line.slope, b: 0.0, offset: line.offset, values: line.values }
+}
+
+pub inline fn sum(a: F64, x: Operand, b: F64, y: Operand) -> Plane {
+  tilted(a, x, b, y, point(0.0), x.range.scale(a).add(y.range.scale(b)))
+}
+
+// (x0 + dx)(y0 + dy) is y0 dx + x0 dy + (x0 y0 + dx dy).
+pub inline fn times(x: Operand, y: Operand) -> Plane {
+  cross = x.range.measured_from(x.center).mul(y.range.measured_from(y.center))
+  offset = product(x.center, y.center).add(cross)
+  Plane { a: y.center, b: x.center, offset, values: x.range.mul(y.range) }
+}
+
+// In these two, `range_of(a, b)` has to cover a * x + b * y. Where that knows that x and y grow
+// together, the plane has next to no error, however much they grow.
+
+// x / y, where y's range is above zero.
+pub inline fn ratio(x: Operand, y: Operand, range_of: fn(F64, F64) -> Interval) -> Plane {
+  plain = x.range.div(y.range)
+  a = 1.0 / y.anchor()
+  b = -(x.anchor() * a) * a
+  if not a.is_finite() or not b.is_finite() { return level(plain) }
+
+  // x / y is -b / a + excess / growth, in which the excess is about 0 and the growth about 1.
+  (base, excess, growth) = (point(-b).div(point(a)), range_of(a, b), y.range.scale(a))
+  if not (excess.is_finite() and growth.is_finite() and growth.low() > 0.0) { return level(plain) }
+  change = excess.div(growth).intersect(plain.sub(base))
+  rest = base.add(change.mul(point(1.0).sub(growth)))
+  tilted(a, x, b, y, rest, plain.intersect(base.add(change)))
+}
+
+// How far the point (x, y) is from the origin.
+pub inline fn distance(x: Operand, y: Operand, range_of: fn(F64, F64) -> Interval) -> Plane {
+  plain = hypot(x.range, y.range)
+  radius = x.anchor().hypot(y.anchor())
+  (a, b) = (x.anchor() / radius, y.anchor() / radius)
+  if not (radius.is_finite() and a.is_finite() and b.is_finite()) { return level(plain) }
+
+  // These are the point's coordinates along and across the heading (a, b), times its length.
+  (along, across) = (range_of(a, b), range_of(-b, a))
+  if not along.is_finite() or not across.is_finite() { return level(plain) }
+  turned = hypot(along, across)
+  if not turned.is_finite() { return level(plain) }
+  length = hypot(point(a), point(b))
+  values = plain.intersect(turned.div(length))
+
+  // A hypotenuse is longer than its leg, and most so when that leg is least.
+  least = point(along.low())
+  beyond = Interval(0.0, hypot(least, across).sub(least).high())
+  tilted(a, x, b, y, beyond.add(values.mul(point(1.0).sub(length))), values)
+}
+
+// Covers sqrt(x² + y²), for finite x and y.
+simd fn hypot(x: Interval, y: Interval) -> Interval {
+  (run, rise) = (magnitudes(x), magnitudes(y))
+  hypot_at(run.low(), rise.low()).hull(hypot_at(run.high(), rise.high()))
+}
+
+inline fn magnitudes(x: Interval) -> Interval {
+  Interval(max(0.0, max(x.low(), -x.high())), max(-x.low(), x.high()))
+}
+
+// Neither leg is negative. Dividing by the longer keeps the squares from overflowing or
+// underflowing.
+inline fn hypot_at(run: F64, rise: F64) -> Interval {
+  (longer, shorter) = (max(run, rise), min(run, rise))
+  if shorter == 0.0 { return point(longer) }
+  point(shorter).div(point(longer)).square().add(point(1.0)).sqrt().scale(longer)
 }

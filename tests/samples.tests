@@ -39,6 +39,25 @@ pub fn wild_interval(edit rng: Rng) -> Interval {
   Interval(min(a, b), max(a, b))
 }
 
+// A number from -1 to 1, which is often at or close to an end or zero.
+fn sine(edit rng: Rng) -> F64 {
+  size = match rng.below(4) {
+    0 => 1.0 - rng.float().ldexp(-rng.below(60))
+    1 => min(wild(edit rng).abs(), 1.0)
+    else => rng.float()
+  }
+
+  if rng.chance(0.5) { size } else { -size }
+}
+
+// A wide or a narrow range within -1 to 1.
+pub fn sines(edit rng: Rng) -> Interval {
+  a = sine(edit rng)
+  b = if rng.chance(0.5) { sine(edit rng) } else { a * (1.0 - rng.float().ldexp(-rng.below(60))) }
+
+  Interval(min(a, b), max(a, b))
+}
+
 // Ranges of each shape, at sizes whose products, quotients and slopes just overflow or underflow.
 pub fn extremes() -> List<Interval> {
   sizes = [5e-324, 1e-308, 1e-270, 1e-160, 1e-100, 1.0, 1e100, 1e154, 1e200, F64.max_value()]
