@@ -22,6 +22,8 @@ import ./core/terms {
 }
 import ./core/waves { Samples, Wave }
 
+part joint
+
 pub type Bounds = bounds.Bounds
 pub type Places = bounds.Places
 pub type Term = terms.Term
@@ -40,6 +42,7 @@ pub table Refusal    | reason: Str {
   wrong_workspace    | "a value came from another workspace"
   outside_domain     | "the range of a sine or a cosine goes below -1 or above 1"
   no_direction       | "a point's range includes the origin, which has no direction"
+  cannot_assemble    | "the links may not meet, for some dimensions within tolerance"
 }
 
 pub Refusal is Shown {

@@ -1,0 +1,137 @@
+// Linkages whose joints are known.
+import affine { Affine, Point, Side, Workspace }
+
+fn holds(value: Affine, low: F64, high: F64) -> Bool {
+  value.bounds().contains(low) and value.bounds().contains(high)
+}
+
+fn lies_within(value: Affine, low: F64, high: F64) -> Bool {
+  low <= value.bounds().low and value.bounds().high <= high
+}
+
+fn is_about(value: Affine, answer: F64, slack: F64 = 1e-9) -> Bool {
+  holds(value, answer, answer) and lies_within(value, answer - slack, answer + slack)
+}
+
+fn pivot(space: Workspace, x: F64, y: F64) -> Point {
+  Point { x: space.constant(x), y: space.constant(y) }
+}
+
+data Drawing {
+  first: (F64, F64) = (10.0, 20.0),
+  second: (F64, F64) = (10.0, 520.0),
+  links: (F64, F64) = (300.0, 400.0),
+}
+
+fn Drawing.joint(self, side: Side) -> Point {
+  var space = Workspace()
+  (first, second) = (pivot(space, @first.0, @first.1), pivot(space, @second.0, @second.1))
+  space.joint(first, second, space.constant(@links.0), space.constant(@links.1), side)
+}
+
+test "a joint is on the side that was asked for" {
+  (left, right) = (Drawing {}.joint(:left), Drawing {}.joint(:right))
+  expect is_about(left.x, -230.0) and is_about(left.y, 200.0)
+  expect is_about(right.x, 250.0) and is_about(right.y, 200.0)
+}
+
+test "links that can't meet are refused" {
+  side = each(Side.all)
+  for length in [-300.0, 0.0, 50.0, 950.0] {
+    expect Drawing { links: (length, 400.0) }.joint(side) fails :cannot_assemble
+    expect Drawing { links: (400.0, length) }.joint(side) fails :cannot_assemble
+  }
+
+  expect Drawing { links: (0.0, 500.0) }.joint(side) fails :cannot_assemble
+  expect Drawing { second: (10.0, 20.0), links: (300.0, 300.0) }.joint(side) fails :cannot_assemble
+}
+
+test "links that only meet in line with their pivots are refused, since that's on neither side" {
+  expect Drawing { links: (each(100.0, 900.0), 400.0) }.joint(:left) fails :cannot_assemble
+  expect Drawing { links: (each(100.0 + 1e-9, 900.0 - 1e-9), 400.0) }.joint(:left) succeeds
+}
+
+test "a linkage goes together at any size" {
+  unit = 1.0.ldexp(each(-1020, -600, 600, 1019))
+  drawing = Drawing {
+    first: (0.0, 0.0),
+    second: (25.0 * unit, 0.0),
+    links: (15.0 * unit, 20.0 * unit),
+  }
+
+  joint = drawing.joint(:left)
+  expect is_about(joint.x, 9.0 * unit, 1e-9 * unit) and is_about(joint.y, 12.0 * unit, 1e-9 * unit)
+  expect Drawing { ..drawing, links: (unit, unit) }.joint(:left) fails :cannot_assemble
+}
+
+test "pivots may be as close together as they like" {
+  joint = Drawing { first: (0.0, 0.0), second: (1e-300, 0.0), links: (300.0, 300.0) }.joint(:left)
+  expect is_about(joint.x, 5e-301) and is_about(joint.y, 300.0)
+}
+
+test "a joint only overflows if its links go together" {
+  most = F64.max_value()
+  apart = Drawing { first: (-most, -most), second: (most, most), links: (most, most) }
+  expect apart.joint(:left) fails :cannot_assemble
+  beyond = Drawing { first: (0.0, most), second: (1e308, most), links: (1e308, 1e308) }
+  expect beyond.joint(:left) fails :overflow
+  expect beyond.joint(:right) succeeds
+}
+
+// The second pivot is on the x axis, and everything is multiplied by the scale.
+fn toggle(edit space: Workspace, gap: F64, scale: Affine) -> Point {
+  [x, first, second] = [gap, 100.0, 100.0].map(size => space.mul(space.dimension(size, 0.1), scale))
+    else panic("there are three lengths")
+  space.joint(pivot(space, 0.0, 0.0), Point { x, y: space.constant(0.0) }, first, second, :left)
+}
+
+test "a toggle is refused if any of its parts wouldn't go together" {
+  var space = Workspace()
+  one = space.constant(1.0)
+  joint = toggle(edit space, 199.6, one)
+  expect holds(joint.y, 3.161, 8.363) and lies_within(joint.y, 3.0, 8.5)
+  expect toggle(edit space, 199.8, one) fails :cannot_assemble
+}
+
+test "a saw that's out by more than a toggle's slack neither refuses it nor turns it" {
+  var space = Workspace()
+  saw = space.dimension(1.0, 0.01)
+  joint = toggle(edit space, 199.6, saw)
+  expect space.to_degrees(space.direction(joint.x, joint.y)).swing_from(saw) < 1e-6
+}
+
+test "wide tolerances go together, so long as every choice does" {
+  var space = Workspace()
+  (origin, zero, link) = (pivot(space, 0.0, 0.0), space.constant(0.0), space.constant(100.0))
+  slider = Point { x: space.between(1.0, 199.0), y: zero }
+  joint = space.joint(origin, slider, link, link, :left)
+  expect holds(joint.y, 9.9875, 99.9987) and lies_within(joint.y, 9.98, 100.0)
+  expect space.joint(origin, slider, slider.x, space.constant(1.5), :left) succeeds
+}
+
+test "another workspace's value is refused in any place, before links that can't meet" {
+  var ours = Workspace(), theirs = Workspace(), values = List.filled(6, ours.constant(0.0))
+  values[each(0..6)] = theirs.constant(0.0)
+  (first, second) = (Point { x: values[0], y: values[1] }, Point { x: values[2], y: values[3] })
+  expect ours.joint(first, second, values[4], values[5], :left) fails :wrong_workspace
+}
+
+// README.md shows this one.
+test "the saw drops out of a four-bar linkage's angle" {
+  var space = Workspace()
+  saw = space.dimension(1.0, 0.002)
+  crank = space.mul(space.dimension(60.0, 0.05), saw)
+  coupler = space.mul(space.dimension(200.0, 0.1), saw)
+  rocker = space.mul(space.dimension(150.0, 0.1), saw)
+  frame = space.mul(space.dimension(180.0, 0.1), saw)
+
+  turn = space.to_radians(space.dimension(120.0, 0.1))
+  tip = Point { x: space.mul(crank, space.cos(turn)), y: space.mul(crank, space.sin(turn)) }
+  foot = Point { x: frame, y: space.constant(0.0) }
+  joint = space.joint(tip, foot, coupler, rocker, :left)
+  angle = space.to_degrees(space.direction(space.sub(joint.x, foot.x), space.sub(joint.y, foot.y)))
+
+  expect holds(angle, 102.813, 103.066) and lies_within(angle, 102.79, 103.09)
+  expect angle.bounds().to_fixed(2) == "102.81 to 103.07"
+  expect angle.swing_from(saw) < 0.001
+}
