@@ -3,7 +3,8 @@
 // Looking at the bounds alone would miss a wrong correlation until something happened to cancel. So
 // this also keeps one setting of all the symbols, and after each step finds the setting of the
 // fresh symbol that gives the exact answer. That has to be from -1 to 1.
-import affine { Affine, Bounds, Workspace }
+import affine { Affine, Bounds, Point, Side, Workspace }
+import math { pi }
 import random { Rng }
 import ../core/interval { Interval }
 import ./exact { Exact, angle_of, half_turn }
@@ -36,8 +37,9 @@ type Chain {
 
 fn Chain.new(seed: Int) -> Chain { Chain { space: Workspace(), rng: random.stream(seed, 1) } }
 
-// Checks a new value against its exact answer, and keeps it for later steps.
-fn Chain.track(edit self, value: Affine, answer: Exact) {
+// Checks a new value's bounds, and returns what its fresh terms have to add to give its exact
+// answer.
+fn Chain.shortfall(self, value: Affine, answer: Exact) -> Exact {
   bounds = value.bounds()
   expect bounds.low.is_finite() and bounds.high.is_finite()
   expect answer.is_within(bounds.low, bounds.high) and answer.is_within_printed("{value}")
@@ -51,8 +53,14 @@ fn Chain.track(edit self, value: Affine, answer: Exact) {
     }
   }
 
-  missing = answer.sub(known)
-  fresh_terms = terms.filter(term => not @settings.has(term.symbol))
+  answer.sub(known)
+}
+
+// Checks a new value against its exact answer, and keeps it for later steps.
+fn Chain.track(edit self, value: Affine, answer: Exact) {
+  (bounds, missing) = (value.bounds(), @shortfall(value, answer))
+  known = answer.sub(missing)
+  fresh_terms = value.terms().filter(term => not @settings.has(term.symbol))
   [fresh] = fresh_terms else {
     expect fresh_terms.is_empty() and missing.sign() == 0
     @values.push(Tracked { value, answer })
@@ -178,7 +186,7 @@ test "the exact answer is always in reach, for tolerances from loose to tiny" (s
     chain.add_dimension(samples.ordinary(edit rng), tolerance)
   }
 
-  chain.run(60)
+  chain.run(85)
 }
 
 // Most steps on these are exact, so there's no slack from one rounding to hide the loss of another.
@@ -204,7 +212,7 @@ test "the exact answer is always in reach, near overflow and underflow" (seed: I
     chain.add_limits(samples.wild_interval(edit rng))
   }
 
-  chain.run(40)
+  chain.run(56)
 }
 
 test "the exact answer is always in reach, for every pair of extreme ranges" {
@@ -239,5 +247,110 @@ test "the exact answer is always in reach, when values have too many terms" (see
   }
 
   expect chain.values[chain.values.size - 1].value.terms().size == affine.max_terms
-  chain.run(30)
+  chain.run(42)
+}
+
+// The parts are each pivot's x and y, and then the two lengths. Returns none unless the links meet,
+// to one side of the pivots.
+fn exact_joint(parts: [Exact], side: Side) -> (Exact, Exact)? {
+  [x1, y1, x2, y2, r1, r2] = parts else panic("a joint has six parts")
+  (dx, dy) = (x2.sub(x1), y2.sub(y1))
+  gap_squared = dx.mul(dx).add(dy.mul(dy))
+  along = gap_squared.add(r1.mul(r1)).sub(r2.mul(r2))
+  across_squared = Exact(4.0).mul(gap_squared).mul(r1.mul(r1)).sub(along.mul(along))
+  if r1.sign() <= 0 or r2.sign() <= 0 or across_squared.sign() <= 0 { return none }
+  across = if side is :left { across_squared.sqrt() } else { across_squared.sqrt().neg() }
+  divisor = gap_squared.add(gap_squared)
+  x = along.mul(dx).sub(across.mul(dy)).div(divisor)
+  y = along.mul(dy).add(across.mul(dx)).div(divisor)
+  (x1.add(x), y1.add(y))
+}
+
+fn coefficient_of(value: Affine, symbol: Int) -> Exact {
+  Exact(value.terms().first_where(term => term.symbol == symbol)?.coefficient else 0.0)
+}
+
+// Returns whether a joint was given. If so, its links have to meet, and one setting of its fresh
+// symbols has to give both of the exact coordinates.
+fn Chain.check_joint(edit self, parts: [Tracked]) -> Bool {
+  [x1, y1, x2, y2, r1, r2] = parts.map(part => part.value) else panic("a joint has six parts")
+  side = Side.all[@rng.below(2)]
+  joint = @space.joint(Point { x: x1, y: y1 }, Point { x: x2, y: y2 }, r1, r2, side) catch refusal {
+    is_huge = parts.any(part => max(-part.value.bounds().low, part.value.bounds().high) > 5e307)
+    expect refusal == :cannot_assemble or (refusal == :overflow and is_huge)
+    return false
+  }
+
+  (x, y) = exact_joint(parts.map(part => part.answer), side) else panic("the links don't meet")
+  (x_missing, y_missing) = (@shortfall(joint.x, x), @shortfall(joint.y, y))
+  symbols = Set.of((joint.x.terms() + joint.y.terms()).map(term => term.symbol)).keys()
+  moves = symbols
+    .filter(symbol => not @settings.has(symbol))
+    .map(symbol => (coefficient_of(joint.x, symbol), coefficient_of(joint.y, symbol)))
+
+  // The fresh symbols sweep out a polygon, each of whose edges is parallel to one symbol's move.
+  axes: List<(Exact, Exact)> = [(Exact(1.0), Exact(0.0)), (Exact(0.0), Exact(1.0))]
+  for (run, rise) in moves + axes {
+    var reach = Exact(0.0)
+    for (dx, dy) in moves { reach = reach.add(dx.mul(rise).sub(dy.mul(run)).abs()) }
+    expect reach.sub(x_missing.mul(rise).sub(y_missing.mul(run)).abs()).sign() >= 0
+  }
+
+  true
+}
+
+fn Chain.latest(self) -> Tracked { @values[@values.size - 1] }
+
+// Returns a joint's six parts, whose nominal links meet, and are often all but straight or folded.
+fn Chain.draw_linkage(edit self) -> List<Tracked> {
+  [x, y] = List.filled_by(2, _ => samples.ordinary(edit @rng)) else panic("there are two")
+  [r1, r2] =
+    List.filled_by(2, _ => samples.ordinary(edit @rng).abs() + 0.5) else panic("there are two")
+  heading = if @rng.chance(0.2) { 0.0 } else { 7.0 * @rng.float() }
+  bend = 3.0 * @rng.float().powi(3)
+  onward = heading + if @rng.chance(0.5) { bend } else { pi - bend }
+  (x2, y2) =
+    (x + r1 * heading.cos() + r2 * onward.cos(), y + r1 * heading.sin() + r2 * onward.sin())
+
+  scale = [1.0, 1.0, 1e-300, 1e300][@rng.below(4)]
+  @add_dimension(scale, scale * [0.0, 0.002, 0.3][@rng.below(3)])
+  saw = @latest()
+  loosest = [0.0, 1e-12, 1e-6, 1e-3, 0.1, 30.0][@rng.below(6)]
+  [x, y, x2, y2, r1, r2].map(nominal => {
+    tolerance = if @rng.chance(0.3) { 0.0 } else { loosest * @rng.float() }
+    @add_dimension(nominal, tolerance)
+    @apply(:mul, @latest(), saw)
+    @latest()
+  })
+}
+
+test "the links of a joint meet, at a point that's in reach" (seed: Int) {
+  var rng = random.new(seed), given = 0
+  for _ in 0..40 {
+    var chain = Chain(rng.below(Int.max_value()))
+    parts = chain.draw_linkage()
+    if chain.check_joint(parts) { given += 1 }
+  }
+
+  expect given >= 5
+}
+
+test "the links of a joint meet, whatever its parts were worked out from" (seed: Int) {
+  var rng = random.new(seed), chain = Chain(seed)
+  for _ in 0..6 { chain.add_dimension(1.0 + rng.float(), rng.float().powi(4)) }
+  chain.run(20)
+  for _ in 0..200 {
+    parts = List.filled_by(6, _ => chain.values[rng.below(chain.values.size)])
+    _ = chain.check_joint(parts)
+  }
+}
+
+test "the links of a joint meet, for extreme ranges" (seed: Int) {
+  var rng = random.new(seed), chain = Chain(seed)
+  for range in samples.extremes() { chain.add_limits(range) }
+  for _ in 0..200 {
+    // Links of such different sizes would seldom meet, unless some of the parts were the same.
+    few = rng.sample(chain.values, 3)
+    _ = chain.check_joint(List.filled_by(6, _ => few[rng.below(3)]))
+  }
 }

@@ -1,5 +1,6 @@
 // Linkages whose joints are known.
-import affine { Affine, Point, Side, Workspace }
+import affine { Affine, Bounds, Point, Side, Workspace }
+import random
 
 fn holds(value: Affine, low: F64, high: F64) -> Bool {
   value.bounds().contains(low) and value.bounds().contains(high)
@@ -107,6 +108,33 @@ test "wide tolerances go together, so long as every choice does" {
   joint = space.joint(origin, slider, link, link, :left)
   expect holds(joint.y, 9.9875, 99.9987) and lies_within(joint.y, 9.98, 100.0)
   expect space.joint(origin, slider, slider.x, space.constant(1.5), :left) succeeds
+}
+
+test "with independent parts, a joint is refused just when some choice of them wouldn't meet" (
+  seed: Int,
+) {
+  var space = Workspace(), rng = random.new(seed)
+  for _ in 0..200 {
+    parts = List.filled_by(6, _ => space.dimension(100.0 * rng.float(), 30.0 * rng.float().powi(4)))
+    [x1, y1, x2, y2, r1, r2] = parts.map(part => part.bounds()) else panic("there are six parts")
+    (run, rise) = (separation(x1, x2), separation(y1, y2))
+    goes_together = run.high.hypot(rise.high) < r1.low + r2.low
+      and run.low.hypot(rise.low) > separation(r1, r2).high
+    (first, second) = (Point { x: parts[0], y: parts[1] }, Point { x: parts[2], y: parts[3] })
+    if goes_together {
+      expect space.joint(first, second, parts[4], parts[5], :left) succeeds
+    } else {
+      expect space.joint(first, second, parts[4], parts[5], :left) fails :cannot_assemble
+    }
+  }
+}
+
+// How far apart two numbers with these bounds can be.
+fn separation(a: Bounds, b: Bounds) -> Bounds {
+  Bounds {
+    low: max(0.0, max(a.low - b.high, b.low - a.high)),
+    high: max(a.high - b.low, b.high - a.low),
+  }
 }
 
 test "another workspace's value is refused in any place, before links that can't meet" {
