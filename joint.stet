@@ -26,36 +26,65 @@ pub fn Workspace.joint(
   @check_owns(second_link)
   if first_link.range.low() <= 0.0 or second_link.range.low() <= 0.0 { fail :cannot_assemble }
 
+  since = @next_symbol
+
   // These five are all halved, so that only the gap can overflow, and then no links could span it.
-  run = @sum(-0.5, first.x, 0.5, second.x)
-  rise = @sum(-0.5, first.y, 0.5, second.y)
-  gap = @distance(run, rise) catch :overflow { fail :cannot_assemble }
-  stretched = @sum(0.5, first_link, 0.5, second_link)
-  folded = @sum(0.5, first_link, -0.5, second_link)
+  run = @sum(since, -0.5, first.x, 0.5, second.x)
+  rise = @sum(since, -0.5, first.y, 0.5, second.y)
+  gap = @distance(since, run, rise) catch :overflow { fail :cannot_assemble }
+  stretched = @sum(since, 0.5, first_link, 0.5, second_link)
+  folded = @sum(since, 0.5, first_link, -0.5, second_link)
 
   // The links meet just if |folded| < gap < stretched. These two ratios give the triangle's shape,
   // so an error in its scale has dropped out before anything steep is approximated.
-  lean = @proper_ratio(folded, gap)
-  spread = @proper_ratio(gap, stretched)
+  lean = @proper_ratio(since, folded, gap)
+  spread = @proper_ratio(since, gap, stretched)
 
   // By the law of cosines, the joint is this far along and across from the middle of the pivots.
-  along = @times(stretched, lean)
-  across = @times(stretched, @times(@semicircle(lean), @semicircle(spread)))
-  heading = Point { x: @ratio(run, gap, full_ratio), y: @ratio(rise, gap, full_ratio) }
-
-  turn = if side is :left { 1.0 } else { -1.0 }
-  x = @sum(1.0, @times(along, heading.x), -turn, @times(across, heading.y))
-  y = @sum(1.0, @times(along, heading.y), turn, @times(across, heading.x))
-  Point {
-    x: @sum(1.0, x, 1.0, @sum(0.5, first.x, 0.5, second.x)),
-    y: @sum(1.0, y, 1.0, @sum(0.5, first.y, 0.5, second.y)),
+  height = @times(since, @semicircle(since, lean), @semicircle(since, spread))
+  offset = @scaled(since, Point { x: lean, y: height }, stretched)
+  heading = Point {
+    x: @ratio(since, run, gap, full_ratio),
+    y: @ratio(since, rise, gap, full_ratio),
   }
+
+  // Near a toggle, the height has a large error. If x and y share its symbol, it drops out of
+  // whatever is measured along the links. But that mustn't take room from the operands' terms.
+  shared = @place(@next_symbol, first, second, heading, offset, side)
+  if shared.x.tally.size < max_terms and shared.y.tally.size < max_terms { return shared }
+  @place(since, first, second, heading, offset, side)
+}
+
+// Starts from the middle of the pivots, and goes offset.x along the heading and offset.y to one
+// side.
+fn Workspace.place(
+  edit self,
+  since: Int,
+  first: Point,
+  second: Point,
+  heading: Point,
+  offset: Point,
+  side: Side,
+) -> Point fails Refusal {
+  turn = if side is :left { 1.0 } else { -1.0 }
+  (along, across) = (@scaled(since, heading, offset.x), @scaled(since, heading, offset.y))
+  x = @sum(since, 1.0, along.x, -turn, across.y)
+  y = @sum(since, 1.0, along.y, turn, across.x)
+  Point {
+    x: @sum(since, 1.0, x, 1.0, @sum(since, 0.5, first.x, 0.5, second.x)),
+    y: @sum(since, 1.0, y, 1.0, @sum(since, 0.5, first.y, 0.5, second.y)),
+  }
+}
+
+fn Workspace.scaled(edit self, since: Int, at: Point, factor: Affine) -> Point fails Refusal {
+  Point { x: @times(since, at.x, factor), y: @times(since, at.y, factor) }
 }
 
 const full_ratio = Interval(-1.0, 1.0)
 
 // Returns part / whole, or refuses unless the part is always the smaller in size.
-fn Workspace.proper_ratio(edit self, part: Affine, whole: Affine) -> Affine fails Refusal {
+fn Workspace.proper_ratio(edit self, since: Int, part: Affine, whole: Affine) -> Affine
+    fails Refusal {
   // These are straight, so unlike the ratio they're as exact as their operands are.
   above = range_of(edit @draft, -1.0, part, 1.0, whole).low()
   below = range_of(edit @draft, 1.0, part, 1.0, whole).low()
@@ -63,38 +92,50 @@ fn Workspace.proper_ratio(edit self, part: Affine, whole: Affine) -> Affine fail
 
   least = point(below).div(whole.range).sub(point(1.0))
   most = point(1.0).sub(point(above).div(whole.range))
-  @ratio(part, whole, Interval(least.low(), most.high()))
+  @ratio(since, part, whole, Interval(least.low(), most.high()))
 }
 
 // The whole has to be above zero, and the exact ratio within the limits.
-simd fn Workspace.ratio(edit self, part: Affine, whole: Affine, limits: Interval) -> Affine
-    fails Refusal {
+simd fn Workspace.ratio(
+  edit self,
+  since: Int,
+  part: Affine,
+  whole: Affine,
+  limits: Interval,
+) -> Affine fails Refusal {
   plane = planes.ratio(
     part.operand(),
     whole.operand(),
     (a, b) => range_of(edit @draft, a, part, b, whole),
   )
-  @step(part, whole, Plane { ..plane, values: plane.values.intersect(limits) })
+  @step(since, part, whole, Plane { ..plane, values: plane.values.intersect(limits) })
 }
 
-simd fn Workspace.distance(edit self, x: Affine, y: Affine) -> Affine fails Refusal {
+simd fn Workspace.distance(edit self, since: Int, x: Affine, y: Affine) -> Affine fails Refusal {
   plane = planes.distance(x.operand(), y.operand(), (a, b) => range_of(edit @draft, a, x, b, y))
-  @step(x, y, plane)
+  @step(since, x, y, plane)
 }
 
-simd fn Workspace.sum(edit self, a: F64, x: Affine, b: F64, y: Affine) -> Affine fails Refusal {
-  @step(x, y, planes.sum(a, x.operand(), b, y.operand()))
+simd fn Workspace.sum(edit self, since: Int, a: F64, x: Affine, b: F64, y: Affine) -> Affine
+    fails Refusal {
+  @step(since, x, y, planes.sum(a, x.operand(), b, y.operand()))
 }
 
-simd fn Workspace.times(edit self, x: Affine, y: Affine) -> Affine fails Refusal {
-  @step(x, y, planes.times(x.operand(), y.operand()))
+simd fn Workspace.times(edit self, since: Int, x: Affine, y: Affine) -> Affine fails Refusal {
+  @step(since, x, y, planes.times(x.operand(), y.operand()))
 }
 
-simd fn Workspace.semicircle(edit self, x: Affine) -> Affine fails Refusal {
-  @step(x, x, planes.of_line(curves.semicircle(x.range, x.center)))
+simd fn Workspace.semicircle(edit self, since: Int, x: Affine) -> Affine fails Refusal {
+  @step(since, x, x, planes.of_line(curves.semicircle(x.range, x.center)))
 }
 
-simd fn Workspace.step(edit self, x: Affine, y: Affine, plane: Plane) -> Affine fails Refusal {
+// If each of a joint's steps left its error on a symbol of its own, those would crowd out the
+// operands' terms. So x's and y's errors from the symbol `since` on go into this step's. Each has
+// only one such term, as it was made the same way.
+simd fn Workspace.step(edit self, since: Int, x: Affine, y: Affine, plane: Plane) -> Affine
+    fails Refusal {
   if not plane.a.is_finite() or not plane.b.is_finite() { return @spanning(plane.values) }
-  @combine(plane.a, x.noise(), plane.b, y.noise(), plane.offset, plane.values)
+  (of_x, of_y) = (x.noise().split_last(since), y.noise().split_last(since))
+  carried = around(0.0, of_x.taken).scale(plane.a).add(around(0.0, of_y.taken).scale(plane.b))
+  @combine(plane.a, of_x.rest(), plane.b, of_y.rest(), plane.offset.add(carried), plane.values)
 }

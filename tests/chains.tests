@@ -354,3 +354,19 @@ test "the links of a joint meet, for extreme ranges" (seed: Int) {
     _ = chain.check_joint(List.filled_by(6, _ => few[rng.below(3)]))
   }
 }
+
+test "the links of a joint meet, when its parts have too many terms" (seed: Int) {
+  var rng = random.new(seed), chain = Chain(seed)
+  parts = [1.0, 2.0, 4.0, 6.0, 3.5, 4.5].map(nominal => {
+    chain.add_dimension(nominal, 0.01)
+    for _ in 0..rng.between(8, 20) {
+      stack = chain.latest()
+      chain.add_dimension(0.0, 0.01 * rng.float())
+      chain.apply(:add, stack, chain.latest())
+    }
+
+    chain.latest()
+  })
+
+  expect chain.check_joint(parts)
+}

@@ -101,6 +101,13 @@ test "a saw that's out by more than a toggle's slack neither refuses it nor turn
   expect space.to_degrees(space.direction(joint.x, joint.y)).swing_from(saw) < 1e-6
 }
 
+test "a slanted toggle's sideways error cancels, along the line of its pivots" {
+  var space = Workspace()
+  (first, second) = (space.dimension(100.0, 0.1), space.dimension(100.0, 0.1))
+  joint = space.joint(pivot(space, 0.0, 0.0), pivot(space, 141.25, 141.25), first, second, :left)
+  expect is_about(space.add(joint.x, joint.y), 141.25, slack: 0.15)
+}
+
 test "wide tolerances go together, so long as every choice does" {
   var space = Workspace()
   (origin, zero, link) = (pivot(space, 0.0, 0.0), space.constant(0.0), space.constant(100.0))

@@ -1,7 +1,7 @@
 // The claims let any result give up its operands' terms, and leave most slopes open. Plain
 // intervals would meet them, and pass the chains too. This checks that the terms are there to
 // cancel.
-import affine { Affine, Workspace }
+import affine { Affine, Point, Side, Workspace }
 import math { pi }
 import random { Rng }
 
@@ -65,4 +65,68 @@ test "a direction moves with its point, in each quadrant and at any size" {
   direction = space.direction(x, y)
   expect follows(direction, x, -radians.sin() / radius)
   expect follows(direction, y, radians.cos() / radius)
+}
+
+// Returns a value with a term from each of the sources, and no other.
+fn stack(edit space: Workspace, nominal: F64, sources: [Affine]) -> Affine {
+  var sum = space.constant(nominal)
+  for source in sources { sum = space.add(sum, source) }
+  sum
+}
+
+// The first is so much the widest that the errors from curving it dwarf the others.
+fn uneven_sources(edit space: Workspace, count: Size) -> List<Affine> {
+  List.filled_by(count, i => space.dimension(0.0, 1.0.ldexp(if i == 0 { -7 } else { -30 })))
+}
+
+test "an angle keeps as many terms as a sine does" {
+  var space = Workspace()
+  sources = uneven_sources(edit space, affine.max_terms - 1)
+  t = stack(edit space, 0.5, sources)
+  (x, y) = (stack(edit space, 0.5, sources[..30]), stack(edit space, 0.25, sources[30..]))
+  for value in [
+    space.sin(t),
+    space.asin(t),
+    space.acos(t),
+    space.to_degrees(t),
+    space.direction(x, y),
+  ] {
+    expect sources.all(source => value.swing_from(source) > 0.0)
+  }
+}
+
+fn joint_of(edit space: Workspace, parts: [Affine], side: Side) -> Point {
+  [x1, y1, x2, y2, r1, r2] = parts else panic("a joint has six parts")
+  space.joint(Point { x: x1, y: y1 }, Point { x: x2, y: y2 }, r1, r2, side)
+}
+
+const linkage = [1.0, 2.0, 4.0, 6.0, 3.5, 4.5]
+
+test "a joint keeps as many terms as a sine does" {
+  var space = Workspace()
+  sources = uneven_sources(edit space, each(54..affine.max_terms))
+  parts = List.filled_by(6, i => {
+    stack(edit space, linkage[i], sources[i * sources.size / 6..(i + 1) * sources.size / 6])
+  })
+
+  joint = joint_of(edit space, parts, :left)
+  expect sources.all(
+    source => joint.x.swing_from(source) > 0.0 and joint.y.swing_from(source) > 0.0
+  )
+}
+
+test "a joint moves with each of its parts, at any size" {
+  var space = Workspace()
+  scale = each(1e-280, 1.0, 1e280)
+  parts = linkage.map(nominal => space.dimension(scale * nominal, scale * share))
+  joint = joint_of(edit space, parts, each(Side.all))
+
+  // Each link keeps its length, which gives two linear equations for the joint's move.
+  (ax, ay) = (joint.x.center / scale - linkage[0], joint.y.center / scale - linkage[1])
+  (bx, by) = (joint.x.center / scale - linkage[2], joint.y.center / scale - linkage[3])
+  pushes = [(ax, 0.0), (ay, 0.0), (0.0, bx), (0.0, by), (linkage[4], 0.0), (0.0, linkage[5])]
+  for i, (on_first, on_second) in pushes {
+    expect follows(joint.x, parts[i], (on_first * by - on_second * ay) / (ax * by - ay * bx))
+    expect follows(joint.y, parts[i], (on_second * ax - on_first * bx) / (ax * by - ay * bx))
+  }
 }
