@@ -1,13 +1,16 @@
 // Times each operation on values of a few dozen terms and on full ones, and then a long chain that
-// has to condense at every step.
-import affine { Affine, Workspace }
+// has to condense at every step. Angles and joints come last.
+import affine { Affine, Point, Workspace }
 import random { Rng }
 
 const pool_size = 256
 const calls_per_row = 250_000
 const chain_rounds = 400_000
+const angles_per_row = 1_000_000
+const joints_per_row = 100_000
 
 type Operation = add | mul | div | sqrt | sin
+type Angle = asin | acos | direction
 
 // Returns values that each depend on `count` dimensions, drawn at random from `sources` of them.
 fn pool(edit space: Workspace, edit rng: Rng, count: Size, sources: Size) -> List<Affine> {
@@ -61,6 +64,43 @@ fn time_chain() {
   report("chain, {x.terms().size} terms", 5 * chain_rounds, start, x.bounds().to_fixed(4))
 }
 
+// Each angle is converted to degrees too.
+fn time_angles(count: Size, sources: Size) {
+  var space = Workspace(), rng = random.new(3)
+  values = pool(edit space, edit rng, count, sources).map(x => space.mul(x, space.constant(0.02)))
+  for angle in Angle.all {
+    start = Clock.monotonic()
+    var total = 0.0
+    for _ in 0..angles_per_row {
+      (i, j) = (rng.below(pool_size), rng.below(pool_size))
+      radians = match angle {
+        :asin => space.asin(values[i])
+        :acos => space.acos(values[i])
+        :direction => space.direction(values[i], values[j])
+      }
+
+      total += space.to_degrees(radians).bounds().high
+    }
+
+    report("{angle.name}, {count} of {sources} symbols", angles_per_row, start, "sum {total}")
+  }
+}
+
+fn time_joints(count: Size, sources: Size) {
+  var space = Workspace(), rng = random.new(4), total = 0.0
+  values = pool(edit space, edit rng, count, sources)
+  doubled = values.map(x => space.add(x, x))
+  start = Clock.monotonic()
+  for _ in 0..joints_per_row {
+    first = Point { x: values[rng.below(pool_size)], y: values[rng.below(pool_size)] }
+    second = Point { x: doubled[rng.below(pool_size)], y: doubled[rng.below(pool_size)] }
+    link = doubled[rng.below(pool_size)]
+    total += space.joint(first, second, link, link, :left).y.bounds().high
+  }
+
+  report("joint, {count} of {sources} symbols", joints_per_row, start, "sum {total}")
+}
+
 // Printing the answer keeps the compiler from dropping the work.
 fn report(label: Str, calls: Int, start: MonotonicTime, answer: Str) {
   nanoseconds = (Clock.monotonic() - start).float_seconds() * 1e9 / F64(calls)
@@ -74,4 +114,7 @@ fn main() {
   time_chain()
   calls = 2 * Operation.all.size * calls_per_row + 5 * chain_rounds
   Console.print("{calls.with_commas()} operations in {Clock.monotonic() - start}")
+
+  time_angles(count: 36, sources: 48)
+  time_joints(count: 36, sources: 48)
 }

@@ -11,3 +11,6 @@ cat "$work/report"
 # After two million steps that each condensed, the chain's bounds are still tight.
 grep -q '^chain, 64 terms .*(18\.86[0-9]* to 18\.90[0-9]*)$' "$work/report"
 grep -q '^4,500,000 operations' "$work/report"
+
+# The same time limit covers three million angles and a hundred thousand joints.
+test "$(grep -cE '^(asin|acos|direction|joint), ' "$work/report")" = 4
