@@ -564,6 +564,7 @@ inline fn Workspace.independent(edit self, center: F64, reach: F64, range: Inter
 inline fn Workspace.follow(edit self, x: Affine, line: Line) -> Affine fails Refusal {
   proved require @owns(x)
   claim succeeds or (fails :overflow and not line.values.is_finite())
+  claim if succeeds { result.range.low() >= line.values.low() }
   claim if succeeds {
     @has_made_new(old self, result)
       or (line.slope.is_finite()
@@ -606,6 +607,7 @@ simd fn Workspace.combine(
   }
 
   claim succeeds or (fails :overflow and not enclosure.is_finite())
+  claim if succeeds { result.range.low() >= enclosure.low() }
   claim if succeeds { @has_combined(old self, result, a, x, b, y) }
 
   (center, reach) = offset.center_and_reach() else return @spanning(enclosure)

@@ -8,6 +8,19 @@ pub type Side = left | right
 
 pub spec fn Workspace.owns_point(self, at: Point) -> Bool { @owns(at.x) and @owns(at.y) }
 
+// Whether either coordinate has a term on the symbol.
+pub spec fn Point.has(self, symbol: Int) -> Bool { @x.on(symbol) != 0.0 or @y.on(symbol) != 0.0 }
+
+// The workspace made this value since `before`, and each earlier symbol that it has is x's or y's.
+spec fn Workspace.has_derived(self, before: Workspace, made: Affine, x: Affine, y: Affine) -> Bool {
+  @owns(made) and every symbol: Int {
+    symbol >= before.next_symbol
+      or made.on(symbol) == 0.0
+      or x.on(symbol) != 0.0
+      or y.on(symbol) != 0.0
+  }
+}
+
 // Returns the point where two links meet, given each one's pivot and length. It's refused with
 // `cannot_assemble` unless they meet, to one side of the pivots, for every choice of dimensions.
 pub fn Workspace.joint(
@@ -18,6 +31,32 @@ pub fn Workspace.joint(
   second_link: Affine,
   side: Side,
 ) -> Point fails Refusal {
+  spec is_ours = (old self).owns_point(first)
+    and (old self).owns_point(second)
+    and (old self).owns(first_link)
+    and (old self).owns(second_link)
+  claim never allocates
+  claim if is_ours {
+    succeeds or fails :cannot_assemble or fails :overflow
+  } else {
+    fails :wrong_workspace
+  }
+
+  claim if is_ours and (first_link.bounds().low <= 0.0 or second_link.bounds().low <= 0.0) {
+    fails :cannot_assemble
+  }
+
+  claim if succeeds {
+    @owns_point(result) and every symbol: Int {
+      if symbol < old @next_symbol and result.has(symbol) {
+        first.has(symbol)
+          or second.has(symbol)
+          or first_link.on(symbol) != 0.0
+          or second_link.on(symbol) != 0.0
+      }
+    }
+  }
+
   @check_owns(first.x)
   @check_owns(first.y)
   @check_owns(second.x)
@@ -66,6 +105,16 @@ fn Workspace.place(
   offset: Point,
   side: Side,
 ) -> Point fails Refusal {
+  proved require @owns_point(first), @owns_point(second), @owns_point(heading), @owns_point(offset)
+  claim succeeds or fails :overflow
+  claim if succeeds {
+    @owns_point(result) and every symbol: Int {
+      if symbol < old @next_symbol and result.has(symbol) {
+        first.has(symbol) or second.has(symbol) or heading.has(symbol) or offset.has(symbol)
+      }
+    }
+  }
+
   turn = if side is :left { 1.0 } else { -1.0 }
   (along, across) = (@scaled(since, heading, offset.x), @scaled(since, heading, offset.y))
   x = @sum(since, 1.0, along.x, -turn, across.y)
@@ -77,6 +126,8 @@ fn Workspace.place(
 }
 
 fn Workspace.scaled(edit self, since: Int, at: Point, factor: Affine) -> Point fails Refusal {
+  proved require @owns_point(at), @owns(factor)
+
   Point { x: @times(since, at.x, factor), y: @times(since, at.y, factor) }
 }
 
@@ -85,6 +136,13 @@ const full_ratio = Interval(-1.0, 1.0)
 // Returns part / whole, or refuses unless the part is always the smaller in size.
 fn Workspace.proper_ratio(edit self, since: Int, part: Affine, whole: Affine) -> Affine
     fails Refusal {
+  proved require @owns(part), @owns(whole)
+  claim if succeeds {
+    @has_derived(old self, result, part, whole)
+  } else {
+    fails :overflow or fails :cannot_assemble
+  }
+
   // These are straight, so unlike the ratio they're as exact as their operands are.
   above = range_of(edit @draft, -1.0, part, 1.0, whole).low()
   below = range_of(edit @draft, 1.0, part, 1.0, whole).low()
@@ -103,6 +161,9 @@ simd fn Workspace.ratio(
   whole: Affine,
   limits: Interval,
 ) -> Affine fails Refusal {
+  proved require @owns(part), @owns(whole)
+  claim if succeeds { @has_derived(old self, result, part, whole) } else { fails :overflow }
+
   plane = planes.ratio(
     part.operand(),
     whole.operand(),
@@ -112,20 +173,32 @@ simd fn Workspace.ratio(
 }
 
 simd fn Workspace.distance(edit self, since: Int, x: Affine, y: Affine) -> Affine fails Refusal {
+  proved require @owns(x), @owns(y)
+  claim if succeeds { @has_derived(old self, result, x, y) } else { fails :overflow }
+
   plane = planes.distance(x.operand(), y.operand(), (a, b) => range_of(edit @draft, a, x, b, y))
   @step(since, x, y, plane)
 }
 
 simd fn Workspace.sum(edit self, since: Int, a: F64, x: Affine, b: F64, y: Affine) -> Affine
     fails Refusal {
+  proved require @owns(x), @owns(y)
+  claim if succeeds { @has_derived(old self, result, x, y) } else { fails :overflow }
+
   @step(since, x, y, planes.sum(a, x.operand(), b, y.operand()))
 }
 
 simd fn Workspace.times(edit self, since: Int, x: Affine, y: Affine) -> Affine fails Refusal {
+  proved require @owns(x), @owns(y)
+  claim if succeeds { @has_derived(old self, result, x, y) } else { fails :overflow }
+
   @step(since, x, y, planes.times(x.operand(), y.operand()))
 }
 
 simd fn Workspace.semicircle(edit self, since: Int, x: Affine) -> Affine fails Refusal {
+  proved require @owns(x)
+  claim if succeeds { @has_derived(old self, result, x, x) } else { fails :overflow }
+
   @step(since, x, x, planes.of_line(curves.semicircle(x.range, x.center)))
 }
 
@@ -134,8 +207,23 @@ simd fn Workspace.semicircle(edit self, since: Int, x: Affine) -> Affine fails R
 // only one such term, as it was made the same way.
 simd fn Workspace.step(edit self, since: Int, x: Affine, y: Affine, plane: Plane) -> Affine
     fails Refusal {
+  proved require @owns(x), @owns(y)
+  claim if succeeds { @has_derived(old self, result, x, y) } else { fails :overflow }
+
   if not plane.a.is_finite() or not plane.b.is_finite() { return @spanning(plane.values) }
   (of_x, of_y) = (x.noise().split_last(since), y.noise().split_last(since))
   carried = around(0.0, of_x.taken).scale(plane.a).add(around(0.0, of_y.taken).scale(plane.b))
+  prove every symbol: Int {
+    if x.on(symbol) == 0.0 and y.on(symbol) == 0.0 {
+      plane.a * of_x.rest().on(symbol) + plane.b * of_y.rest().on(symbol) == 0.0
+    }
+  } by {
+    zeros_stay(plane.a, of_x.rest().on(symbol), plane.b, of_y.rest().on(symbol))
+  }
+
   @combine(plane.a, of_x.rest(), plane.b, of_y.rest(), plane.offset.add(carried), plane.values)
+}
+
+proof fn zeros_stay(a: F64, x: F64, b: F64, y: F64) {
+  claim if a.is_finite() and b.is_finite() and x == 0.0 and y == 0.0 { a * x + b * y == 0.0 }
 }

@@ -1,7 +1,7 @@
 // Laws about several calls. This file is only here for its proofs, and users can't import it.
-import ./affine { Affine, TermLimit, Workspace }
+import ./affine { Affine, Point, Side, TermLimit, Workspace }
 
-// Each call that makes a value.
+// Each call that makes one value.
 pub type Call =
   | constant(F64)
   | dimension(F64, F64)
@@ -42,6 +42,8 @@ pub fn make(edit space: Workspace, call: Call, x: Affine, y: Affine) -> Affine {
         are_unrelated(other, result)
       }
     }
+  } by {
+    cases call
   }
 
   match call {
@@ -65,6 +67,37 @@ pub fn make(edit space: Workspace, call: Call, x: Affine, y: Affine) -> Affine {
     :to_degrees => space.to_degrees(x)
     :condense(limit) => space.condense(x, limit)
   }
+}
+
+// The same goes for a joint, which makes two values from six.
+pub fn make_joint(
+  edit space: Workspace,
+  first: Point,
+  second: Point,
+  first_link: Affine,
+  second_link: Affine,
+  side: Side,
+) -> Point {
+  claim if succeeds { space.owns_point(result) }
+  claim every other: Affine {
+    if (old space).owns(other) { space.owns(other) }
+  }
+
+  claim if succeeds {
+    every other: Affine {
+      if (old space).owns(other)
+          and are_unrelated(other, first.x)
+          and are_unrelated(other, first.y)
+          and are_unrelated(other, second.x)
+          and are_unrelated(other, second.y)
+          and are_unrelated(other, first_link)
+          and are_unrelated(other, second_link) {
+        are_unrelated(other, result.x) and are_unrelated(other, result.y)
+      }
+    }
+  }
+
+  space.joint(first, second, first_link, second_link, side)
 }
 
 // Errors with a common source cancel: a value less itself depends on nothing that came before.

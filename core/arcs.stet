@@ -4,7 +4,7 @@
 // It promises nothing of its `asin` and `acos`, so those aren't used.
 import math { pi }
 import ./curves { Line, level, other_leg }
-import ./interval { Interval, around, point, product }
+import ./interval { Interval, around, point }
 import ./planes { Operand, Plane }
 
 // Covers the true pi, which is just above the float.
@@ -41,6 +41,8 @@ pub simd fn asin(range: Interval, center: F64) -> Line {
 // It's a quarter turn less the arcsine. Its values are worked out afresh, since subtracting would
 // lose a small angle's digits, and take it below zero.
 pub simd fn acos(range: Interval, center: F64) -> Line {
+  claim not result.values.low() < 0.0
+
   mirror = asin(range, center)
   values = acos_at(range.low()).hull(acos_at(range.high()))
   Line { slope: -mirror.slope, offset: quarter_turn.sub(mirror.offset), values }
@@ -114,6 +116,8 @@ const smallest_float = 5e-324
 
 // Covers the direction, from 0 to pi, of a point that's neither below the x axis nor the origin.
 simd fn upper_angle(x: F64, y: F64) -> Interval {
+  claim not result.low() < 0.0
+
   if x == 0.0 { return quarter_turn }
   if y == 0.0 {
     return if x > 0.0 { point(0.0) } else { half_turn }
