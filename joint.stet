@@ -217,13 +217,7 @@ simd fn Workspace.step(edit self, since: Int, x: Affine, y: Affine, plane: Plane
     if x.on(symbol) == 0.0 and y.on(symbol) == 0.0 {
       plane.a * of_x.rest().on(symbol) + plane.b * of_y.rest().on(symbol) == 0.0
     }
-  } by {
-    zeros_stay(plane.a, of_x.rest().on(symbol), plane.b, of_y.rest().on(symbol))
   }
 
   @combine(plane.a, of_x.rest(), plane.b, of_y.rest(), plane.offset.add(carried), plane.values)
-}
-
-proof fn zeros_stay(a: F64, x: F64, b: F64, y: F64) {
-  claim if a.is_finite() and b.is_finite() and x == 0.0 and y == 0.0 { a * x + b * y == 0.0 }
 }

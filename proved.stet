@@ -42,8 +42,6 @@ pub fn make(edit space: Workspace, call: Call, x: Affine, y: Affine) -> Affine {
         are_unrelated(other, result)
       }
     }
-  } by {
-    cases call
   }
 
   match call {
