@@ -1,7 +1,10 @@
 # Notes
 
 ## Open questions about the spec
-None.
+- **How close is "only just goes together"?** With six independent parts, a joint's refusal is exact
+  apart from rounding. With parts that were worked out from common dimensions, it needs as much slack
+  as their approximations lose. Of random four-bar linkages that do go together, none in 1,837 was
+  refused at ±0.1 mm and ±0.1°, 2 in 1,786 at ±1 mm and ±1°, and a quarter at ±20 mm and ±20°.
 
 ## Rules that must always hold
 1. Whatever dimensions I pick within tolerance, the exact answer is inside the reported bounds, and
@@ -32,6 +35,9 @@ None.
   function's range over its operands' bounds. Those three never overflow.
 - An angle, its degrees and a joint keep their operands' terms as a sine does, within the same limit.
 - A joint never fails with `division_by_zero` or `negative_root`.
+- Links that can lie exactly in line with their pivots are refused, since that joint is on neither side.
+- `cannot_assemble` comes before `overflow`.
+- A direction or a joint may give up its operands' terms if its lengths are below about 1e-308.
 - When terms tie for smallest, the oldest is condensed first.
 - A value from another workspace is refused even if it's a constant.
 - A program that imports the package can't choose a workspace's id by a seeded or a fixed provider of

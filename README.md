@@ -32,6 +32,44 @@ It prints the gap, and how much each tolerance adds to it.
 
     stet build demo/main.stet -o tmp/demo && tmp/demo
 
+## A closed loop
+
+In a four-bar linkage, a crank drives a rocker through a coupler. `joint` finds where those two meet,
+and `direction` gives the angle at which the rocker stands.
+
+```stet
+import bikes/affine { Point, Workspace }
+
+fn main() {
+  var space = Workspace()
+
+  // One saw cuts all four bars.
+  saw = space.dimension(1.0, 0.002)
+  crank = space.mul(space.dimension(60.0, 0.05), saw)
+  coupler = space.mul(space.dimension(200.0, 0.1), saw)
+  rocker = space.mul(space.dimension(150.0, 0.1), saw)
+  frame = space.mul(space.dimension(180.0, 0.1), saw)
+
+  // The crank turns about the origin, and the rocker about its foot.
+  turn = space.to_radians(space.dimension(120.0, 0.1))
+  tip = Point { x: space.mul(crank, space.cos(turn)), y: space.mul(crank, space.sin(turn)) }
+  foot = Point { x: frame, y: space.constant(0.0) }
+
+  // This fails with `cannot_assemble` unless the parts always go together.
+  joint = space.joint(tip, foot, coupler, rocker, :left)
+  angle = space.to_degrees(space.direction(space.sub(joint.x, foot.x), space.sub(joint.y, foot.y)))
+  Console.print(angle.bounds().to_fixed(2))  // 102.81 to 103.07
+
+  // The saw changes the linkage's size, and not its shape.
+  Console.print(angle.swing_from(saw).to_fixed(3))  // 0.000
+}
+```
+
+**Two directions on each side of straight back can differ by a whole turn.** A direction is from -π to
+π, unless x's bounds are wholly below zero and y's include zero. Then it's from 0 to 2π, so that its
+bounds stay narrow. With x = -400 ± 0.5, it's 179.85° to 180.15° for y = 0 ± 1, and -179.86° to
+-179.56° for y = -2 ± 1. Those are less than a degree apart, but subtracting them gives about 360°.
+
 ## Calls
 
 | On a `Workspace` | What it gives |
@@ -42,6 +80,10 @@ It prints the gap, and how much each tolerance adds to it.
 | `add`, `sub`, `neg`, `mul`, `div` | Arithmetic |
 | `square`, `sqrt` | Unlike `mul(x, x)`, `square(x)` is never negative, so you can take its root |
 | `sin`, `cos`, `to_radians` | Angles, in radians |
+| `asin`, `acos` | Radians, from -π/2 to π/2 and from 0 to π |
+| `direction(x, y)` | A point's angle in radians, anticlockwise from the x axis. Note that x comes first |
+| `to_degrees` | An angle in degrees, allowing for π not being a float |
+| `joint(first, second, first_link, second_link, side)` | The `Point` where links from two pivots meet. The side is `:left` or `:right`, looking from the first pivot at the second, with x to the right and y up |
 | `condense(x, limit)` | x with at most that many terms |
 
 | On an `Affine` | What it gives |
@@ -52,7 +94,12 @@ It prints the gap, and how much each tolerance adds to it.
 
 A call fails with a `Refusal` if a divisor's bounds include zero, a root's dip below it, an argument
 isn't finite, a tolerance is negative, limits are reversed, the result's bounds overflow, or a value
-came from another workspace.
+came from another workspace. Angles and joints have three more:
+- `outside_domain`, if the bounds of an arcsine's or an arccosine's operand go below -1 or above 1.
+- `no_direction`, if the bounds of both x and y include zero.
+- `cannot_assemble`, if for any choice of dimensions a length is zero or less, the pivots coincide, or
+  they're further apart than the lengths' sum or closer than their difference. A linkage that only
+  just goes together may be refused too, and the wider its tolerances, the more slack it may need.
 
 Arguments are the exact floats that they are, in `dimension` and `between` as in `constant`, and not
 the decimals on the drawing. So a fit that just touches on the drawing may come out a hair to either
@@ -89,9 +136,13 @@ real Random. If one of those gives two workspaces the same id, their errors can 
 
 - **Approximations.** A root or a reciprocal follows the line with the least error. Products, squares,
   sines and cosines follow their tangents. What the line misses goes into a term on a fresh symbol.
+  Arcsines and arccosines go parallel to their chords, and a direction follows its tangent plane.
+- **A joint** is worked out from the ratios of its triangle's sides, so that an error of scale drops
+  out first. Its steps pool their errors, which leaves room for 63 of its operands' terms.
 - **Rounding.** Centers and ranges are rounded outward to the very next float, and the terms' rounding
   is bounded and goes into the same fresh term. Sine and cosine rely on the standard library's being
-  within one unit in the last place, and allow for two.
+  within one unit in the last place, and allow for two. Angles rely on its `atan2` being within two,
+  and allow for four.
 - **The term limit** is 64. Beyond that, the smallest terms go into the fresh one too, whether
   they're dimensions or earlier fresh terms. A value holds its terms in place, and takes 1,088 bytes.
 - **Bounds.** Each value also carries a plain interval, and reports the overlap of the two ranges.
@@ -105,7 +156,8 @@ operations take about 2.3 seconds on one core of a Xeon server with AVX-512.
     stet build bench/sweep.stet -o tmp/sweep && tmp/sweep
 
 bench/main.stet times each operation. One takes 0.1 to 0.35 µs on values of 36 terms, and up to 0.9 µs
-on full ones that need condensing.
+on full ones that need condensing. On values of 36 terms, an angle in degrees takes 0.7 to 1.5 µs, and
+a joint about 12 µs.
 
 Terms are merged eight at a time, by shuffles that AVX2 has to piece together. With only AVX2, the
 sweep takes about 1.6 times as long, and merging two long values two or three times as long.
@@ -124,13 +176,17 @@ Proved, for calls that return:
   negation's are pinned down likewise. The other operations multiply all of an operand's coefficients
   by one slope, whose size is only tested. These claims let a result give up all of its operands'
   terms, or some if they have 64 or more between them or the call is `to_radians`. That it keeps them
-  when it should is only tested.
+  when it should is only tested, and so are all of a joint's coefficients.
 - **`condense` meets its limit,** accepts any value of its workspace, and leaves its bounds exactly as
   they were. The terms that it keeps are unchanged. They're the largest, and the newest of any that
   tie. This rests on the second check below.
 - Given values of its own workspace, `div` fails with `division_by_zero` exactly when the divisor's
   bounds include zero, and `sqrt` with `negative_root` exactly when its operand's dip below it.
-- An operation fails with `wrong_workspace` exactly when an operand has another id, or was made after
+- Likewise, `asin` and `acos` fail with `outside_domain`, and `direction` with `no_direction`, exactly
+  as listed above. An arccosine's low bound is never below zero.
+- `joint` only fails with `wrong_workspace`, `cannot_assemble` or `overflow`. It refuses a length whose
+  bounds reach zero.
+_workspace` exactly when an operand has another id, or was made after
   more symbols than this workspace has handed out. It never does for the workspace's own values.
   `swing_from` does exactly when its two values' ids differ. That two workspaces' ids differ is only
   tested.
@@ -142,7 +198,7 @@ Proved, for calls that return:
 - The library's quick sine and cosine only get angles for which it promises their accuracy. That
   promise is assumed, and tested at the floats that come closest to a multiple of pi / 2.
 - No index, size or shift is out of range, and no integer overflows but the count of symbols, after 2^63.
-- No call that makes an `Affine` allocates.
+- No call that makes an `Affine` or a `Point` allocates.
 
 Checked on every call, and a panic if it's ever false:
 - **A bound's low is at most its high.**
@@ -154,6 +210,11 @@ Only tested:
   arithmetic, from the smallest floats to the largest, and so does every pair of 60 extreme ranges.
   After each step, one setting of the symbols still has to give every value's exact answer. The
   allowances for rounding are also tried at their worst cases.
+- **If a joint is given, its links meet there, on the side that was asked for.** Random linkages, many
+  of them all but straight or folded, run beside big-number arithmetic. With six independent parts, a
+  joint is refused just when some choice of them wouldn't go together, apart from rounding.
+- Arcsines, arccosines and directions never overflow. Apart from rounding, their bounds are no wider
+  than the true function's over their operands' bounds. The library's `atan2` is as close as they assume.
 - Each workspace gets its own id, of 63 random bits, so values from two are never combined. The
   compiler keeps an id from being built or copied, and test/chosen_ids.sh tries seeded and fixed
   providers of Random from an importing program.
@@ -163,7 +224,8 @@ Only tested:
   overflow if its operands' bounds could overflow, or nearly. No coefficient is infinite.
 - The tuned code gives the same centers, bounds, terms and refusals as the plain version in
   tests/plain, to the last bit. Its merging and its choice of terms are proved against models, as
-  above, but its rounding and the order of its sums aren't.
+  above, but its rounding and the order of its sums aren't. There's no plain version of `asin`,
+  `acos`, `direction`, `to_degrees` or `joint`.
 - `swing_from` adds up the right terms, printed bounds are rounded outward, and the demo's hold at
   every corner of its tolerances.
-- Millions of operations take seconds.
+- Millions of operations take seconds, as do a million angles or a hundred thousand joints.
