@@ -1,25 +1,30 @@
 # Notes
 
 ## Open questions about the spec
-- **How close is "only just goes together"?** With six independent parts, a joint's refusal is exact
-  apart from rounding. With parts that were worked out from common dimensions, it needs as much slack
-  as their approximations lose. Of random four-bar linkages that do go together, none in 1,837 was
-  refused at ±0.1 mm and ±0.1°, 2 in 1,786 at ±1 mm and ±1°, and a quarter at ±20 mm and ±20°.
+- **What's the smaller of two values, if either can be?** The ticket asks for one of the two, unchanged.
+  But the smaller of 10 ± 1 and 10.5 ± 2 can be 8.5, and returning 10 ± 1 would break rule 1. So there
+  the answer is a new value, which holds the exact one for every choice of dimensions. It keeps what the
+  two have in common, a share of each one's other terms, and a fresh term for the rest. So both
+  tolerances swing it. The same goes for the larger. Is that what you want?
 
 ## Rules that must always hold
 1. Whatever dimensions I pick within tolerance, the exact answer is inside the reported bounds, and
-   inside what's printed for them. That goes for an angle and a joint too.
+   inside what's printed for them. That goes for an angle, a joint, and the smaller or larger of two too.
 2. Errors cancel when they have a common source, and never when they don't.
 3. Condensing never shrinks a value's range or invents a correlation, and it gives up the smallest
    terms first.
 4. Dividing by a range that includes zero, or taking the root of one that dips below it, is refused.
 5. I get finite bounds or a refusal, never a NaN or an infinity.
 6. A few million operations on values of a few dozen terms take seconds, with little allocation.
-   So do a million angles, or a hundred thousand joints, with none.
+   So do a million angles, a million of `smaller` or `larger`, or a hundred thousand joints, with none.
 7. Values from two workspaces are never combined into an answer. The call is refused.
 8. A workspace never refuses one of its own values as another's.
 9. If I'm given a joint, the links meet there, on the side that I asked for, for every choice of
    dimensions within tolerance.
+10. A bracket that carries both stops still drops out when I measure the nearer or the further stop
+    from it.
+11. Swapping the two values of `smaller` or `larger` doesn't change the answer's bounds, apart from
+    rounding.
 
 ## Other rules
 - The reported bounds decide a refusal. They can be wider than the true range, so a divisor or a root
@@ -35,9 +40,16 @@
   function's range over its operands' bounds. Those three never overflow.
 - An angle, its degrees and a joint keep their operands' terms as a sine does, within the same limit.
 - A joint never fails with `division_by_zero` or `negative_root`.
+- With six independent parts, a joint's refusal is exact, apart from rounding. Parts that were worked
+  out from common dimensions may need more slack.
 - Links that can lie exactly in line with their pivots are refused, since that joint is on neither side.
 - `cannot_assemble` comes before `overflow`.
 - A direction or a joint may give up its operands' terms if its lengths are below about 1e-308.
+- `smaller` and `larger` return one of their two values unchanged if the bounds or the terms show that
+  it's always the answer, even if the two can touch. If only what an earlier step rounded, approximated
+  or condensed would show it, they're treated as if either could be the answer.
+- If either could be the answer, and they can differ by more than a float holds, `smaller` and `larger`
+  give up their terms, as any result does whose terms are about to overflow.
 - When terms tie for smallest, the oldest is condensed first.
 - A value from another workspace is refused even if it's a constant.
 - A program that imports the package can't choose a workspace's id by a seeded or a fixed provider of
