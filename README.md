@@ -186,7 +186,7 @@ Proved, for calls that return:
   as listed above. An arccosine's low bound is never below zero.
 - `joint` only fails with `wrong_workspace`, `cannot_assemble` or `overflow`. It refuses a length whose
   bounds reach zero.
-_workspace` exactly when an operand has another id, or was made after
+- An operation fails with `wrong_workspace` exactly when an operand has another id, or was made after
   more symbols than this workspace has handed out. It never does for the workspace's own values.
   `swing_from` does exactly when its two values' ids differ. That two workspaces' ids differ is only
   tested.
