@@ -4,7 +4,10 @@ import ./merging {
   Cursor, Symbols, blank_symbol, cursor, ends_at, has_step, is_padded, is_rising, merge_is_in_order,
   symbol_at, takes_long, takes_short,
 }
-import ./rounding { add_magnitudes, mul_magnitudes, next_magnitude, roundoff, underflow_margin }
+import ./rounding {
+  add_magnitudes, add_up, greater, lesser, mul_magnitudes, next_magnitude, roundoff,
+  underflow_margin,
+}
 import ./rows { count_before, counts_rise, has_lane, lanes, mask_of, pack, row_of, spread, store }
 import ./smallest
 import ./sparse { coefficient_in, index_of, is_same }
@@ -112,6 +115,30 @@ pub fn Terms.magnitude_on(self, other: Terms) -> F64 {
   }
 
   sum
+}
+
+// Returns at least the most that the two sums can differ by, which may be infinite. Unlike a draft,
+// it only allows for rounding that really happened, so it can tell values that touch from ones that
+// cross. It's the same in either order.
+pub simd fn Terms.distance_from(self, other: Terms) -> F64 {
+  var sum = 0.0, i = 0, j = 0
+  while i < @tally.size or j < other.tally.size {
+    (ours, theirs) = (@at(i), other.at(j))
+    (is_ours, is_theirs) = (ours.symbol <= theirs.symbol, theirs.symbol <= ours.symbol)
+    a = if is_ours { ours.coefficient } else { 0.0 }
+    b = if is_theirs { theirs.coefficient } else { 0.0 }
+    sum = add_magnitudes(sum, add_up(greater(a, b), -lesser(a, b)))
+    i += Int(is_ours)
+    j += Int(is_theirs)
+  }
+
+  sum
+}
+
+// Returns a blank after the last term.
+inline fn Terms.at(self, i: Size) -> Term {
+  if i >= @tally.size { return Term { symbol: blank_symbol, coefficient: 0.0 } }
+  Term { symbol: @slots.symbols[i], coefficient: @slots.coefficients[i] }
 }
 
 // Terms from which one may have been taken, with that one's magnitude or else zero.

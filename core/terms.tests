@@ -97,6 +97,22 @@ test "terms that cancel leave nothing, not even an error" (seed: Int) {
   expect draft.tally().size == 0 and draft.slots() == Slots {}
 }
 
+test "a distance covers the exact one closely, in either order" (seed: Int, is_wild: Bool) {
+  var rng = random.new(seed)
+  (first, second) = (draw(edit rng, is_wild), draw(edit rng, is_wild))
+  (x, y) = (first.terms(), second.terms())
+  distance = x.distance_from(y)
+  expect exact_error(1.0, x, -1.0, y, []).is_within(distance * (1.0 - 1e-13), distance)
+  expect y.distance_from(x) == distance and x.distance_from(x) == 0.0
+}
+
+test "a distance is only rounded up if no float holds it" {
+  (a, b, distance) =
+    each((3.0, 1.0, 2.0), (1.0, -1e-30, 1.0 + F64.epsilon()), (1e308, -1e308, F64.infinity()))
+  (x, y) = (single(a), single(b))
+  expect x.terms().distance_from(y.terms()) == distance
+}
+
 test "condensing moves the smallest terms into the fresh one" (seed: Int, is_wild: Bool) {
   var rng = random.new(seed), draft = Draft()
   for limit in [1, 2, rng.between(3, max_terms), max_terms, max_terms] {
