@@ -1,6 +1,7 @@
 // Planes that stand in for curved functions of two values, as lines do for functions of one.
 import ./curves { Line }
 import ./interval { Interval, point, product }
+import ./rounding { mul_up }
 
 // For every x and y that it was made for, f(x, y) is in `values`, and equals
 // a * (x - x's center) + b * (y - y's center) plus some number in `offset`.
@@ -44,6 +45,37 @@ pub inline fn times(x: Operand, y: Operand) -> Plane {
   cross = x.range.measured_from(x.center).mul(y.range.measured_from(y.center))
   offset = product(x.center, y.center).add(cross)
   Plane { a: y.center, b: x.center, offset, values: x.range.mul(y.range) }
+}
+
+pub type Extreme = smaller | larger
+
+// The smaller or the larger of x and y, when either can be. Each one's lead is above zero, and is
+// at least the most that it can beat the other by. The plane is parallel to the chord across the
+// kink.
+pub inline fn crossing(
+  extreme: Extreme,
+  x: Operand,
+  x_lead: F64,
+  y: Operand,
+  y_lead: F64,
+) -> Plane {
+  (either, both) = (x.range.hull(y.range), x.range.intersect(y.range))
+  values = match extreme {
+    :smaller => Interval(either.low(), both.high())
+    :larger => Interval(both.low(), either.high())
+  }
+
+  if not x_lead.is_finite() or not y_lead.is_finite() { return level(values) }
+
+  // The first share is at least a half, so the subtraction is exact and the slopes add up to 1.
+  // That's what lets whatever x and y have in common through whole.
+  major = 1.0 / (1.0 + min(x_lead, y_lead) / max(x_lead, y_lead))
+  (a, b) = if x_lead >= y_lead { (major, 1.0 - major) } else { (1.0 - major, major) }
+
+  // x is b (x - y) from a x + b y, and y is a (y - x) from it.
+  kink = max(mul_up(b, x_lead), mul_up(a, y_lead))
+  rest = if extreme is :smaller { Interval(-kink, 0.0) } else { Interval(0.0, kink) }
+  tilted(a, x, b, y, rest, values)
 }
 
 // In these two, `range_of(a, b)` has to cover a * x + b * y. Where that knows that x and y grow

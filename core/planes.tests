@@ -30,6 +30,12 @@ test "each plane holds over its operands' ranges" (seed: Int) {
     if y_range.low() > 0.0 {
       expect ratio(x, y, (a, b) => sum(a, x, b, y).values).holds(dx, dy, s.div(t))
     }
+
+    (above, below) = (x_range.sub(y_range).high(), y_range.sub(x_range).high())
+    if above > 0.0 and below > 0.0 {
+      expect crossing(:smaller, x, below, y, above).holds(dx, dy, s.smaller(t))
+      expect crossing(:larger, x, above, y, below).holds(dx, dy, s.larger(t))
+    }
   }
 }
 
@@ -42,4 +48,11 @@ test "a ratio and a distance have no error but rounding, if their operands grow 
   expect quotient.offset.width() < 1e-14
   length = distance(x, y, (a, b) => growth.mul(product(a, 3.0).add(product(b, 4.0))))
   expect length.offset.width() < 1e-14
+}
+
+test "the plane across a kink has the least error that any plane could" {
+  x = Operand { center: 1.0, range: Interval(-1.0, 3.0) }
+  plane = crossing(:larger, x, 3.0, Operand { center: 0.0, range: point(0.0) }, 1.0)
+  expect plane
+    == Plane { a: 0.75, b: 0.25, offset: Interval(0.75, 1.5), values: Interval(0.0, 3.0) }
 }

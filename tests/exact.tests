@@ -28,6 +28,14 @@ pub fn Exact.add(self, other: Exact) -> Exact {
 
 pub fn Exact.sub(self, other: Exact) -> Exact { @add(other.neg()) }
 
+pub fn Exact.smaller(self, other: Exact) -> Exact {
+  if @sub(other).sign() < 0 { self } else { other }
+}
+
+pub fn Exact.larger(self, other: Exact) -> Exact {
+  if @sub(other).sign() > 0 { self } else { other }
+}
+
 pub fn Exact.mul(self, other: Exact) -> Exact {
   Exact { mantissa: @mantissa.mul(other.mantissa), exponent: @exponent + other.exponent }
 }
