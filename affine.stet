@@ -15,14 +15,14 @@ import ./core/bounds
 import ./core/curves { Line }
 import ./core/identity { Identity }
 import ./core/interval { Interval, around, point, product }
-import ./core/planes { Operand, Plane }
+import ./core/planes { Extreme, Operand, Plane }
 import ./core/rounding { add_magnitudes }
 import ./core/terms {
   Draft, Slots, Tally, Terms, goes_before, is_list_of, no_terms, copying_is_exact,
 }
 import ./core/waves { Samples, Wave }
 
-part joint
+part extremes, joint
 
 pub type Bounds = bounds.Bounds
 pub type Places = bounds.Places

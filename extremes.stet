@@ -1,0 +1,56 @@
+// Finds the smaller or the larger of two values.
+part of affine
+
+// Returns x or y unchanged, if it's always the smaller. If that depends on the dimensions, neither
+// one's bounds would do, so it returns a new value that has a share of each one's terms.
+pub fn Workspace.smaller(edit self, x: Affine, y: Affine) -> Affine fails Refusal {
+  @extreme(:smaller, x, y)
+}
+
+// Likewise, for the larger.
+pub fn Workspace.larger(edit self, x: Affine, y: Affine) -> Affine fails Refusal {
+  @extreme(:larger, x, y)
+}
+
+simd fn Workspace.extreme(edit self, extreme: Extreme, x: Affine, y: Affine) -> Affine
+    fails Refusal {
+  @check_owns(x)
+  @check_owns(y)
+  if is_clear_of(extreme, x, y) { return x }
+  if is_clear_of(extreme, y, x) { return y }
+
+  // A value's lead is the most that it can beat the other by.
+  margin = if extreme is :smaller { difference(y, x) } else { difference(x, y) }
+  (x_lead, y_lead) = (margin.high(), -margin.low())
+  if x_lead > 0.0 and y_lead > 0.0 {
+    plane = planes.crossing(extreme, x.operand(), x_lead, y.operand(), y_lead)
+    return @combine(plane.a, x.noise(), plane.b, y.noise(), plane.offset, plane.values)
+  }
+
+  if x_lead > 0.0 { return x }
+  if y_lead > 0.0 { return y }
+
+  // Equal values can have different bounds, and their order mustn't choose between those.
+  if (x.range.high(), -x.range.low()) <= (y.range.high(), -y.range.low()) { x } else { y }
+}
+
+// Whether x's bounds are wholly beyond y's, on the side that's wanted.
+inline fn is_clear_of(extreme: Extreme, x: Affine, y: Affine) -> Bool {
+  match extreme {
+    :smaller => x.range.high() < y.range.low()
+    :larger => x.range.low() > y.range.high()
+  }
+}
+
+// Covers x - y, with their common errors cancelled. Unlike `range_of`, it's exact if nothing
+// rounds.
+inline fn difference(x: Affine, y: Affine) -> Interval {
+  by_bounds = x.range.sub(y.range)
+
+  // Terms can clear a constant by a hair where the bounds don't. Going by the bounds means that the
+  // larger of anything and zero always has a root.
+  if x.tally.size == 0 or y.tally.size == 0 { return by_bounds }
+
+  reach = x.noise().distance_from(y.noise())
+  by_bounds.intersect(point(x.center).sub(point(y.center)).add(Interval(-reach, reach)))
+}

@@ -1,0 +1,111 @@
+// The smaller and the larger of two values. chains.tests checks them against exact arithmetic.
+import affine { Affine, Bounds, Workspace }
+
+// Whether the bounds hold low to high, and go no more than 1e-9 beyond those.
+fn spans(value: Affine, low: F64, high: F64) -> Bool {
+  found = value.bounds()
+  low - 1e-9 <= found.low <= low and high <= found.high <= high + 1e-9
+}
+
+fn is_same(x: Affine, y: Affine) -> Bool {
+  x.center == y.center and x.bounds() == y.bounds() and x.terms() == y.terms()
+}
+
+test "of two gaps that are apart, the answer is one of them, with its terms" {
+  var space = Workspace()
+  (tight, loose) = (space.dimension(2.0, 0.125), space.dimension(5.0, 0.25))
+  (x, y) = each((tight, loose), (loose, tight))
+  (smaller, larger) = (space.smaller(x, y), space.larger(x, y))
+  expect smaller.bounds().to_fixed(3) == "1.875 to 2.125" and is_same(smaller, tight)
+  expect larger.bounds().to_fixed(3) == "4.750 to 5.250" and is_same(larger, loose)
+  expect smaller.swing_from(tight) == 0.125 and smaller.swing_from(loose) == 0.0
+  expect spans(space.sub(smaller, tight), 0.0, 0.0)
+  expect spans(space.sub(smaller, space.dimension(2.0, 0.125)), -0.25, 0.25)
+}
+
+test "a bracket drops out of the nearer and the further of its stops" {
+  var space = Workspace()
+  bracket = space.dimension(300.0, 4.0)
+  near = space.add(bracket, space.dimension(10.0, 0.125))
+  far = space.add(bracket, space.dimension(12.0, 0.125))
+  (x, y) = each((near, far), (far, near))
+  expect is_same(space.smaller(x, y), near) and is_same(space.larger(x, y), far)
+  expect spans(space.sub(space.smaller(x, y), bracket), 9.875, 10.125)
+  expect spans(space.sub(space.larger(x, y), bracket), 11.875, 12.125)
+}
+
+test "stops that can touch, but not cross, come back unchanged" {
+  var space = Workspace()
+  bracket = space.dimension(300.0, each(0.0, 4.0))
+  near = space.add(bracket, space.dimension(10.0, 1.0))
+  far = space.add(bracket, space.dimension(12.0, 1.0))
+  (x, y) = each((near, far), (far, near))
+  expect is_same(space.smaller(x, y), near) and is_same(space.larger(x, y), far)
+}
+
+test "sign counts, and either value may be a constant" {
+  var space = Workspace()
+  (overlap, zero) = (space.dimension(-3.0, 0.5), space.constant(0.0))
+  expect space.smaller(overlap, space.dimension(1.0, 0.25)).bounds().to_fixed(3)
+    == "-3.500 to -2.500"
+  (x, y) = each((overlap, zero), (zero, overlap))
+  expect space.larger(x, y).bounds() == Bounds { low: 0.0, high: 0.0 }
+  expect space.sqrt(space.larger(x, y)) succeeds
+}
+
+test "the smaller or the larger of a tube and itself is that tube" {
+  var space = Workspace()
+  tube = space.dimension(400.0, 0.5)
+  for found in [space.smaller(tube, tube), space.larger(tube, tube)] {
+    expect found.bounds().to_fixed(3) == "399.500 to 400.500"
+    expect spans(space.sub(found, tube), 0.0, 0.0)
+  }
+}
+
+test "of equal values with different bounds, the answer is the same in either order" {
+  var space = Workspace()
+  (fit, far) = (space.between(1e-20, 1.0), space.constant(1024.0))
+  rounded = space.sub(space.add(fit, far), far)
+  expect rounded.terms() == fit.terms() and rounded.bounds() != fit.bounds()
+  expect is_same(space.smaller(fit, rounded), space.smaller(rounded, fit))
+  expect is_same(space.larger(fit, rounded), space.larger(rounded, fit))
+}
+
+test "values that are too far apart to subtract aren't refused" {
+  var space = Workspace()
+  (least, most) = (space.constant(-1.7e308), space.constant(1.7e308))
+  (x, y) = each((least, most), (most, least))
+  expect is_same(space.smaller(x, y), least) and is_same(space.larger(x, y), most)
+
+  (wide, wider) = (space.dimension(0.0, 1.6e308), space.dimension(0.0, 1.7e308))
+  expect space.smaller(wide, wider).bounds() == Bounds { low: -1.7e308, high: 1.6e308 }
+  expect space.larger(wide, wider).bounds() == Bounds { low: -1.6e308, high: 1.7e308 }
+}
+
+test "another workspace's value is refused, even if it wouldn't have been the answer" {
+  var ours = Workspace(), theirs = Workspace()
+  gap = ours.dimension(2.0, 0.125)
+  foreign = each(theirs.constant(-9.0), theirs.constant(9.0), theirs.dimension(2.0, 0.125))
+  (x, y) = each((gap, foreign), (foreign, gap))
+  expect ours.smaller(x, y) fails :wrong_workspace
+  expect ours.larger(x, y) fails :wrong_workspace
+}
+
+test "if either gap can be the answer, it covers both, and both swing it" {
+  var space = Workspace()
+  (first, second) = (space.dimension(10.0, 1.0), space.dimension(10.5, 2.0))
+  (x, y) = each((first, second), (second, first))
+  smaller = space.smaller(x, y)
+  expect spans(smaller, 8.5, 11.0) and spans(space.larger(x, y), 9.0, 12.5)
+  expect smaller.swing_from(first).is_near(7.0 / 12.0, 1e-9)
+  expect smaller.swing_from(second).is_near(10.0 / 12.0, 1e-9)
+}
+
+test "the larger of anything and zero has a root, even if it only just clears zero" {
+  var space = Workspace(), stack = space.constant(0.0)
+  bracket = space.dimension(0.0, 4.0)
+  for _ in 0..8 { stack = space.add(stack, space.dimension(0.0, 0.125)) }
+  play = space.sub(space.add(stack, bracket), bracket)
+  gap = space.add(play, space.constant(1.0 + F64(each(-2..16)) * F64.epsilon()))
+  expect space.sqrt(space.larger(gap, space.constant(0.0))) succeeds
+}
