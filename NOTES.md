@@ -33,7 +33,7 @@
   and is no wider in any digit that a designer reads.
 - If an operation's error alone covers its result's range, as for the sine of a very wide angle, the
   result keeps that range on one fresh symbol and gives up its other terms. So does one whose terms
-  are about to overflow.
+  are about to overflow. `smaller` and `larger` only do so for overflow, because of rule 10.
 - A quotient may give up its operands' terms if its divisor is above about 1e154 or below about
   1e-154 in size, or if the dividend over the divisor's square is too large or small for a float.
 - Apart from rounding, an arcsine's, an arccosine's or a direction's bounds are no wider than the true

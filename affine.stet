@@ -591,7 +591,8 @@ simd fn range_of(edit draft: Draft, a: F64, x: Affine, b: F64, y: Affine) -> Int
 const max_radius = F64.max_value() / 2.0
 
 // Every operation ends here. Its exact answer has to be in `enclosure`, and has to equal
-// a * x + b * y plus some number in `offset`.
+// a * x + b * y plus some number in `offset`. With `keeps_terms`, no error is so wide that the
+// terms are given up for it.
 simd fn Workspace.combine(
   edit self,
   a: F64,
@@ -600,6 +601,7 @@ simd fn Workspace.combine(
   y: Terms,
   offset: Interval,
   enclosure: Interval,
+  keeps_terms: Bool = false,
 ) -> Affine fails Refusal {
   proved require a.is_finite(), b.is_finite(), x.is_valid(), y.is_valid()
   proved require every symbol: Int {
@@ -626,7 +628,7 @@ simd fn Workspace.combine(
   check_range(range)
 
   // If the error alone covers the whole range, the terms would only widen what follows.
-  if 2.0 * error >= range.width() { return @spanning(range) }
+  if 2.0 * error >= range.width() and not keeps_terms { return @spanning(range) }
 
   fresh = @fresh_symbol()
   @draft.finish(error, fresh, max_terms)

@@ -24,7 +24,17 @@ simd fn Workspace.extreme(edit self, extreme: Extreme, x: Affine, y: Affine) -> 
   (x_lead, y_lead) = (margin.high(), -margin.low())
   if x_lead > 0.0 and y_lead > 0.0 {
     plane = planes.crossing(extreme, x.operand(), x_lead, y.operand(), y_lead)
-    return @combine(plane.a, x.noise(), plane.b, y.noise(), plane.offset, plane.values)
+
+    // What x and y have in common has to cancel later, even if it's no wider than the error.
+    return @combine(
+      plane.a,
+      x.noise(),
+      plane.b,
+      y.noise(),
+      plane.offset,
+      plane.values,
+      keeps_terms: true,
+    )
   }
 
   if x_lead > 0.0 { return x }

@@ -24,6 +24,8 @@ type Operation =
   | acos
   | direction
   | to_degrees
+  | smaller
+  | larger
   | condense
 
 data Tracked { value: Affine, answer: Exact }
@@ -132,6 +134,8 @@ fn Chain.apply(edit self, operation: Operation, x: Tracked, y: Tracked) {
       @track(@space.direction(x.value, y.value), exact_direction(x, y))
     }
     :to_degrees => @track(@space.to_degrees(x.value), x.answer.to_degrees())
+    :smaller => @track(@space.smaller(x.value, y.value), x.answer.smaller(y.answer))
+    :larger => @track(@space.larger(x.value, y.value), x.answer.larger(y.answer))
     :condense => {
       limit = @rng.between(1, max(1, x.value.terms().size))
       condensed = @space.condense(x.value, limit)
@@ -172,7 +176,8 @@ fn could_overflow(operation: Operation, x: Bounds, y: Bounds) -> Bool {
       :square => a * a
       :div => a / b
       :to_degrees => a * 57.2957795131
-      :neg | :sqrt | :sin | :cos | :asin | :acos | :direction | :condense => 0.0
+      :neg | :sqrt | :sin | :cos | :asin | :acos | :direction | :smaller | :larger | :condense =>
+        0.0
     }
 
     answer.abs() >= F64.max_value()
@@ -186,7 +191,7 @@ test "the exact answer is always in reach, for tolerances from loose to tiny" (s
     chain.add_dimension(samples.ordinary(edit rng), tolerance)
   }
 
-  chain.run(85)
+  chain.run(97)
 }
 
 // Most steps on these are exact, so there's no slack from one rounding to hide the loss of another.
@@ -199,7 +204,9 @@ test "the exact answer is always in reach, for numbers with few digits" (seed: I
     }
 
     (x, y) = (copy chain.values[0], copy chain.values[1])
-    for operation in [Operation.mul, :div, :square, :add] { chain.attempt(operation, x, y) }
+    for operation in [Operation.mul, :div, :square, :add, :smaller, :larger] {
+      chain.attempt(operation, x, y)
+    }
   }
 }
 
@@ -212,7 +219,7 @@ test "the exact answer is always in reach, near overflow and underflow" (seed: I
     chain.add_limits(samples.wild_interval(edit rng))
   }
 
-  chain.run(56)
+  chain.run(64)
 }
 
 test "the exact answer is always in reach, for every pair of extreme ranges" {
@@ -226,7 +233,7 @@ test "the exact answer is always in reach, for every pair of extreme ranges" {
     }
 
     for y in values {
-      for operation in [Operation.add, :sub, :mul, :div, :direction] {
+      for operation in [Operation.add, :sub, :mul, :div, :direction, :smaller, :larger] {
         chain.attempt(operation, x, y)
       }
     }
@@ -247,7 +254,48 @@ test "the exact answer is always in reach, when values have too many terms" (see
   }
 
   expect chain.values[chain.values.size - 1].value.terms().size == affine.max_terms
-  chain.run(42)
+  chain.run(48)
+}
+
+// Returns values that overlap, and have been worked out from common dimensions.
+fn draw_stops(edit chain: Chain, edit rng: Rng) -> List<Tracked> {
+  for _ in 0..3 { chain.add_dimension(rng.float() - 0.5, 2.0 * rng.float()) }
+  chain.run(30)
+  chain.values.filter(stop => stop.value.bounds().low > -100.0 and stop.value.bounds().high < 100.0)
+}
+
+test "a bracket drops out of the smaller and the larger, whatever its stops are" (seed: Int) {
+  var rng = random.new(seed), chain = Chain(seed)
+  stops = draw_stops(edit chain, edit rng)
+  edit space = chain.space
+  for _ in 0..300 {
+    tolerance = [1e-6, 0.01, 4.0][rng.below(3)]
+    bracket = space.dimension(300.0, tolerance)
+    x = space.add(bracket, stops[rng.below(stops.size)].value)
+    y = space.add(bracket, stops[rng.below(stops.size)].value)
+    for found in [space.smaller(x, y), space.larger(x, y)] {
+      expect space.sub(found, bracket).swing_from(bracket) <= 1e-15 * tolerance
+    }
+  }
+}
+
+test "the smaller and the larger stay within their operands' bounds, in either order" (seed: Int) {
+  var rng = random.new(seed), chain = Chain(seed)
+  _ = draw_stops(edit chain, edit rng)
+  for range in rng.sample(samples.extremes(), 10) { chain.add_limits(range) }
+  values = chain.values.map(tracked => tracked.value)
+  edit space = chain.space
+  for x in values {
+    for y in values {
+      (smaller, larger) = (space.smaller(x, y).bounds(), space.larger(x, y).bounds())
+      expect space.smaller(y, x).bounds() == smaller and space.larger(y, x).bounds() == larger
+
+      (a, b) = (x.bounds(), y.bounds())
+      expect smaller.low >= min(a.low, b.low) and larger.high <= max(a.high, b.high)
+      expect [a, b].has(smaller) or smaller.high <= min(a.high, b.high)
+      expect [a, b].has(larger) or larger.low >= max(a.low, b.low)
+    }
+  }
 }
 
 // The parts are each pivot's x and y, and then the two lengths. Returns none unless the links meet,

@@ -101,6 +101,26 @@ test "if either gap can be the answer, it covers both, and both swing it" {
   expect smaller.swing_from(second).is_near(10.0 / 12.0, 1e-9)
 }
 
+test "a bracket drops out of stops that cross, however loose it is" {
+  var space = Workspace()
+  bracket = space.dimension(300.0, each(0.0, 0.001, 4.0, 200.0))
+  x = space.add(bracket, space.dimension(10.0, 0.125))
+  y = space.add(bracket, space.dimension(10.0, 0.125))
+  nearer = space.sub(space.smaller(x, y), bracket).bounds()
+  further = space.sub(space.larger(x, y), bracket).bounds()
+
+  // Both are truly 9.875 to 10.125, and the approximation adds up to 0.125 on one side.
+  expect 9.75 - 1e-9 <= nearer.low <= 9.875 and 10.125 <= nearer.high <= 10.125 + 1e-9
+  expect 9.875 - 1e-9 <= further.low <= 9.875 and 10.125 <= further.high <= 10.25 + 1e-9
+}
+
+test "a bracket's term is kept, even if the error is as wide as the answer's bounds" {
+  var space = Workspace()
+  bracket = space.dimension(300.0, 1e-6)
+  stop = space.sub(bracket, space.square(space.between(-2.0, 10.0)))
+  expect space.larger(bracket, stop).swing_from(bracket).is_near(1e-6, 1e-21)
+}
+
 test "the larger of anything and zero has a root, even if it only just clears zero" {
   var space = Workspace(), stack = space.constant(0.0)
   bracket = space.dimension(0.0, 4.0)
