@@ -1,5 +1,5 @@
 // Times each operation on values of a few dozen terms and on full ones, and then a long chain that
-// has to condense at every step. Angles and joints come last.
+// has to condense at every step. Angles, joints, and the smaller and the larger come last.
 import affine { Affine, Point, Workspace }
 import random { Rng }
 
@@ -8,9 +8,11 @@ const calls_per_row = 250_000
 const chain_rounds = 400_000
 const angles_per_row = 1_000_000
 const joints_per_row = 100_000
+const extremes_per_row = 1_000_000
 
 type Operation = add | mul | div | sqrt | sin
 type Angle = asin | acos | direction
+type Extreme = smaller | larger
 
 // Returns values that each depend on `count` dimensions, drawn at random from `sources` of them.
 fn pool(edit space: Workspace, edit rng: Rng, count: Size, sources: Size) -> List<Affine> {
@@ -101,6 +103,28 @@ fn time_joints(count: Size, sources: Size) {
   report("joint, {count} of {sources} symbols", joints_per_row, start, "sum {total}")
 }
 
+// The values are all centered on zero, so either of two can be the answer, which is the slow case.
+fn time_extremes(count: Size, sources: Size) {
+  var space = Workspace(), rng = random.new(5)
+  values =
+    pool(edit space, edit rng, count, sources).map(x => space.sub(x, space.constant(x.center)))
+  for extreme in Extreme.all {
+    start = Clock.monotonic()
+    var total = 0.0
+    for _ in 0..extremes_per_row {
+      (i, j) = (rng.below(pool_size), rng.below(pool_size))
+      found = match extreme {
+        :smaller => space.smaller(values[i], values[j])
+        :larger => space.larger(values[i], values[j])
+      }
+
+      total += found.bounds().high
+    }
+
+    report("{extreme.name}, {count} of {sources} symbols", extremes_per_row, start, "sum {total}")
+  }
+}
+
 // Printing the answer keeps the compiler from dropping the work.
 fn report(label: Str, calls: Int, start: MonotonicTime, answer: Str) {
   nanoseconds = (Clock.monotonic() - start).float_seconds() * 1e9 / F64(calls)
@@ -117,4 +141,6 @@ fn main() {
 
   time_angles(count: 36, sources: 48)
   time_joints(count: 36, sources: 48)
+  time_extremes(count: 36, sources: 48)
+  time_extremes(count: 64, sources: 128)
 }

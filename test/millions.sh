@@ -14,3 +14,6 @@ grep -q '^4,500,000 operations' "$work/report"
 
 # The same time limit covers three million angles and a hundred thousand joints.
 test "$(grep -cE '^(asin|acos|direction|joint), ' "$work/report")" = 4
+
+# And a million each of the smaller and the larger, on values of a few dozen terms and on full ones.
+test "$(grep -cE '^(smaller|larger), ' "$work/report")" = 4
