@@ -49,7 +49,9 @@
   it's always the answer, even if the two can touch. If only what an earlier step rounded, approximated
   or condensed would show it, they're treated as if either could be the answer.
 - If either could be the answer, and they can differ by more than a float holds, `smaller` and `larger`
-  give up their terms, as any result does whose terms are about to overflow.
+  may give up their terms, as any result does whose terms are about to overflow.
+- If either could be the answer, and they have 64 or more terms between them, the smallest are
+  condensed as rule 3 says, even if a bracket's is one of those.
 - When terms tie for smallest, the oldest is condensed first.
 - A value from another workspace is refused even if it's a constant.
 - A program that imports the package can't choose a workspace's id by a seeded or a fixed provider of

@@ -4,16 +4,33 @@ part of affine
 // Returns x or y unchanged, if it's always the smaller. If that depends on the dimensions, neither
 // one's bounds would do, so it returns a new value that has a share of each one's terms.
 pub fn Workspace.smaller(edit self, x: Affine, y: Affine) -> Affine fails Refusal {
+  claim never allocates
+  claim if (old self).owns(x) and (old self).owns(y) { succeeds } else { fails :wrong_workspace }
+  claim if succeeds { @has_derived(old self, result, x, y) }
+  claim if succeeds and x.bounds().high < y.bounds().low { identical(result, x) }
+  claim if succeeds and y.bounds().high < x.bounds().low { identical(result, y) }
+
   @extreme(:smaller, x, y)
 }
 
 // Likewise, for the larger.
 pub fn Workspace.larger(edit self, x: Affine, y: Affine) -> Affine fails Refusal {
+  claim never allocates
+  claim if (old self).owns(x) and (old self).owns(y) { succeeds } else { fails :wrong_workspace }
+  claim if succeeds { @has_derived(old self, result, x, y) }
+  claim if succeeds and x.bounds().high < y.bounds().low { identical(result, y) }
+  claim if succeeds and y.bounds().high < x.bounds().low { identical(result, x) }
+
   @extreme(:larger, x, y)
 }
 
 simd fn Workspace.extreme(edit self, extreme: Extreme, x: Affine, y: Affine) -> Affine
     fails Refusal {
+  claim if (old self).owns(x) and (old self).owns(y) { succeeds } else { fails :wrong_workspace }
+  claim if succeeds { @has_derived(old self, result, x, y) }
+  claim if succeeds and is_clear_of(extreme, x, y) { identical(result, x) }
+  claim if succeeds and is_clear_of(extreme, y, x) { identical(result, y) }
+
   @check_owns(x)
   @check_owns(y)
   if is_clear_of(extreme, x, y) { return x }
@@ -24,6 +41,11 @@ simd fn Workspace.extreme(edit self, extreme: Extreme, x: Affine, y: Affine) -> 
   (x_lead, y_lead) = (margin.high(), -margin.low())
   if x_lead > 0.0 and y_lead > 0.0 {
     plane = planes.crossing(extreme, x.operand(), x_lead, y.operand(), y_lead)
+    prove every symbol: Int {
+      if x.on(symbol) == 0.0 and y.on(symbol) == 0.0 {
+        plane.a * x.on(symbol) + plane.b * y.on(symbol) == 0.0
+      }
+    }
 
     // What x and y have in common has to cancel later, even if it's no wider than the error.
     return @combine(

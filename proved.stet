@@ -21,6 +21,8 @@ pub type Call =
   | direction
   | to_radians
   | to_degrees
+  | smaller
+  | larger
   | condense(TermLimit)
 
 // Two values' errors can only cancel on a symbol that they both have.
@@ -63,6 +65,8 @@ pub fn make(edit space: Workspace, call: Call, x: Affine, y: Affine) -> Affine {
     :direction => space.direction(x, y)
     :to_radians => space.to_radians(x)
     :to_degrees => space.to_degrees(x)
+    :smaller => space.smaller(x, y)
+    :larger => space.larger(x, y)
     :condense(limit) => space.condense(x, limit)
   }
 }

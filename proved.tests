@@ -18,7 +18,7 @@ const unary: List<Call> = [
   :condense(64),
 ]
 
-const binary: List<Call> = [:add, :sub, :mul, :div, :direction]
+const binary: List<Call> = [:add, :sub, :mul, :div, :direction, :smaller, :larger]
 
 // Some of these would be refused as a divisor or under a root, but `wrong_workspace` comes first.
 const sources: List<Call> = [

@@ -59,18 +59,22 @@ pub inline fn crossing(
   y: Operand,
   y_lead: F64,
 ) -> Plane {
+  claim result.a.is_finite() and result.b.is_finite()
+  claim if x.range.is_finite() and y.range.is_finite() { result.values.is_finite() }
+
   (either, both) = (x.range.hull(y.range), x.range.intersect(y.range))
   values = match extreme {
     :smaller => Interval(either.low(), both.high())
     :larger => Interval(both.low(), either.high())
   }
 
-  if not x_lead.is_finite() or not y_lead.is_finite() { return level(values) }
-
   // The first share is at least a half, so the subtraction is exact and the slopes add up to 1.
   // That's what lets whatever x and y have in common through whole.
   major = 1.0 / (1.0 + min(x_lead, y_lead) / max(x_lead, y_lead))
   (a, b) = if x_lead >= y_lead { (major, 1.0 - major) } else { (1.0 - major, major) }
+
+  // There are no shares if both leads have overflowed.
+  if not a.is_finite() or not b.is_finite() { return level(values) }
 
   // x is b (x - y) from a x + b y, and y is a (y - x) from it.
   kink = max(mul_up(b, x_lead), mul_up(a, y_lead))

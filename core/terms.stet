@@ -121,8 +121,12 @@ pub fn Terms.magnitude_on(self, other: Terms) -> F64 {
 // it only allows for rounding that really happened, so it can tell values that touch from ones that
 // cross. It's the same in either order.
 pub simd fn Terms.distance_from(self, other: Terms) -> F64 {
+  proved require @is_valid(), other.is_valid()
+
   var sum = 0.0, i = 0, j = 0
   while i < @tally.size or j < other.tally.size {
+    invariant 0 <= i <= @tally.size and 0 <= j <= other.tally.size
+
     (ours, theirs) = (@at(i), other.at(j))
     (is_ours, is_theirs) = (ours.symbol <= theirs.symbol, theirs.symbol <= ours.symbol)
     a = if is_ours { ours.coefficient } else { 0.0 }
