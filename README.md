@@ -70,6 +70,34 @@ fn main() {
 bounds stay narrow. With x = -400 ± 0.5, it's 179.85° to 180.15° for y = 0 ± 1, and -179.86° to
 -179.56° for y = -2 ± 1. Those are less than a degree apart, but subtracting them gives about 360°.
 
+## The nearer of two stops
+
+```stet
+import bikes/affine { Workspace }
+
+fn main() {
+  var space = Workspace()
+  bracket = space.dimension(300.0, 4.0)
+  first = space.add(bracket, space.dimension(10.0, 0.125))
+  second = space.add(bracket, space.dimension(12.0, 0.125))
+
+  // The first stop is always the nearer, wherever the bracket is.
+  rest = space.smaller(first, second)
+  Console.print(space.sub(rest, bracket).bounds().to_fixed(2))  // 9.87 to 10.13
+
+  // Either of these two can be.
+  twin = space.add(bracket, space.dimension(10.0, 0.125))
+  either = space.smaller(first, twin)
+  Console.print(space.sub(either, bracket).bounds().to_fixed(2))  // 9.74 to 10.13
+}
+```
+
+If their bounds or their terms show that one value is always the answer, `smaller` and `larger` return
+it unchanged. **If either can be the answer, you get a new value that covers both.** It keeps what the
+two have in common, so the bracket still drops out. It has a share of each one's other terms, so both
+tolerances swing it. And it's an approximation, so what you work out from it can be loose: the last
+answer above is truly 9.875 to 10.125.
+
 ## Calls
 
 | On a `Workspace` | What it gives |
@@ -84,6 +112,7 @@ bounds stay narrow. With x = -400 ± 0.5, it's 179.85° to 180.15° for y = 0 ±
 | `direction(x, y)` | A point's angle in radians, anticlockwise from the x axis. Note that x comes first |
 | `to_degrees` | An angle in degrees, allowing for π not being a float |
 | `joint(first, second, first_link, second_link, side)` | The `Point` where links from two pivots meet. The side is `:left` or `:right`, looking from the first pivot at the second, with x to the right and y up |
+| `smaller(x, y)`, `larger(x, y)` | The smaller or the larger, by sign. Their only refusal is `wrong_workspace` |
 | `condense(x, limit)` | x with at most that many terms |
 
 | On an `Affine` | What it gives |
@@ -157,7 +186,7 @@ operations take about 2.3 seconds on one core of a Xeon server with AVX-512.
 
 bench/main.stet times each operation. One takes 0.1 to 0.35 µs on values of 36 terms, and up to 0.9 µs
 on full ones that need condensing. On values of 36 terms, an angle in degrees takes 0.7 to 1.5 µs, and
-a joint about 12 µs.
+a joint about 12 µs. `smaller` and `larger` take up to about 1.1 µs, or 2.7 µs on full values.
 
 Terms are merged eight at a time, by shuffles that AVX2 has to piece together. With only AVX2, the
 sweep takes about 1.6 times as long, and merging two long values two or three times as long.
@@ -176,7 +205,7 @@ Proved, for calls that return:
   negation's are pinned down likewise. The other operations multiply all of an operand's coefficients
   by one slope, whose size is only tested. These claims let a result give up all of its operands'
   terms, or some if they have 64 or more between them or the call is `to_radians`. That it keeps them
-  when it should is only tested, and so are all of a joint's coefficients.
+  when it should is only tested, and so are the coefficients of a joint, `smaller` and `larger`.
 - **`condense` meets its limit,** accepts any value of its workspace, and leaves its bounds exactly as
   they were. The terms that it keeps are unchanged. They're the largest, and the newest of any that
   tie. This rests on the second check below.
@@ -186,6 +215,8 @@ Proved, for calls that return:
   as listed above. An arccosine's low bound is never below zero.
 - `joint` only fails with `wrong_workspace`, `cannot_assemble` or `overflow`. It refuses a length whose
   bounds reach zero.
+- `smaller` and `larger` accept any two values of their workspace, however large. If one's bounds are
+  wholly below the other's, they return the right one of the two, unchanged.
 - An operation fails with `wrong_workspace` exactly when an operand has another id, or was made after
   more symbols than this workspace has handed out. It never does for the workspace's own values.
   `swing_from` does exactly when its two values' ids differ. That two workspaces' ids differ is only
@@ -215,6 +246,9 @@ Only tested:
   joint is refused just when some choice of them wouldn't go together, apart from rounding.
 - Arcsines, arccosines and directions never overflow. Apart from rounding, their bounds are no wider
   than the true function's over their operands' bounds. The library's `atan2` is as close as they assume.
+- Where two values' bounds touch or overlap, `smaller` and `larger` return one unchanged if it's shown
+  to be always the answer. A bracket that both have drops out, within the term limit. Swapping the two
+  doesn't change the answer's bounds.
 - Each workspace gets its own id, of 63 random bits, so values from two are never combined. The
   compiler keeps an id from being built or copied, and test/chosen_ids.sh tries seeded and fixed
   providers of Random from an importing program.
@@ -225,7 +259,8 @@ Only tested:
 - The tuned code gives the same centers, bounds, terms and refusals as the plain version in
   tests/plain, to the last bit. Its merging and its choice of terms are proved against models, as
   above, but its rounding and the order of its sums aren't. There's no plain version of `asin`,
-  `acos`, `direction`, `to_degrees` or `joint`.
+  `acos`, `direction`, `to_degrees`, `joint`, `smaller` or `larger`.
 - `swing_from` adds up the right terms, printed bounds are rounded outward, and the demo's hold at
   every corner of its tolerances.
-- Millions of operations take seconds, as do a million angles or a hundred thousand joints.
+- Millions of operations take seconds, as do a million angles, a million of `smaller` or `larger`, or a
+  hundred thousand joints.
