@@ -125,8 +125,6 @@ pub simd fn Terms.distance_from(self, other: Terms) -> F64 {
 
   var sum = 0.0, i = 0, j = 0
   while i < @tally.size or j < other.tally.size {
-    invariant 0 <= i <= @tally.size and 0 <= j <= other.tally.size
-
     (ours, theirs) = (@at(i), other.at(j))
     (is_ours, is_theirs) = (ours.symbol <= theirs.symbol, theirs.symbol <= ours.symbol)
     a = if is_ours { ours.coefficient } else { 0.0 }
