@@ -193,41 +193,38 @@ sweep takes about 1.6 times as long, and merging two long values two or three ti
 
 ## What's proved, and what's tested
 
-The prover follows which symbol each coefficient belongs to, through all of the tuned code. It can't
-compare a float with a real number, so how large a bound or a fresh term has to be is only tested.
+**That the exact answer is inside the bounds is only tested,** since the prover can't compare a float
+with a real number. What it follows is the terms: which symbols a result has, and with what coefficients.
 
 Proved, for calls that return:
-- **No correlation is invented.** A result has terms only on its operands' symbols, and on fresh ones
-  that no earlier value has. So a value that shares no symbol with the operands shares none with the
-  result. proved.stet says that of every call.
-- **Errors with a common source are combined.** In a sum or a difference, a symbol's coefficient is
-  the rounded sum or difference of its two, so `sub(x, x)` has none of x's symbols. A product's and a
-  negation's are pinned down likewise. The other operations multiply all of an operand's coefficients
-  by one slope, whose size is only tested. These claims let a result give up all of its operands'
-  terms, or some if they have 64 or more between them or the call is `to_radians`. That it keeps them
-  when it should is only tested, and so are the coefficients of a joint, `smaller` and `larger`.
+- **No correlation is invented with an unrelated value.** A result has terms only on its operands'
+  symbols, and on fresh ones that no earlier value has. So a value that shares no symbol with the
+  operands shares none with the result. proved.stet says that of every call.
+- **The terms that a result keeps are combined symbol by symbol.** In a sum or a difference, a symbol's
+  coefficient is the rounded sum or difference of its two, so `sub(x, x)` has none of x's symbols. In a
+  negation it changes sign, and in a product each operand's is multiplied by the other's center. Other
+  arithmetic, and each angle, multiplies all of an operand's coefficients by one slope.
 - **`condense` meets its limit,** accepts any value of its workspace, and leaves its bounds exactly as
   they were. The terms that it keeps are unchanged. They're the largest, and the newest of any that
-  tie. This rests on the second check below.
+  tie. This relies on the check of the cutoff, below.
 - Given values of its own workspace, `div` fails with `division_by_zero` exactly when the divisor's
   bounds include zero, and `sqrt` with `negative_root` exactly when its operand's dip below it.
 - Likewise, `asin` and `acos` fail with `outside_domain`, and `direction` with `no_direction`, exactly
   as listed above. An arccosine's low bound is never below zero.
 - `joint` only fails with `wrong_workspace`, `cannot_assemble` or `overflow`. It refuses a length whose
-  bounds reach zero.
+  bounds reach zero. Which other linkages it refuses is only tested.
 - `smaller` and `larger` accept any two values of their workspace, however large. If one's bounds are
   wholly below the other's, they return the right one of the two, unchanged.
-- An operation fails with `wrong_workspace` exactly when an operand has another id, or was made after
-  more symbols than this workspace has handed out. It never does for the workspace's own values.
-  `swing_from` does exactly when its two values' ids differ. That two workspaces' ids differ is only
+- A workspace never refuses one of its own values as another's. It always refuses a value with another
+  id, and `swing_from` refuses two values whose ids differ. That two workspaces' ids differ is only
   tested.
 - Bounds and centers are never NaN or infinite. A value has at most 64 terms, its symbols rise, and no
   coefficient is zero or NaN.
 - `constant` and `between` have exactly the bounds that they're given, and `near`'s are on each side
   of its float. `dimension`'s hold the floats nominal ± tolerance, if both are at most 1e50 in size.
   Each refuses the bad arguments that are listed above.
-- The library's quick sine and cosine only get angles for which it promises their accuracy. That
-  promise is assumed, and tested at the floats that come closest to a multiple of pi / 2.
+- The standard library's quick sine and cosine only get angles for which it promises their accuracy.
+  That promise is assumed, and tested at the floats that come closest to a multiple of pi / 2.
 - No index, size or shift is out of range, and no integer overflows but the count of symbols, after 2^63.
 - No call that makes an `Affine` or a `Point` allocates.
 
@@ -241,6 +238,10 @@ Only tested:
   arithmetic, from the smallest floats to the largest, and so does every pair of 60 extreme ranges.
   After each step, one setting of the symbols still has to give every value's exact answer. The
   allowances for rounding are also tried at their worst cases.
+- **Errors with a common source cancel in the bounds, and by the right amount.** The proofs would let a
+  result give up its operands' terms, or have bounds that ignore them. Nor do they say how large a slope
+  is, what coefficients a joint or a new value from `smaller` or `larger` has, or which errors a joint's
+  x and y share.
 - **If a joint is given, its links meet there, on the side that was asked for.** Random linkages, many
   of them all but straight or folded, run beside big-number arithmetic. With six independent parts, a
   joint is refused just when some choice of them wouldn't go together, apart from rounding.
