@@ -35,3 +35,45 @@ make a good design look bad, and the last can hide a tolerance.
    links (44 dimensions), three lengths have a swing of 0, and with 30 links they all do. Add up 25
    values that are each the smaller of two 10 ± 0.125 (50 dimensions), and take each off again: the
    bounds are about ±1.9, where 21 of them leave 5e-15.
+
+## 2027-01-07, at bf54715
+
+**No bug found.** The code is the same as in the review above, so I tried what that one left out, again
+from a program that imports the package:
+- Random chains that start from `between`, `near` and `constant` too, with 2.3 million values and 46,000
+  joints, beside mpmath. Each exact answer was inside its bounds, and agreed with its terms. Ranges
+  printed at 0 to 15 places were never too narrow, nor needlessly wide.
+- Half of those chains in six builds: plain, `--dev`, `--min`, `--no-avx512`, JavaScript and Wasm. They
+  agreed to the last bit. I didn't try ARM, or an x86 without AVX2.
+- How tight the answers are, in about 800 four-bar linkages with a common saw and bracket. None was
+  refused, 99% of the bounds were within 11% of the true width, and the worst was 34% over. Every swing
+  was within 3% of that width of what the true slope gives.
+- Joints that build on joints, in a truss of links of 200 ± 0.1. It's within 4% after 20 joints, and
+  loosens quickly past the term limit. A joint kept all 63 of its operands' terms, and one within 1e-8
+  of straight kept its swings.
+- Workspaces made in an importer's tasks, generated tests and simulations were all told apart. Copying
+  one by `List.filled`, an array, `Frozen`, a constant or `Bytes` doesn't compile. An importer's
+  `stet release` passes.
+
+### For the owner to decide
+The bounds hold in all of these, and none breaks a rule. The first can hide a tolerance, and the next
+two can make a good design look bad. The five above still stand.
+
+1. **The tighter of two opposite gaps shows no swing from what closes it.** A tongue sits 0 ± 0.2 off
+   the middle of a slot, with 0.5 ± 0.05 of clearance. `smaller` of the clearance plus and minus that
+   offset prints "0.24 to 0.56", which is right. But the offset swings it by 0 and the clearance by
+   0.05, though the offset takes 0.2 off the gap. README.md warns of a swing of 0 at the top of a
+   curve, and doesn't say that `smaller` and `larger` can give one.
+2. **Measured from its bracket, the nearer of two stops can be beyond one of them.** On a bracket of
+   300 ± 4, one stop is at 10 ± 0.01 and the other at `between(9.5, 20)`. The smaller, less the bracket,
+   prints "9.48 to 10.50", though it can't pass 10.01. Likewise the larger of the bracket and the
+   bracket plus 0 ± 1, less the bracket, prints "-0.51 to 1.01" for a true 0 to 1. With a bracket of
+   300 ± 0, both give the truth.
+3. **An arm that swings a quarter turn has no direction.** For an arm of 400 ± 0.5 at `between(0, 90)`
+   degrees, `direction` of its tip fails with `no_direction`, though the tip is never near the origin.
+   Up to 89° it's accepted.
+4. **README.md doesn't give the ranges of `condense`'s limit (1 to 64) or `to_fixed`'s places (0 to
+   15).** Their types do. A literal outside them doesn't compile, but a limit of 100 that's worked out
+   at run time panics in the caller.
+5. **A JavaScript build is about a hundred times slower.** An operation on 36 terms takes 13 to 15 µs
+   there, so three million would take about 40 s. In Wasm it takes under 1 µs.
