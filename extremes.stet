@@ -1,6 +1,11 @@
 // Finds the smaller or the larger of two values.
 part of affine
 
+// Each is the other's negation, for every choice of dimensions.
+spec fn are_opposite(x: Affine, y: Affine) -> Bool {
+  x.center == -y.center and every symbol: Int { x.on(symbol) == -y.on(symbol) }
+}
+
 // Returns x or y unchanged, if it's always the smaller. If that depends on the dimensions, neither
 // one's bounds would do, so it returns a new value that has a share of each one's terms.
 pub fn Workspace.smaller(edit self, x: Affine, y: Affine) -> Affine fails Refusal {
@@ -9,6 +14,7 @@ pub fn Workspace.smaller(edit self, x: Affine, y: Affine) -> Affine fails Refusa
   claim if succeeds { @has_derived(old self, result, x, y) }
   claim if succeeds and x.bounds().high < y.bounds().low { identical(result, x) }
   claim if succeeds and y.bounds().high < x.bounds().low { identical(result, y) }
+  claim if succeeds and are_opposite(x, y) { result.bounds().high <= 0.0 }
 
   @extreme(:smaller, x, y)
 }
@@ -20,6 +26,7 @@ pub fn Workspace.larger(edit self, x: Affine, y: Affine) -> Affine fails Refusal
   claim if succeeds { @has_derived(old self, result, x, y) }
   claim if succeeds and x.bounds().high < y.bounds().low { identical(result, y) }
   claim if succeeds and y.bounds().high < x.bounds().low { identical(result, x) }
+  claim if succeeds and are_opposite(x, y) { result.bounds().low >= 0.0 }
 
   @extreme(:larger, x, y)
 }

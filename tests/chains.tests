@@ -26,6 +26,7 @@ type Operation =
   | to_degrees
   | smaller
   | larger
+  | size
   | condense
 
 data Tracked { value: Affine, answer: Exact }
@@ -136,12 +137,27 @@ fn Chain.apply(edit self, operation: Operation, x: Tracked, y: Tracked) {
     :to_degrees => @track(@space.to_degrees(x.value), x.answer.to_degrees())
     :smaller => @track(@space.smaller(x.value, y.value), x.answer.smaller(y.answer))
     :larger => @track(@space.larger(x.value, y.value), x.answer.larger(y.answer))
+    :size => @check_size(x)
     :condense => {
       limit = @rng.between(1, max(1, x.value.terms().size))
       condensed = @space.condense(x.value, limit)
       expect condensed.bounds() == x.value.bounds() and condensed.terms().size <= limit
       @track(condensed, x.answer)
     }
+  }
+}
+
+// The larger of a value and its negation has a root, and the smaller is never above zero, unless
+// the value's terms are about to overflow.
+fn Chain.check_size(edit self, x: Tracked) {
+  @apply(:neg, x, x)
+  negation = @latest()
+  is_huge = x.value.terms().sum(term => term.coefficient.abs()) > 0.499 * F64.max_value()
+  for (first, second) in [(x, negation), (negation, x)] {
+    @apply(:smaller, first, second)
+    expect is_huge or @latest().value.bounds().high <= 0.0
+    @apply(:larger, first, second)
+    expect is_huge or @space.sqrt(@latest().value) succeeds
   }
 }
 
@@ -176,8 +192,8 @@ fn could_overflow(operation: Operation, x: Bounds, y: Bounds) -> Bool {
       :square => a * a
       :div => a / b
       :to_degrees => a * 57.2957795131
-      :neg | :sqrt | :sin | :cos | :asin | :acos | :direction | :smaller | :larger | :condense =>
-        0.0
+      :neg | :sqrt | :sin | :cos | :asin | :acos | :direction => 0.0
+      :smaller | :larger | :size | :condense => 0.0
     }
 
     answer.abs() >= F64.max_value()
@@ -228,7 +244,7 @@ test "the exact answer is always in reach, for every pair of extreme ranges" {
   for range in samples.extremes() { chain.add_limits(range) }
   values = copy chain.values
   for x in values {
-    for operation in [Operation.neg, :square, :sqrt, :sin, :cos, :asin, :acos, :to_degrees] {
+    for operation in [Operation.neg, :square, :sqrt, :sin, :cos, :asin, :acos, :to_degrees, :size] {
       chain.attempt(operation, x, x)
     }
 
@@ -295,6 +311,27 @@ test "the smaller and the larger stay within their operands' bounds, in either o
       expect [a, b].has(smaller) or smaller.high <= min(a.high, b.high)
       expect [a, b].has(larger) or larger.low >= max(a.low, b.low)
     }
+  }
+}
+
+// A value's bounds and its terms can disagree by a hair about whether it clears zero.
+test "a size stays on its side of zero, for values that all but touch it" (seed: Int) {
+  var rng = random.new(seed), chain = Chain(seed)
+  for _ in 0..3 { chain.add_dimension(rng.float() - 0.5, rng.float()) }
+  bracket = chain.latest()
+  for _ in 0..rng.between(0, 80) {
+    stack = chain.latest()
+    chain.add_dimension(0.0, rng.float())
+    chain.apply(:add, stack, chain.latest())
+  }
+
+  chain.apply(:sub, chain.latest(), bracket)
+  play = chain.latest()
+  for _ in 0..8 {
+    end = if rng.chance(0.5) { play.value.bounds().low } else { play.value.bounds().high }
+    chain.add_dimension(end * (1.0 - F64(rng.between(-20, 150)) * F64.epsilon()), 0.0)
+    chain.apply(:sub, play, chain.latest())
+    chain.check_size(chain.latest())
   }
 }
 
