@@ -25,6 +25,9 @@
     from it.
 11. Swapping the two values of `smaller` or `larger` doesn't change the answer's bounds, apart from
     rounding.
+12. The larger of a value and its negation is never below zero, so I can always take its root, and the
+    smaller is never above zero. That goes for either order and for any value, unless its terms are
+    about to overflow.
 
 ## Other rules
 - The reported bounds decide a refusal. They can be wider than the true range, so a divisor or a root
@@ -47,7 +50,10 @@
 - A direction or a joint may give up its operands' terms if its lengths are below about 1e-308.
 - `smaller` and `larger` return one of their two values unchanged if the bounds or the terms show that
   it's always the answer, even if the two can touch. If only what an earlier step rounded, approximated
-  or condensed would show it, they're treated as if either could be the answer.
+  or condensed would show it, they're treated as if either could be the answer. Rule 12 comes first:
+  if rounding left that value's bounds a hair past zero, they're cut there.
+- Rule 12 knows a negation by its center and terms being exactly opposite, as `neg` makes them. Two
+  values that were rounded or condensed separately, as `sub(a, b)` and `sub(b, a)` can be, aren't.
 - If either could be the answer, and they can differ by more than a float holds, `smaller` and `larger`
   may give up their terms, as any result does whose terms are about to overflow.
 - If either could be the answer, and they have 64 or more terms between them, the smallest are

@@ -98,6 +98,27 @@ two have in common, so the bracket still drops out. It has a share of each one's
 tolerances swing it. And it's an approximation, so what you work out from it can be loose: the last
 answer above is truly 9.875 to 10.125.
 
+## A misalignment's size
+
+A value's size is the larger of it and its negation. That never has a bound below zero, so you can
+take its root. Nor does the smaller of the two have one above zero.
+
+```stet
+import bikes/affine { Workspace }
+
+fn main() {
+  var space = Workspace()
+  misalignment = space.dimension(0.1, 0.3)
+  size = space.larger(misalignment, space.neg(misalignment))
+  Console.print(size.bounds().to_fixed(3))  // 0.000 to 0.401
+  Console.print(space.sqrt(size).bounds().to_fixed(3))  // 0.000 to 0.633
+}
+```
+
+That goes for any value, unless its terms are about to overflow, which takes a sum of about 9e307.
+**Get the negation from `neg`.** If `a` and `b` share a dimension, `sub(a, b)` and `sub(b, a)` each
+carry a rounding error of their own, and the larger of those two can dip well below zero.
+
 ## Calls
 
 | On a `Workspace` | What it gives |
@@ -214,7 +235,10 @@ Proved, for calls that return:
 - `joint` only fails with `wrong_workspace`, `cannot_assemble` or `overflow`. It refuses a length whose
   bounds reach zero. Which other linkages it refuses is only tested.
 - `smaller` and `larger` accept any two values of their workspace, however large. If one's bounds are
-  wholly below the other's, they return the right one of the two, unchanged.
+  wholly below the other's, they return the right one of the two, unchanged, except that a size's
+  bounds are cut at zero.
+- If two values' centers and terms are exactly opposite, the larger has no bound below zero, and the
+  smaller none above it. That `neg` gives such a value is only tested.
 - A workspace never refuses one of its own values as another's. It always refuses a value with another
   id, and `swing_from` refuses two values whose ids differ. That two workspaces' ids differ is only
   tested.
@@ -248,8 +272,10 @@ Only tested:
 - Arcsines, arccosines and directions never overflow. Apart from rounding, their bounds are no wider
   than the true function's over their operands' bounds. The library's `atan2` is as close as they assume.
 - Where two values' bounds touch or overlap, `smaller` and `larger` return one unchanged if it's shown
-  to be always the answer. A bracket that both have drops out, within the term limit. Swapping the two
-  doesn't change the answer's bounds.
+  to be always the answer, apart from that cut at zero. A bracket that both have drops out, within the
+  term limit. Swapping the two doesn't change the answer's bounds.
+- **The larger of any value and its `neg` has a root,** unless its terms are about to overflow. The
+  random chains take sizes, some of them of values that all but touch zero.
 - Each workspace gets its own id, of 63 random bits, so values from two are never combined. The
   compiler keeps an id from being built or copied, and test/chosen_ids.sh tries seeded and fixed
   providers of Random from an importing program.

@@ -137,6 +137,27 @@ pub simd fn Terms.distance_from(self, other: Terms) -> F64 {
   sum
 }
 
+// Whether the two have the same symbols, with opposite coefficients.
+pub inline fn Terms.is_negation_of(self, other: Terms) -> Bool {
+  proved require @is_valid(), other.is_valid()
+  claim result == is_opposite(self, other)
+
+  proof opposites_line_up(self, other, max_terms)
+  if @tally.size != other.tally.size { return false }
+  for row in 0..(@tally.size + 7) >> 3 {
+    invariant is_mirrored(@slots, other.slots, row * lanes)
+
+    differences = mask_of(k => {
+      (@slots.symbols[row * lanes + k] != other.slots.symbols[row * lanes + k])
+        | (@slots.coefficients[row * lanes + k] != -other.slots.coefficients[row * lanes + k])
+    })
+
+    if differences != 0 { return false }
+  }
+
+  true
+}
+
 // Returns a blank after the last term.
 inline fn Terms.at(self, i: Size) -> Term {
   if i >= @tally.size { return Term { symbol: blank_symbol, coefficient: 0.0 } }

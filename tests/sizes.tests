@@ -1,5 +1,5 @@
 // A value's size is the larger of it and its negation. chains.tests draws all sorts of values.
-import affine { Affine, Workspace }
+import affine { Affine, Bounds, Workspace }
 
 // Expects a size from exactly 0 to about `most` in either order, and the same below zero from
 // `smaller`.
@@ -48,16 +48,33 @@ test "the size of a value with too many terms starts at zero" {
   expect_size_up_to(edit space, stack, 9.75)
 }
 
-// This gap's terms clear zero, but rounding has left its bounds a hair below. From 75 steps on, its
-// negation's bounds are wholly below its own.
-test "the size of a gap that only just clears zero doesn't dip below it" {
-  var space = Workspace()
+// Returns a gap of about 0 to 20 that's been opened by a few roundings. Its bounds still dip a hair
+// below zero.
+fn narrow_gap(edit space: Workspace, roundings: Int) -> Affine {
   bracket = space.dimension(0.0, 4.0)
   (upper, lower) = (play_of(edit space, 40), play_of(edit space, 40))
-  shift = space.constant(10.0 * (1.0 + F64(each(0, 70, 77)) * F64.epsilon()))
+  shift = space.constant(10.0 * (1.0 + F64(roundings) * F64.epsilon()))
   gap = space.sub(space.add(space.add(upper, bracket), shift), space.add(lower, bracket))
   expect gap.bounds().low < 0.0
+  gap
+}
+
+test "the size of a gap that just touches zero starts there" {
+  var space = Workspace()
+  gap = narrow_gap(edit space, 0)
   expect_size_up_to(edit space, gap, 20.0)
+}
+
+// At 70 only its terms show that it's the larger. At 77 its bounds do too.
+test "a gap that only just clears zero is its own size, with bounds that stop at zero" {
+  var space = Workspace()
+  gap = narrow_gap(edit space, each(70, 77))
+  negation = space.neg(gap)
+  (x, y) = each((gap, negation), (negation, gap))
+  expect space.larger(x, y).bounds() == Bounds { low: 0.0, high: gap.bounds().high }
+  expect space.larger(x, y).terms() == gap.terms() and space.sqrt(space.larger(x, y)) succeeds
+  expect space.smaller(x, y).bounds().high == min(negation.bounds().high, 0.0)
+  expect space.smaller(x, y).bounds().low == negation.bounds().low
 }
 
 test "a like dimension's negation isn't a value's own, so the larger of those can be negative" {
@@ -68,4 +85,13 @@ test "a like dimension's negation isn't a value's own, so the larger of those ca
   larger = space.larger(x, y)
   expect larger.bounds().contains(-0.25) and larger.bounds().contains(0.5)
   expect space.sqrt(larger) fails :negative_root
+}
+
+test "a difference that's taken each way round is rounded twice, so it needs neg for a size" {
+  var space = Workspace()
+  bracket = space.dimension(300.0, 4.0)
+  first = space.add(bracket, space.dimension(10.125, 0.25))
+  second = space.add(bracket, space.dimension(10.0, 0.125))
+  expect space.larger(space.sub(first, second), space.sub(second, first)).bounds().to_fixed(2)
+    == "-0.09 to 0.51"
 }
