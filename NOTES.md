@@ -1,11 +1,7 @@
 # Notes
 
 ## Open questions about the spec
-- **What's the smaller of two values, if either can be?** The ticket asks for one of the two, unchanged.
-  But the smaller of 10 ± 1 and 10.5 ± 2 can be 8.5, and returning 10 ± 1 would break rule 1. So there
-  the answer is a new value, which holds the exact one for every choice of dimensions. It keeps what the
-  two have in common, a share of each one's other terms, and a fresh term for the rest. So both
-  tolerances swing it. The same goes for the larger. Is that what you want?
+None.
 
 ## Rules that must always hold
 1. Whatever dimensions I pick within tolerance, the exact answer is inside the reported bounds, and
@@ -28,6 +24,7 @@
 12. The larger of a value and its negation is never below zero, so I can always take its root, and the
     smaller is never above zero. That goes for either order and for any value, unless its terms are
     about to overflow.
+13. Where either value can be the smaller or the larger, the answer is a new value that covers both.
 
 ## Other rules
 - The reported bounds decide a refusal. They can be wider than the true range, so a divisor or a root

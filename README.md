@@ -94,9 +94,32 @@ fn main() {
 
 If their bounds or their terms show that one value is always the answer, `smaller` and `larger` return
 it unchanged. **If either can be the answer, you get a new value that covers both.** It keeps what the
-two have in common, so the bracket still drops out. It has a share of each one's other terms, so both
-tolerances swing it. And it's an approximation, so what you work out from it can be loose: the last
-answer above is truly 9.875 to 10.125.
+two have in common, so the bracket still drops out, and has a share of each one's other terms. It's an
+approximation, so what you work out from it can be loose: the last answer above is truly 9.875 to
+10.125.
+
+**Where either can be the answer, a swing can be too small, or 0. So ask each of the two values for
+its swings as well.** A tolerance that pulls the two opposite ways cancels in their shares:
+
+```stet
+import bikes/affine { Workspace }
+
+fn main() {
+  var space = Workspace()
+
+  // A tongue sits off the middle of its slot, with a gap on each side.
+  offset = space.dimension(0.0, 0.2)
+  clearance = space.dimension(0.5, 0.05)
+  (left, right) = (space.add(clearance, offset), space.sub(clearance, offset))
+  tighter = space.smaller(left, right)
+  Console.print(tighter.bounds().to_fixed(2))  // 0.24 to 0.56
+
+  // The offset takes up to 0.2 off the tighter gap, but only the two gaps' own swings show that.
+  Console.print(tighter.swing_from(offset).to_fixed(2))  // 0.00
+  Console.print(left.swing_from(offset).to_fixed(2))  // 0.20
+  Console.print(right.swing_from(offset).to_fixed(2))  // 0.20
+}
+```
 
 ## A misalignment's size
 
@@ -163,7 +186,8 @@ the bounds are within 1e-9 of zero. With 65 spacers they're about ±6.5.
 
 A swing of 0 doesn't show that a tolerance is harmless. `swing_from` only sees the dimension's own
 term, and there's none once it has been condensed, or at the top of a curve: a 400 mm arm at 0 ± 5°
-loses up to 1.5 mm of reach, which the bounds include and the swing doesn't.
+loses up to 1.5 mm of reach, which the bounds include and the swing doesn't. It can also be 0 for the
+smaller or the larger of two values, as for the tongue above, and for a size.
 
 ## Workspaces
 

@@ -129,3 +129,14 @@ test "the larger of anything and zero has a root, even if it only just clears ze
   gap = space.add(play, space.constant(1.0 + F64(each(-2..16)) * F64.epsilon()))
   expect space.sqrt(space.larger(gap, space.constant(0.0))) succeeds
 }
+
+test "a tongue's offset swings each of its gaps, though not the tighter of the two" {
+  var space = Workspace()
+  (offset, clearance) = (space.dimension(0.0, 0.2), space.dimension(0.5, 0.05))
+  (left, right) = (space.add(clearance, offset), space.sub(clearance, offset))
+  expect left.swing_from(offset) == 0.2 and right.swing_from(offset) == 0.2
+
+  tighter = space.smaller(left, right)
+  expect tighter.bounds().contains(0.25) and tighter.bounds().contains(0.55)
+  expect tighter.bounds().to_fixed(2) == "0.24 to 0.56" and tighter.swing_from(offset) == 0.0
+}
