@@ -98,6 +98,25 @@ two have in common, so the bracket still drops out, and has a share of each one'
 approximation, so what you work out from it can be loose: the last answer above is truly 9.875 to
 10.125.
 
+**That looseness grows with each stop.** For eight such stops, the nearest less the bracket prints
+"9.29 to 10.13", and for sixteen "8.89 to 10.13". It can even reach beyond a stop: with one at
+10 ± 0.01 and one from 9.5 to 20, it reaches 10.50. **So measure each stop from the bracket first, and
+then take the smaller.** That gives the truth in all of these, apart from rounding:
+
+```stet
+import bikes/affine { Workspace }
+
+fn main() {
+  var space = Workspace()
+  bracket = space.dimension(300.0, 4.0)
+  stops = List.filled_by(8, _ => space.add(bracket, space.dimension(10.0, 0.125)))
+
+  var nearest = space.sub(stops[0], bracket)
+  for stop in stops[1..] { nearest = space.smaller(nearest, space.sub(stop, bracket)) }
+  Console.print(nearest.bounds().to_fixed(2))  // 9.87 to 10.13
+}
+```
+
 **Where either can be the answer, a swing can be too small, or 0. So ask each of the two values for
 its swings as well.** A tolerance that pulls the two opposite ways cancels in their shares:
 

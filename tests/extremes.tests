@@ -140,3 +140,31 @@ test "a tongue's offset swings each of its gaps, though not the tighter of the t
   expect tighter.bounds().contains(0.25) and tighter.bounds().contains(0.55)
   expect tighter.bounds().to_fixed(2) == "0.24 to 0.56" and tighter.swing_from(offset) == 0.0
 }
+
+fn smallest_of(edit space: Workspace, values: [Affine]) -> Affine {
+  var smallest = copy values[0]
+  for value in values[1..] { smallest = space.smaller(smallest, value) }
+  smallest
+}
+
+test "the nearest stop gets looser with each one, unless they're measured from the bracket first" {
+  var space = Workspace()
+  (count, loose) = each((8, "9.29 to 10.13"), (16, "8.89 to 10.13"))
+  bracket = space.dimension(300.0, 4.0)
+  stops = List.filled_by(count, _ => space.add(bracket, space.dimension(10.0, 0.125)))
+  nearest = smallest_of(edit space, stops)
+  expect space.sub(nearest, bracket).bounds().to_fixed(2) == loose
+
+  distances = stops.map(stop => space.sub(stop, bracket))
+  shortest = smallest_of(edit space, distances)
+  expect shortest.bounds().to_fixed(2) == "9.87 to 10.13" and spans(shortest, 9.875, 10.125)
+}
+
+test "the nearer stop can pass a tight one, unless they're measured from the bracket first" {
+  var space = Workspace()
+  bracket = space.dimension(300.0, 4.0)
+  tight = space.add(bracket, space.dimension(10.0, 0.01))
+  loose = space.add(bracket, space.between(9.5, 20.0))
+  expect space.sub(space.smaller(tight, loose), bracket).bounds().to_fixed(2) == "9.48 to 10.50"
+  expect spans(space.smaller(space.sub(tight, bracket), space.sub(loose, bracket)), 9.5, 10.01)
+}
