@@ -199,9 +199,20 @@ side of zero: `dimension(0.4, 0.1)` less `constant(0.3)` clears it by 3e-17, and
 accepted. Where that matters, `near` covers the drawing's decimals. Take `near(0.4)` plus `near(0.1)`
 times `dimension(0.0, 1.0)`, less `near(0.3)`, and dividing by it is refused.
 
-Once a value depends on more than about 60 dimensions, errors with a common source may stop cancelling
-altogether, though the bounds still hold. Add up 60 spacers of 10 ± 0.05 and take each off again, and
-the bounds are within 1e-9 of zero. With 65 spacers they're about ±6.5.
+**A value has room for 64 terms, and dimensions aren't all that use them up.** Each step that rounds or
+approximates adds one too: a sine, a cosine, a product, a quotient, a square, a root, an angle, a
+joint, or a new value from `smaller` or `larger`. Past 64, the smallest are condensed. The bounds still
+hold, but those errors stop cancelling, and those dimensions' swings are 0. Rounding is tiny and goes
+first, but an approximation can outweigh a tight tolerance.
+- **A stack of spacers has room for about 60.** Add up 60 of 10 ± 0.05 and take each off again, and the
+  bounds are within 1e-9 of zero. With 65 spacers they're about ±6.5.
+- **A chain has room for about 21 links,** which is 42 dimensions, since a link's cosine takes a term
+  beside its length and its angle. Add up the reach of links of 100 ± 0.01, at 20° ± 2°, 21° ± 2° and so
+  on. With 21 links, every length swings it. With 22, three have a swing of 0, and with 30 they all do.
+  Other chains can have less room, as when each angle is measured from the link before.
+
+Past those limits, ask each link, or each shorter run of them, for its swings before you add them up.
+And where errors should cancel, subtract those parts before you add the rest.
 
 A swing of 0 doesn't show that a tolerance is harmless. `swing_from` only sees the dimension's own
 term, and there's none once it has been condensed, or at the top of a curve: a 400 mm arm at 0 ± 5°

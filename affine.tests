@@ -161,6 +161,20 @@ test "sixty dimensions cancel, and with more the bounds still hold" {
   expect stack_and_unstack(65).spans(0.0, 0.0, slack: 6.51)
 }
 
+test "twenty-one links each swing their chain, and in a longer one each still swings its own reach" {
+  var space = Workspace(), total = space.constant(0.0)
+  (count, hidden) = each((21, 0), (22, 3), (30, 30))
+  lengths = List.filled_by(count, _ => space.dimension(100.0, 0.01))
+  for i, length in lengths {
+    reach = space.mul(length, space.cos(space.to_radians(space.dimension(20.0 + F64(i), 2.0))))
+    expect reach.swing_from(length) > 0.006
+    total = space.add(total, reach)
+  }
+
+  expect lengths.count(length => total.swing_from(length) == 0.0) == hidden
+  expect lengths.count(length => total.swing_from(length) > 0.007) == count - hidden
+}
+
 test "condensing keeps the bounds, and gives up the correlation of the smallest terms" {
   var space = Workspace()
   large = space.dimension(0.0, 8.0)
