@@ -176,11 +176,11 @@ carry a rounding error of their own, and the larger of those two can dip well be
 | `to_degrees` | An angle in degrees, allowing for π not being a float |
 | `joint(first, second, first_link, second_link, side)` | The `Point` where links from two pivots meet. The side is `:left` or `:right`, looking from the first pivot at the second, with x to the right and y up |
 | `smaller(x, y)`, `larger(x, y)` | The smaller or the larger, by sign. Their only refusal is `wrong_workspace` |
-| `condense(x, limit)` | x with at most that many terms |
+| `condense(x, limit)` | x with at most that many terms. The limit is from 1 to 64 |
 
 | On an `Affine` | What it gives |
 |-|-|
-| `bounds()` | `low` and `high`. Print them together, whole or with their `to_fixed(places)`, which both round outward |
+| `bounds()` | `low` and `high`. Print them together, whole or with their `to_fixed(places)`, which both round outward. The places are from 0 to 15 |
 | `swing_from(dimension)` | An estimate of how far that tolerance moves the value. See below for when it's 0 |
 | `center`, `terms()` | The center, which needn't be the nominal answer, and each symbol with its coefficient |
 
@@ -192,6 +192,12 @@ came from another workspace. Angles and joints have three more:
 - `cannot_assemble`, if for any choice of dimensions a length is zero or less, the pivots coincide, or
   they're further apart than the lengths' sum or closer than their difference. A linkage that only
   just goes together may be refused too, and the wider its tolerances, the more slack it may need.
+
+**A limit outside 1 to 64, or places outside 0 to 15, isn't a `Refusal`.** As a literal it doesn't
+compile, and if it's worked out at run time, your program panics. So check such a number first, with
+`affine.TermLimit.of(limit)` or `affine.Places.of(places)`, which give none if it's out of range. No
+value has more than 64 terms, so for a higher limit, pass `min(limit, affine.max_terms)`. For more than
+15 places, print the bounds whole.
 
 Arguments are the exact floats that they are, in `dimension` and `between` as in `constant`, and not
 the decimals on the drawing. So a fit that just touches on the drawing may come out a hair to either
