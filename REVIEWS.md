@@ -77,3 +77,12 @@ two can make a good design look bad. The five above still stand.
    at run time panics in the caller.
 5. **A JavaScript build is about a hundred times slower.** An operation on 36 terms takes 13 to 15 µs
    there, so three million would take about 40 s. In Wasm it takes under 1 µs.
+
+## What the owner decided
+- A size no longer dips below zero. That's rule 12 in NOTES.md.
+- These answers are accepted, and README.md gives each limit and what to do about it: the tongue's swing
+  of 0, the term limit in a chain of links, the looseness of the nearest stop, and the ranges of
+  `condense`'s limit and `to_fixed`'s places.
+- Two refusals stay: the direction of an arm that swings from 0° to 90°, and the rigid triangle whose
+  hinge swings ±20°.
+- Not decided: a stop that's always the nearer but doesn't come back unchanged, and JavaScript's speed.
