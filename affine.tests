@@ -187,6 +187,14 @@ test "condensing keeps the bounds, and gives up the correlation of the smallest 
   expect space.condense(sum, 3).terms() == sum.terms()
 }
 
+test "of terms that tie, condensing keeps the newest, whatever order they were added in" {
+  var space = Workspace()
+  parts = List.filled_by(3, _ => space.dimension(0.0, 1.0))
+  condensed = space.condense(space.add(space.add(parts[2], parts[1]), parts[0]), 2)
+  expect "{condensed}" == "-3 to 3"
+  expect parts.map(part => condensed.swing_from(part)) == [0.0, 0.0, 1.0]
+}
+
 test "two values that are condensed don't become correlated" {
   var space = Workspace()
   a = space.dimension(0.0, 1.0)
@@ -233,6 +241,12 @@ test "a divisor that includes zero is refused, even at one end" {
   var space = Workspace()
   (low, high) = each((-1.0, 1.0), (0.0, 1.0), (-1.0, 0.0), (-1.0, -0.0), (0.0, 0.0))
   expect space.div(space.constant(0.0), space.between(low, high)) fails :division_by_zero
+}
+
+test "a divisor may be negative" {
+  var space = Workspace()
+  quotient = space.div(space.dimension(6.0, 0.5), space.dimension(-2.0, 0.25))
+  expect quotient.bounds().to_fixed(3) == "-3.715 to -2.444"
 }
 
 test "a divisor may come as close to zero as it likes" {
@@ -434,7 +448,22 @@ test "the operand of an arcsine or an arccosine is refused if it goes beyond -1 
   expect ours.acos(theirs.dimension(nominal, tolerance)) fails :wrong_workspace
 }
 
+test "an operand that goes beyond 1 has an arccosine once it's capped there" {
+  var space = Workspace()
+  cosine = space.dimension(0.95, 0.1)
+  expect space.acos(cosine) fails :outside_domain
+  capped = space.smaller(cosine, space.constant(1.0))
+  expect space.to_degrees(space.acos(capped)).bounds().to_fixed(2) == "0.00 to 31.79"
+}
+
 fn Workspace.degrees_to(edit self, x: Affine, y: Affine) -> Affine { @to_degrees(@direction(x, y)) }
+
+test "a direction is anticlockwise from the x axis, and negative below it" {
+  var space = Workspace()
+  (x, y, degrees) =
+    each((3.0, 0.0, 0.0), (0.0, -5.0, -90.0), (-3.0, -3.0, -135.0), (-3.0, 3.0, 135.0))
+  expect space.degrees_to(space.constant(x), space.constant(y)).spans(degrees, degrees)
+}
 
 test "a direction that may be straight back doesn't jump to a whole turn" {
   var space = Workspace()

@@ -31,9 +31,13 @@ test "the bounds hold every bicycle at the ends of its tolerances, and are nearl
   }
 }
 
-test "the latch always meets" {
+test "the demo prints the gap, and that the latch always meets" {
   var stdout = FakeStdout.new()
   code = with Console = edit stdout, Log = FakeLog.new() { main() }
   expect code == 0
-  expect stdout.out.utf8_lossy().ends_with("With 1.5 mm of play, the latch always meets.\n")
+  printed = stdout.out.utf8_lossy()
+  expect printed.contains("Gap along the frame: -0.413 to 0.538 mm\n")
+  expect printed.contains("Gap upward:          -0.591 to 0.695 mm\n")
+  expect printed.contains("Distance to catch:   0.000 to 0.874 mm\n")
+  expect printed.ends_with("With 1.5 mm of play, the latch always meets.\n")
 }

@@ -36,6 +36,16 @@ test "a joint is on the side that was asked for" {
   expect is_about(right.x, 250.0) and is_about(right.y, 200.0)
 }
 
+test "swapping the pivots swaps the side, and a joint can be the next one's pivot" {
+  var space = Workspace()
+  (origin, foot, five) = (pivot(space, 0.0, 0.0), pivot(space, 6.0, 0.0), space.constant(5.0))
+  (first, second, side) = each((origin, foot, Side.left), (foot, origin, Side.right))
+  joint = space.joint(first, second, five, five, side)
+  expect is_about(joint.x, 3.0) and is_about(joint.y, 4.0)
+  next = space.joint(joint, foot, space.constant(6.0), five, :left)
+  expect is_about(next.x, 9.0) and is_about(next.y, 4.0)
+}
+
 test "links that can't meet are refused" {
   side = each(Side.all)
   for length in [-300.0, 0.0, 50.0, 950.0] {

@@ -1,5 +1,6 @@
 // A value's size is the larger of it and its negation. chains.tests draws all sorts of values.
 import affine { Affine, Bounds, Workspace }
+import ./helpers { spans }
 
 // Expects a size from exactly 0 to about `most` in either order, and the same below zero from
 // `smaller`.
@@ -31,6 +32,17 @@ test "the size of a value that's always negative is its negation" {
   overlap = space.dimension(-3.0, 0.5)
   (x, y) = each((overlap, space.neg(overlap)), (space.neg(overlap), overlap))
   expect space.larger(x, y).bounds().to_fixed(3) == "2.500 to 3.500"
+}
+
+fn size_of(edit space: Workspace, value: Affine) -> Affine { space.larger(value, space.neg(value)) }
+
+test "a constant has a size, and so does a size" {
+  var space = Workspace()
+  expect "{size_of(edit space, space.constant(-2.0))}" == "2 to 2"
+  misalignment = space.dimension(0.125, 0.375)
+  size = size_of(edit space, misalignment)
+  again = size_of(edit space, size)
+  expect spans(again, 0.0, 0.5) and space.sqrt(again) succeeds
 }
 
 test "the size of the difference of two stops on a bracket starts at zero" {
