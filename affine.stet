@@ -18,7 +18,7 @@ import ./core/interval { Interval, around, point, product }
 import ./core/planes { Extreme, Operand, Plane }
 import ./core/rounding { add_magnitudes }
 import ./core/terms {
-  Draft, Slots, Tally, Terms, goes_before, is_list_of, no_terms, copying_is_exact,
+  Draft, Slots, Tally, Terms, goes_before, is_list_of, is_opposite, no_terms, copying_is_exact,
 }
 import ./core/waves { Samples, Wave }
 
@@ -128,6 +128,16 @@ pub fn Workspace.new() -> Workspace uses Random {
 // The workspace made this value since `before`, and it shares no symbol with any earlier value.
 spec fn Workspace.has_made_new(self, before: Workspace, made: Affine) -> Bool {
   @owns(made) and every symbol: Int { symbol >= before.next_symbol or made.on(symbol) == 0.0 }
+}
+
+// The workspace made this value since `before`, and each earlier symbol that it has is x's or y's.
+spec fn Workspace.has_derived(self, before: Workspace, made: Affine, x: Affine, y: Affine) -> Bool {
+  @owns(made) and every symbol: Int {
+    symbol >= before.next_symbol
+      or made.on(symbol) == 0.0
+      or x.on(symbol) != 0.0
+      or y.on(symbol) != 0.0
+  }
 }
 
 // The workspace made this value since `before`, from a * x + b * y. Each earlier symbol has that
@@ -591,8 +601,7 @@ simd fn range_of(edit draft: Draft, a: F64, x: Affine, b: F64, y: Affine) -> Int
 const max_radius = F64.max_value() / 2.0
 
 // Every operation ends here. Its exact answer has to be in `enclosure`, and has to equal
-// a * x + b * y plus some number in `offset`. With `keeps_terms`, no error is so wide that the
-// terms are given up for it.
+// a * x + b * y plus some number in `offset`.
 simd fn Workspace.combine(
   edit self,
   a: F64,
@@ -601,7 +610,6 @@ simd fn Workspace.combine(
   y: Terms,
   offset: Interval,
   enclosure: Interval,
-  keeps_terms: Bool = false,
 ) -> Affine fails Refusal {
   proved require a.is_finite(), b.is_finite(), x.is_valid(), y.is_valid()
   proved require every symbol: Int {
@@ -612,31 +620,58 @@ simd fn Workspace.combine(
   claim if succeeds { result.range.low() >= enclosure.low() }
   claim if succeeds { @has_combined(old self, result, a, x, b, y) }
 
-  (center, reach) = offset.center_and_reach() else return @spanning(enclosure)
+  outline = @start_draft(a, x, b, y, offset, enclosure) else return @spanning(enclosure)
+
+  // If the error alone covers the whole range, the terms would only widen what follows.
+  if 2.0 * outline.error >= outline.range.width() { return @spanning(outline.range) }
+  @finish_draft(outline)
+}
+
+// All of a result but its terms, which are in the workspace's draft.
+data Outline { center: F64, error: F64, range: Interval }
+
+// Puts a result's terms in the draft. Returns none if they or its center are about to overflow.
+inline fn Workspace.start_draft(
+  edit self,
+  a: F64,
+  x: Terms,
+  b: F64,
+  y: Terms,
+  offset: Interval,
+  enclosure: Interval,
+) -> Outline? fails Refusal {
+  proved require a.is_finite(), b.is_finite(), x.is_valid(), y.is_valid()
+
+  (center, reach) = try offset.center_and_reach()
   error = add_magnitudes(reach, @draft.combine(a, x, b, y))
-  prove every symbol: Int { symbol < @next_symbol or @draft.on(symbol) == 0.0 }
 
   // The enclosure is often plainly the tighter range, and then the terms' needn't be worked out.
   rough_radius = @draft.radius + error
   var range = enclosure
   if not (rough_radius < max_radius and enclosure.is_inside(center, rough_radius)) {
     radius = add_magnitudes(@draft.radius, error)
-    if not radius.is_finite() or radius > max_radius { return @spanning(enclosure) }
+    if not radius.is_finite() or radius > max_radius { return none }
     range = enclosure.intersect(around(center, radius))
   }
 
   check_range(range)
+  Outline { center, error, range }
+}
 
-  // If the error alone covers the whole range, the terms would only widen what follows.
-  if 2.0 * error >= range.width() and not keeps_terms { return @spanning(range) }
+// Makes a value of the draft, with its error on a fresh symbol.
+inline fn Workspace.finish_draft(edit self, outline: Outline) -> Affine {
+  proved require @draft.is_valid(), @draft.has_no_nan()
+  proved require every symbol: Int { symbol < @next_symbol or @draft.on(symbol) == 0.0 }
+  proved require outline.center.is_finite(), outline.range.is_finite()
+  proved require outline.range.low() <= outline.range.high()
 
   fresh = @fresh_symbol()
-  @draft.finish(error, fresh, max_terms)
+  @draft.finish(outline.error, fresh, max_terms)
   Affine {
-    center,
+    center: outline.center,
     slots: @draft.slots(),
     tally: @draft.tally(),
-    range,
+    range: outline.range,
     workspace: @id.number,
     horizon: @next_symbol,
   }

@@ -3,7 +3,7 @@ part of affine
 
 // Each is the other's negation, for every choice of dimensions.
 spec fn are_opposite(x: Affine, y: Affine) -> Bool {
-  x.center == -y.center and every symbol: Int { x.on(symbol) == -y.on(symbol) }
+  x.center == -y.center and is_opposite(x.noise(), y.noise())
 }
 
 // `made` is the winner, unchanged, except that a size's bounds stop at zero.
@@ -42,26 +42,18 @@ pub fn Workspace.larger(edit self, x: Affine, y: Affine) -> Affine fails Refusal
   @extreme(:larger, x, y)
 }
 
+// There are two steps: find a value that holds the answer, and if that's a size, stop it at zero.
 simd fn Workspace.extreme(edit self, extreme: Extreme, x: Affine, y: Affine) -> Affine
     fails Refusal {
-  claim if (old self).owns(x) and (old self).owns(y) { succeeds } else { fails :wrong_workspace }
-  claim if succeeds { @has_derived(old self, result, x, y) }
-  claim if succeeds and is_clear_of(extreme, x, y) { is_given_back(extreme, result, x, y) }
-  claim if succeeds and is_clear_of(extreme, y, x) { is_given_back(extreme, result, y, x) }
-  claim if succeeds and are_opposite(x, y) {
-    if extreme is :smaller { result.range.high() <= 0.0 } else { result.range.low() >= 0.0 }
+  @check_owns(x)
+  @check_owns(y)
+  var found = match contest(extreme, x, y) {
+    :first_wins => x
+    :second_wins => y
+    :crossing(plane) => @cover(plane, x, y)
   }
 
-  var found = @choose_or_cover(extreme, x, y)
-
-  // Of a value and its negation, the larger is at least zero and the smaller at most. A plane
-  // across the kink doesn't show that, and rounding can leave the winner's own bounds past zero.
-  if is_past_zero(extreme, found.range) and is_negation(x, y) {
-    range = match extreme {
-      :smaller => Interval(found.range.low(), 0.0)
-      :larger => Interval(0.0, found.range.high())
-    }
-
+  if size_range(extreme, x, y, found.range) is some(range) {
     check_range(range)
     found.range = range
   }
@@ -69,62 +61,27 @@ simd fn Workspace.extreme(edit self, extreme: Extreme, x: Affine, y: Affine) -> 
   found
 }
 
-inline fn is_past_zero(extreme: Extreme, range: Interval) -> Bool {
-  if extreme is :smaller { range.high() > 0.0 } else { range.low() < 0.0 }
-}
+// Which of two values is always the answer, or else a plane that stands in for the answer.
+type Contest = first_wins | second_wins | crossing(Plane)
 
-inline fn is_negation(x: Affine, y: Affine) -> Bool {
-  x.center == -y.center and x.noise().is_negation_of(y.noise())
-}
-
-inline fn Workspace.choose_or_cover(edit self, extreme: Extreme, x: Affine, y: Affine) -> Affine
-    fails Refusal {
-  claim if (old self).owns(x) and (old self).owns(y) { succeeds } else { fails :wrong_workspace }
-  claim if succeeds { @has_derived(old self, result, x, y) }
-  claim if succeeds and is_clear_of(extreme, x, y) { identical(result, x) }
-  claim if succeeds and is_clear_of(extreme, y, x) { identical(result, y) }
-
-  @check_owns(x)
-  @check_owns(y)
-  if is_clear_of(extreme, x, y) { return x }
-  if is_clear_of(extreme, y, x) { return y }
+inline fn contest(extreme: Extreme, x: Affine, y: Affine) -> Contest {
+  (first, second) = (extreme.facing(x.range), extreme.facing(y.range))
+  if first.low() > second.high() { return :first_wins }
+  if second.low() > first.high() { return :second_wins }
 
   // A value's lead is the most that it can beat the other by.
-  margin = if extreme is :smaller { difference(y, x) } else { difference(x, y) }
+  margin = extreme.facing(difference(x, y))
   (x_lead, y_lead) = (margin.high(), -margin.low())
   if x_lead > 0.0 and y_lead > 0.0 {
-    plane = planes.crossing(extreme, x.operand(), x_lead, y.operand(), y_lead)
-    prove every symbol: Int {
-      if x.on(symbol) == 0.0 and y.on(symbol) == 0.0 {
-        plane.a * x.on(symbol) + plane.b * y.on(symbol) == 0.0
-      }
-    }
-
-    // What x and y have in common has to cancel later, even if it's no wider than the error.
-    return @combine(
-      plane.a,
-      x.noise(),
-      plane.b,
-      y.noise(),
-      plane.offset,
-      plane.values,
-      keeps_terms: true,
-    )
+    return :crossing(planes.crossing(extreme, x.operand(), x_lead, y.operand(), y_lead))
   }
 
-  if x_lead > 0.0 { return x }
-  if y_lead > 0.0 { return y }
+  if x_lead > 0.0 { return :first_wins }
+  if y_lead > 0.0 { return :second_wins }
 
   // Equal values can have different bounds, and their order mustn't choose between those.
-  if (x.range.high(), -x.range.low()) <= (y.range.high(), -y.range.low()) { x } else { y }
-}
-
-// Whether x's bounds are wholly beyond y's, on the side that's wanted.
-inline fn is_clear_of(extreme: Extreme, x: Affine, y: Affine) -> Bool {
-  match extreme {
-    :smaller => x.range.high() < y.range.low()
-    :larger => x.range.low() > y.range.high()
-  }
+  is_first = (x.range.high(), -x.range.low()) <= (y.range.high(), -y.range.low())
+  if is_first { :first_wins } else { :second_wins }
 }
 
 // Covers x - y, with their common errors cancelled. Unlike `range_of`, it's exact if nothing
@@ -138,4 +95,23 @@ inline fn difference(x: Affine, y: Affine) -> Interval {
 
   reach = x.noise().distance_from(y.noise())
   by_bounds.intersect(point(x.center).sub(point(y.center)).add(Interval(-reach, reach)))
+}
+
+// Makes a new value that covers two that cross. Unlike `combine`, it keeps their terms however wide
+// its error is, since what they have in common has to cancel later.
+simd fn Workspace.cover(edit self, plane: Plane, x: Affine, y: Affine) -> Affine fails Refusal {
+  proved require plane.a.is_finite(), plane.b.is_finite(), @owns(x), @owns(y)
+
+  outline = @start_draft(plane.a, x.noise(), plane.b, y.noise(), plane.offset, plane.values)
+    else return @spanning(plane.values)
+  @finish_draft(outline)
+}
+
+// Of a value and its negation, the larger is at least zero and the smaller at most. A plane across
+// the kink doesn't show that, and rounding can leave a winner's own bounds past zero. So this
+// returns the answer's range cut at zero, or none if there's no such cut to make.
+inline fn size_range(extreme: Extreme, x: Affine, y: Affine, range: Interval) -> Interval? {
+  if not extreme.is_past_zero(range) { return none }
+  if x.center != -y.center or not x.noise().is_negation_of(y.noise()) { return none }
+  extreme.from_zero(extreme.facing(range).high())
 }

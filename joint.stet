@@ -11,16 +11,6 @@ pub spec fn Workspace.owns_point(self, at: Point) -> Bool { @owns(at.x) and @own
 // Whether either coordinate has a term on the symbol.
 pub spec fn Point.has(self, symbol: Int) -> Bool { @x.on(symbol) != 0.0 or @y.on(symbol) != 0.0 }
 
-// The workspace made this value since `before`, and each earlier symbol that it has is x's or y's.
-spec fn Workspace.has_derived(self, before: Workspace, made: Affine, x: Affine, y: Affine) -> Bool {
-  @owns(made) and every symbol: Int {
-    symbol >= before.next_symbol
-      or made.on(symbol) == 0.0
-      or x.on(symbol) != 0.0
-      or y.on(symbol) != 0.0
-  }
-}
-
 // Returns the point where two links meet, given each one's pivot and length. It's refused with
 // `cannot_assemble` unless they meet, to one side of the pivots, for every choice of dimensions.
 pub fn Workspace.joint(

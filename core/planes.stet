@@ -47,7 +47,34 @@ pub inline fn times(x: Operand, y: Operand) -> Plane {
   Plane { a: y.center, b: x.center, offset, values: x.range.mul(y.range) }
 }
 
+// The smaller of two values is the larger in a mirror. Only these three methods tell them apart,
+// and the rest of the code is written for the larger.
 pub type Extreme = smaller | larger
+
+// Mirrors a range if need be, so that the wanted side is its high one. Doing it again undoes that.
+pub inline fn Extreme.facing(self, range: Interval) -> Interval {
+  match self {
+    :smaller => range.neg()
+    :larger => range
+  }
+}
+
+// From zero to this far on the wanted side. `facing` would turn the zero into -0.0.
+pub inline fn Extreme.from_zero(self, reach: F64) -> Interval {
+  match self {
+    :smaller => Interval(-reach, 0.0)
+    :larger => Interval(0.0, reach)
+  }
+}
+
+// Whether the range reaches the unwanted side of zero. `facing` would tell, but it loads both ends
+// at once, which stalls on a value that has just been copied.
+pub inline fn Extreme.is_past_zero(self, range: Interval) -> Bool {
+  match self {
+    :smaller => range.high() > 0.0
+    :larger => range.low() < 0.0
+  }
+}
 
 // The smaller or the larger of x and y, when either can be. Each one's lead is above zero, and is
 // at least the most that it can beat the other by. The plane is parallel to the chord across the
@@ -62,11 +89,8 @@ pub inline fn crossing(
   claim result.a.is_finite() and result.b.is_finite()
   claim if x.range.is_finite() and y.range.is_finite() { result.values.is_finite() }
 
-  (either, both) = (x.range.hull(y.range), x.range.intersect(y.range))
-  values = match extreme {
-    :smaller => Interval(either.low(), both.high())
-    :larger => Interval(both.low(), either.high())
-  }
+  (first, second) = (extreme.facing(x.range), extreme.facing(y.range))
+  values = extreme.facing(Interval(first.intersect(second).low(), first.hull(second).high()))
 
   // The first share is at least a half, so the subtraction is exact and the slopes add up to 1.
   // That's what lets whatever x and y have in common through whole.
@@ -78,8 +102,7 @@ pub inline fn crossing(
 
   // x is b (x - y) from a x + b y, and y is a (y - x) from it.
   kink = max(mul_up(b, x_lead), mul_up(a, y_lead))
-  rest = if extreme is :smaller { Interval(-kink, 0.0) } else { Interval(0.0, kink) }
-  tilted(a, x, b, y, rest, values)
+  tilted(a, x, b, y, extreme.from_zero(kink), values)
 }
 
 // In these two, `range_of(a, b)` has to cover a * x + b * y. Where that knows that x and y grow
