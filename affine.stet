@@ -14,7 +14,7 @@ import ./core/arcs
 import ./core/bounds
 import ./core/curves { Line }
 import ./core/identity { Identity }
-import ./core/interval { Interval, around, point, product }
+import ./core/interval { Interval, around, point }
 import ./core/planes { Extreme, Operand, Plane }
 import ./core/rounding { add_magnitudes }
 import ./core/terms {
@@ -102,9 +102,6 @@ pub fn Affine.swing_from(self, dimension: Affine) -> F64 fails Refusal {
 inline fn Affine.noise(self) -> Terms { Terms { slots: @slots, tally: @tally } }
 
 inline fn Affine.operand(self) -> Operand { Operand { center: @center, range: @range } }
-
-// How far the exact answer can be from the center, on each side.
-inline fn Affine.deviation(self) -> Interval { @range.measured_from(@center) }
 
 // Hands out noise symbols, and does the arithmetic that needs them. It can't be copied, since two
 // copies would give one symbol to unrelated errors.
@@ -291,8 +288,7 @@ pub simd fn Workspace.add(edit self, x: Affine, y: Affine) -> Affine fails Refus
 
   @check_owns(x)
   @check_owns(y)
-  offset = point(x.center).add(point(y.center))
-  @combine(1.0, x.noise(), 1.0, y.noise(), offset, x.range.add(y.range))
+  @combine(planes.plus(x.operand(), y.operand()), x.noise(), y.noise())
 }
 
 pub simd fn Workspace.sub(edit self, x: Affine, y: Affine) -> Affine fails Refusal {
@@ -304,8 +300,7 @@ pub simd fn Workspace.sub(edit self, x: Affine, y: Affine) -> Affine fails Refus
 
   @check_owns(x)
   @check_owns(y)
-  offset = point(x.center).sub(point(y.center))
-  @combine(1.0, x.noise(), -1.0, y.noise(), offset, x.range.sub(y.range))
+  @combine(planes.minus(x.operand(), y.operand()), x.noise(), y.noise())
 }
 
 pub simd fn Workspace.neg(edit self, x: Affine) -> Affine fails Refusal {
@@ -329,8 +324,7 @@ pub simd fn Workspace.mul(edit self, x: Affine, y: Affine) -> Affine fails Refus
 
   @check_owns(x)
   @check_owns(y)
-  plane = planes.times(x.operand(), y.operand())
-  @combine(plane.a, x.noise(), plane.b, y.noise(), plane.offset, plane.values)
+  @combine(planes.times(x.operand(), y.operand()), x.noise(), y.noise())
 }
 
 pub simd fn Workspace.square(edit self, x: Affine) -> Affine fails Refusal {
@@ -364,19 +358,9 @@ pub simd fn Workspace.div(edit self, x: Affine, y: Affine) -> Affine fails Refus
   @check_owns(x)
   @check_owns(y)
   if y.range.contains(0.0) { fail :division_by_zero }
-
-  enclosure = x.range.div(y.range)
-  inverse = curves.reciprocal(y.range, y.center)
-  a = inverse.offset.middle()
-  b = x.center * inverse.slope
-  if not a.is_finite() or not b.is_finite() { return @spanning(enclosure) }
-
-  // x / y is x0 / y + dx / y. The first part follows the reciprocal's line, apart from the rounding
-  // of b, and the second is a dx, apart from how far 1 / y is from a.
-  rounding = product(x.center, inverse.slope).sub(point(b)).mul(y.deviation())
-  cross = x.deviation().mul(inverse.values.sub(point(a)))
-  offset = inverse.offset.scale(x.center).add(rounding.add(cross))
-  @combine(a, x.noise(), b, y.noise(), offset, enclosure)
+  plane = planes.quotient(x.operand(), y.operand())
+  if not plane.has_finite_slopes() { return @spanning(plane.values) }
+  @combine(plane, x.noise(), y.noise())
 }
 
 // Refuses a value whose bounds dip below zero. They may end at zero.
@@ -463,7 +447,7 @@ pub simd fn Workspace.direction(edit self, x: Affine, y: Affine) -> Affine fails
   @check_owns(y)
   if x.range.contains(0.0) and y.range.contains(0.0) { fail :no_direction }
   plane = arcs.direction(x.operand(), y.operand(), (a, b) => range_of(edit @draft, a, x, b, y))
-  @combine(plane.a, x.noise(), plane.b, y.noise(), plane.offset, plane.values)
+  @combine(plane, x.noise(), y.noise())
 }
 
 // Converts an angle, and allows for the error in the float that stands for pi / 180.
@@ -474,6 +458,8 @@ pub fn Workspace.to_radians(edit self, degrees: Affine) -> Affine fails Refusal 
     @owns(result) and any slope: F64 { is_part_of(old self, result, slope, degrees) }
   }
 
+  // `to_degrees` scales in one step, and this could too. But a product gives other last bits, and a
+  // term for the factor's own error, and callers' answers would change with those.
   @check_owns(degrees)
   one_degree = @near(pi / 180.0)
   radians = @mul(degrees, one_degree)
@@ -487,6 +473,8 @@ pub simd fn Workspace.to_degrees(edit self, radians: Affine) -> Affine fails Ref
   claim (fails :wrong_workspace) == not (old self).owns(radians)
   claim if succeeds { @has_scaled(old self, result, radians) }
 
+  // Unlike `to_radians`, this puts the factor's error in the one fresh term, which leaves as much
+  // room for the angle's terms as a sine does.
   @check_owns(radians)
   @follow(radians, curves.scaled(radians.range, radians.center, arcs.degrees_per_radian))
 }
@@ -582,7 +570,7 @@ inline fn Workspace.follow(edit self, x: Affine, line: Line) -> Affine fails Ref
   }
 
   if not line.slope.is_finite() { return @spanning(line.values) }
-  @combine(line.slope, x.noise(), 0.0, no_terms(), line.offset, line.values)
+  @combine(planes.of_line(line), x.noise(), no_terms())
 }
 
 // Covers a * x + b * y, with their common errors cancelled, but doesn't make a value of it.
@@ -600,27 +588,19 @@ simd fn range_of(edit draft: Draft, a: F64, x: Affine, b: F64, y: Affine) -> Int
 // up when they're condensed.
 const max_radius = F64.max_value() / 2.0
 
-// Every operation ends here. Its exact answer has to be in `enclosure`, and has to equal
-// a * x + b * y plus some number in `offset`.
-simd fn Workspace.combine(
-  edit self,
-  a: F64,
-  x: Terms,
-  b: F64,
-  y: Terms,
-  offset: Interval,
-  enclosure: Interval,
-) -> Affine fails Refusal {
-  proved require a.is_finite(), b.is_finite(), x.is_valid(), y.is_valid()
+// Makes the value that a plane describes, from its operands' terms. Arithmetic, angles and a
+// joint's steps end here.
+simd fn Workspace.combine(edit self, plane: Plane, x: Terms, y: Terms) -> Affine fails Refusal {
+  proved require plane.has_finite_slopes(), x.is_valid(), y.is_valid()
   proved require every symbol: Int {
     symbol < @next_symbol or (x.on(symbol) == 0.0 and y.on(symbol) == 0.0)
   }
 
-  claim succeeds or (fails :overflow and not enclosure.is_finite())
-  claim if succeeds { result.range.low() >= enclosure.low() }
-  claim if succeeds { @has_combined(old self, result, a, x, b, y) }
+  claim succeeds or (fails :overflow and not plane.values.is_finite())
+  claim if succeeds { result.range.low() >= plane.values.low() }
+  claim if succeeds { @has_combined(old self, result, plane.a, x, plane.b, y) }
 
-  outline = @start_draft(a, x, b, y, offset, enclosure) else return @spanning(enclosure)
+  outline = @start_draft(plane, x, y) else return @spanning(plane.values)
 
   // If the error alone covers the whole range, the terms would only widen what follows.
   if 2.0 * outline.error >= outline.range.width() { return @spanning(outline.range) }
@@ -631,27 +611,20 @@ simd fn Workspace.combine(
 data Outline { center: F64, error: F64, range: Interval }
 
 // Puts a result's terms in the draft. Returns none if they or its center are about to overflow.
-inline fn Workspace.start_draft(
-  edit self,
-  a: F64,
-  x: Terms,
-  b: F64,
-  y: Terms,
-  offset: Interval,
-  enclosure: Interval,
-) -> Outline? fails Refusal {
-  proved require a.is_finite(), b.is_finite(), x.is_valid(), y.is_valid()
+inline fn Workspace.start_draft(edit self, plane: Plane, x: Terms, y: Terms) -> Outline?
+    fails Refusal {
+  proved require plane.has_finite_slopes(), x.is_valid(), y.is_valid()
 
-  (center, reach) = try offset.center_and_reach()
-  error = add_magnitudes(reach, @draft.combine(a, x, b, y))
+  (center, reach) = try plane.offset.center_and_reach()
+  error = add_magnitudes(reach, @draft.combine(plane.a, x, plane.b, y))
 
-  // The enclosure is often plainly the tighter range, and then the terms' needn't be worked out.
+  // The plane's range is often plainly the tighter, and then the terms' needn't be worked out.
   rough_radius = @draft.radius + error
-  var range = enclosure
-  if not (rough_radius < max_radius and enclosure.is_inside(center, rough_radius)) {
+  var range = plane.values
+  if not (rough_radius < max_radius and range.is_inside(center, rough_radius)) {
     radius = add_magnitudes(@draft.radius, error)
     if not radius.is_finite() or radius > max_radius { return none }
-    range = enclosure.intersect(around(center, radius))
+    range = range.intersect(around(center, radius))
   }
 
   check_range(range)

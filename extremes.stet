@@ -100,10 +100,9 @@ inline fn difference(x: Affine, y: Affine) -> Interval {
 // Makes a new value that covers two that cross. Unlike `combine`, it keeps their terms however wide
 // its error is, since what they have in common has to cancel later.
 simd fn Workspace.cover(edit self, plane: Plane, x: Affine, y: Affine) -> Affine fails Refusal {
-  proved require plane.a.is_finite(), plane.b.is_finite(), @owns(x), @owns(y)
+  proved require plane.has_finite_slopes(), @owns(x), @owns(y)
 
-  outline = @start_draft(plane.a, x.noise(), plane.b, y.noise(), plane.offset, plane.values)
-    else return @spanning(plane.values)
+  outline = @start_draft(plane, x.noise(), y.noise()) else return @spanning(plane.values)
   @finish_draft(outline)
 }
 

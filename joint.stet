@@ -200,7 +200,7 @@ simd fn Workspace.step(edit self, since: Int, x: Affine, y: Affine, plane: Plane
   proved require @owns(x), @owns(y)
   claim if succeeds { @has_derived(old self, result, x, y) } else { fails :overflow }
 
-  if not plane.a.is_finite() or not plane.b.is_finite() { return @spanning(plane.values) }
+  if not plane.has_finite_slopes() { return @spanning(plane.values) }
   (of_x, of_y) = (x.noise().split_last(since), y.noise().split_last(since))
   carried = around(0.0, of_x.taken).scale(plane.a).add(around(0.0, of_y.taken).scale(plane.b))
   prove every symbol: Int {
@@ -209,5 +209,5 @@ simd fn Workspace.step(edit self, since: Int, x: Affine, y: Affine, plane: Plane
     }
   }
 
-  @combine(plane.a, of_x.rest(), plane.b, of_y.rest(), plane.offset.add(carried), plane.values)
+  @combine(Plane { ..plane, offset: plane.offset.add(carried) }, of_x.rest(), of_y.rest())
 }

@@ -7,8 +7,14 @@ import ./rounding { mul_up }
 // a * (x - x's center) + b * (y - y's center) plus some number in `offset`.
 pub data Plane { a: F64, b: F64, offset: Interval, values: Interval }
 
+// A slope can overflow, and then the plane only gives its `values`.
+pub inline fn Plane.has_finite_slopes(self) -> Bool { @a.is_finite() and @b.is_finite() }
+
 // What a plane needs to know of a value.
 pub data Operand { center: F64, range: Interval }
+
+// How far the exact answer can be from the center, on each side.
+inline fn Operand.deviation(self) -> Interval { @range.measured_from(@center) }
 
 // Where a plane should touch its function. A center can be outside its range, where the function
 // may not even be defined.
@@ -40,11 +46,38 @@ pub inline fn sum(a: F64, x: Operand, b: F64, y: Operand) -> Plane {
   tilted(a, x, b, y, point(0.0), x.range.scale(a).add(y.range.scale(b)))
 }
 
+// These two are `sum` with slopes of 1 and ±1, but quicker, since they multiply nothing.
+
+pub inline fn plus(x: Operand, y: Operand) -> Plane {
+  offset = point(x.center).add(point(y.center))
+  Plane { a: 1.0, b: 1.0, offset, values: x.range.add(y.range) }
+}
+
+pub inline fn minus(x: Operand, y: Operand) -> Plane {
+  offset = point(x.center).sub(point(y.center))
+  Plane { a: 1.0, b: -1.0, offset, values: x.range.sub(y.range) }
+}
+
 // (x0 + dx)(y0 + dy) is y0 dx + x0 dy + (x0 y0 + dx dy).
 pub inline fn times(x: Operand, y: Operand) -> Plane {
-  cross = x.range.measured_from(x.center).mul(y.range.measured_from(y.center))
+  cross = x.deviation().mul(y.deviation())
   offset = product(x.center, y.center).add(cross)
   Plane { a: y.center, b: x.center, offset, values: x.range.mul(y.range) }
+}
+
+// x / y, where y's range doesn't contain zero. It goes by the two ranges alone, which is quick, but
+// leaves some error where x and y grow together. `ratio` is for when that matters.
+pub inline fn quotient(x: Operand, y: Operand) -> Plane {
+  values = x.range.div(y.range)
+  inverse = curves.reciprocal(y.range, y.center)
+  (a, b) = (inverse.offset.middle(), x.center * inverse.slope)
+  if not a.is_finite() or not b.is_finite() { return Plane { a, b, offset: values, values } }
+
+  // x / y is x0 / y + dx / y. The first part follows the reciprocal's line, apart from the rounding
+  // of b, and the second is a dx, apart from how far 1 / y is from a.
+  rounding = product(x.center, inverse.slope).sub(point(b)).mul(y.deviation())
+  cross = x.deviation().mul(inverse.values.sub(point(a)))
+  Plane { a, b, offset: inverse.offset.scale(x.center).add(rounding.add(cross)), values }
 }
 
 // The smaller of two values is the larger in a mirror. Only these three methods tell them apart,
@@ -108,7 +141,8 @@ pub inline fn crossing(
 // In these two, `range_of(a, b)` has to cover a * x + b * y. Where that knows that x and y grow
 // together, the plane has next to no error, however much they grow.
 
-// x / y, where y's range is above zero.
+// x / y, where y's range is above zero. A joint needs an error of scale to drop out, so it pays for
+// the extra merge of terms that `range_of` takes. `quotient` doesn't, and gives other bits.
 pub inline fn ratio(x: Operand, y: Operand, range_of: fn(F64, F64) -> Interval) -> Plane {
   plain = x.range.div(y.range)
   a = 1.0 / y.anchor()

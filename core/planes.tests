@@ -24,9 +24,14 @@ test "each plane holds over its operands' ranges" (seed: Int) {
     (dx, dy) = (s.sub(Exact(x_center)), t.sub(Exact(y_center)))
 
     expect sum(0.5, x, -1.0, y).holds(dx, dy, Exact(0.5).mul(s).sub(t))
+    expect plus(x, y).holds(dx, dy, s.add(t)) and minus(x, y).holds(dx, dy, s.sub(t))
     expect times(x, y).holds(dx, dy, s.mul(t))
     expect distance(x, y, (a, b) => sum(a, x, b, y).values)
       .holds(dx, dy, s.mul(s).add(t.mul(t)).sqrt())
+    if not y_range.contains(0.0) and quotient(x, y).has_finite_slopes() {
+      expect quotient(x, y).holds(dx, dy, s.div(t))
+    }
+
     if y_range.low() > 0.0 {
       expect ratio(x, y, (a, b) => sum(a, x, b, y).values).holds(dx, dy, s.div(t))
     }
@@ -43,9 +48,9 @@ test "a ratio and a distance have no error but rounding, if their operands grow 
   growth = Interval(0.5, 1.5)
   x = Operand { center: 3.0, range: growth.scale(3.0) }
   y = Operand { center: 4.0, range: growth.scale(4.0) }
-  quotient = ratio(x, y, (a, b) => growth.mul(product(a, 3.0).add(product(b, 4.0))))
-  expect quotient.values.contains(0.75) and quotient.values.width() < 1e-14
-  expect quotient.offset.width() < 1e-14
+  share = ratio(x, y, (a, b) => growth.mul(product(a, 3.0).add(product(b, 4.0))))
+  expect share.values.contains(0.75) and share.values.width() < 1e-14
+  expect share.offset.width() < 1e-14
   length = distance(x, y, (a, b) => growth.mul(product(a, 3.0).add(product(b, 4.0))))
   expect length.offset.width() < 1e-14
 }
