@@ -4,6 +4,8 @@
 // stands for one unknown number from -1 to 1. Values that depend on the same dimension share its
 // symbol, so its error can cancel. Whatever an operation loses by approximating or rounding goes
 // into one more term, on a fresh symbol.
+//
+// The calls are here, in joint.stet and in extremes.stet. specs.stet defines what their claims say.
 
 pub module
 
@@ -22,7 +24,7 @@ import ./core/terms {
 }
 import ./core/waves { Samples, Wave }
 
-part extremes, joint
+part extremes, joint, specs
 
 pub type Bounds = bounds.Bounds
 pub type Places = bounds.Places
@@ -66,9 +68,6 @@ pub type Affine {
   claim @center.is_finite() and @slots.hold(@tally.size)
   claim every symbol: Int { symbol < @horizon or @slots.on(@tally.size, symbol) == 0.0 }
 
-// The symbol's coefficient, which is zero if the value has no term on it.
-pub spec fn Affine.on(self, symbol: Int) -> F64 { @slots.on(@tally.size, symbol) }
-
 pub Affine is Shown {
   fn text(self) -> Text { "{@bounds()}" }
 }
@@ -110,87 +109,10 @@ pub unique type Workspace { id: Identity, next_symbol: Int, draft: Draft, sample
     @id.number == old @id.number and @next_symbol >= old @next_symbol
   }
 
-// Whether the workspace could have made the value. If so, it will never hand out one of its
-// symbols.
-pub spec fn Workspace.owns(self, x: Affine) -> Bool {
-  x.workspace == @id.number and x.horizon <= @next_symbol
-}
-
 // Every workspace numbers its symbols from 0, so it takes a random id by which to refuse the values
 // of any other. Call it outside any `with` that gives Random a seeded or a fixed provider.
 pub fn Workspace.new() -> Workspace uses Random {
   Workspace { id: Identity(), next_symbol: 0, draft: Draft(), samples: Samples() }
-}
-
-// The workspace made this value since `before`, and it shares no symbol with any earlier value.
-spec fn Workspace.has_made_new(self, before: Workspace, made: Affine) -> Bool {
-  @owns(made) and every symbol: Int { symbol >= before.next_symbol or made.on(symbol) == 0.0 }
-}
-
-// The workspace made this value since `before`, and each earlier symbol that it has is x's or y's.
-spec fn Workspace.has_derived(self, before: Workspace, made: Affine, x: Affine, y: Affine) -> Bool {
-  @owns(made) and every symbol: Int {
-    symbol >= before.next_symbol
-      or made.on(symbol) == 0.0
-      or x.on(symbol) != 0.0
-      or y.on(symbol) != 0.0
-  }
-}
-
-// The workspace made this value since `before`, from a * x + b * y. Each earlier symbol has that
-// sum of its own two coefficients, or has been given up. Unless they've all been given up, as they
-// are when only a range is known, that only happens if x and y have too many terms between them.
-spec fn Workspace.has_combined(
-  self,
-  before: Workspace,
-  made: Affine,
-  a: F64,
-  x: Terms,
-  b: F64,
-  y: Terms,
-) -> Bool {
-  @has_made_new(before, made)
-    or (@owns(made) and every symbol: Int {
-      symbol >= before.next_symbol
-        or made.on(symbol) == a * x.on(symbol) + b * y.on(symbol)
-        or (made.on(symbol) == 0.0 and x.tally.size + y.tally.size >= max_terms)
-    })
-}
-
-// The same, for x times some slope.
-spec fn Workspace.has_scaled(self, before: Workspace, made: Affine, x: Affine) -> Bool {
-  any slope: F64 {
-    slope.is_finite() and @has_combined(before, made, slope, x.noise(), 0.0, no_terms())
-  }
-}
-
-// Each earlier symbol has the slope times x's coefficient, or has been given up.
-spec fn is_part_of(before: Workspace, made: Affine, slope: F64, x: Affine) -> Bool {
-  slope.is_finite() and every symbol: Int {
-    symbol >= before.next_symbol
-      or made.on(symbol) == slope * x.on(symbol)
-      or made.on(symbol) == 0.0
-  }
-}
-
-// The workspace made this value since `before`, from x. It's x itself if that fits the limit, and
-// otherwise all but fills it. Those of x's terms that it has are the largest, and are unchanged.
-spec fn Workspace.has_condensed(
-  self,
-  before: Workspace,
-  made: Affine,
-  x: Affine,
-  limit: Int,
-) -> Bool {
-  @owns(made)
-    and (if x.tally.size <= limit { identical(made, x) } else { made.tally.size >= limit - 1 })
-    and every kept: Int {
-      if kept < before.next_symbol and made.on(kept) != 0.0 {
-        made.on(kept) == x.on(kept) and every dropped: Int {
-          made.on(dropped) != 0.0 or goes_before(dropped, x.on(dropped), kept, x.on(kept))
-        }
-      }
-    }
 }
 
 // Returns exactly this float. For a number that no float holds, use `near`.
@@ -340,16 +262,7 @@ pub simd fn Workspace.square(edit self, x: Affine) -> Affine fails Refusal {
 pub simd fn Workspace.div(edit self, x: Affine, y: Affine) -> Affine fails Refusal {
   claim never allocates
   claim (fails :wrong_workspace) == not ((old self).owns(x) and (old self).owns(y))
-  claim if succeeds {
-    any a: F64 {
-      any b: F64 {
-        a.is_finite()
-          and b.is_finite()
-          and @has_combined(old self, result, a, x.noise(), b, y.noise())
-      }
-    }
-  }
-
+  claim if succeeds { @has_mixed(old self, result, x, y) }
   claim if succeeds { not y.bounds().contains(0.0) }
   claim if (old self).owns(x) and (old self).owns(y) {
     (fails :division_by_zero) == (y.bounds().low <= 0.0 and 0.0 <= y.bounds().high)
@@ -429,16 +342,7 @@ pub simd fn Workspace.acos(edit self, x: Affine) -> Affine fails Refusal {
 pub simd fn Workspace.direction(edit self, x: Affine, y: Affine) -> Affine fails Refusal {
   claim never allocates
   claim (fails :wrong_workspace) == not ((old self).owns(x) and (old self).owns(y))
-  claim if succeeds {
-    any a: F64 {
-      any b: F64 {
-        a.is_finite()
-          and b.is_finite()
-          and @has_combined(old self, result, a, x.noise(), b, y.noise())
-      }
-    }
-  }
-
+  claim if succeeds { @has_mixed(old self, result, x, y) }
   claim if (old self).owns(x) and (old self).owns(y) {
     (fails :no_direction) == (x.bounds().contains(0.0) and y.bounds().contains(0.0))
   }
@@ -499,6 +403,8 @@ pub simd fn Workspace.condense(edit self, x: Affine, limit: TermLimit) -> Affine
   @draft.finish(0.0, fresh, limit)
   Affine { ..x, slots: @draft.slots(), tally: @draft.tally(), horizon: @next_symbol }
 }
+
+// ## What the calls have in common
 
 fn Workspace.check_owns(self, x: Affine) fails Refusal {
   claim if @owns(x) { succeeds } else { fails :wrong_workspace }

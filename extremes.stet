@@ -1,21 +1,6 @@
 // Finds the smaller or the larger of two values.
 part of affine
 
-// Each is the other's negation, for every choice of dimensions.
-spec fn are_opposite(x: Affine, y: Affine) -> Bool {
-  x.center == -y.center and is_opposite(x.noise(), y.noise())
-}
-
-// `made` is the winner, unchanged, except that a size's bounds stop at zero.
-spec fn is_given_back(extreme: Extreme, made: Affine, winner: Affine, loser: Affine) -> Bool {
-  if not are_opposite(winner, loser) { return identical(made, winner) }
-  (low, high) = (winner.range.low(), winner.range.high())
-  identical(made, Affine { ..winner, range: made.range }) and match extreme {
-    :smaller => made.range.low() == low and made.range.high() == min(high, 0.0)
-    :larger => made.range.low() == max(low, 0.0) and made.range.high() == high
-  }
-}
-
 // Returns x or y unchanged, if it's always the smaller. If that depends on the dimensions, neither
 // one's bounds would do, so it returns a new value that has a share of each one's terms. The
 // smaller of a value and its negation is never above zero.

@@ -6,11 +6,6 @@ pub data Point { x: Affine, y: Affine }
 // As seen from the first pivot looking at the second, with x to the right and y up.
 pub type Side = left | right
 
-pub spec fn Workspace.owns_point(self, at: Point) -> Bool { @owns(at.x) and @owns(at.y) }
-
-// Whether either coordinate has a term on the symbol.
-pub spec fn Point.has(self, symbol: Int) -> Bool { @x.on(symbol) != 0.0 or @y.on(symbol) != 0.0 }
-
 // Returns the point where two links meet, given each one's pivot and length. It's refused with
 // `cannot_assemble` unless they meet, to one side of the pivots, for every choice of dimensions.
 pub fn Workspace.joint(
