@@ -20,32 +20,6 @@ pub proof fn copying_is_exact(draft: Draft, x: Terms) {
   numbers_on(draft)
 }
 
-// ## Negations
-
-pub spec fn is_opposite(x: Terms, y: Terms) -> Bool {
-  every symbol: Int { x.on(symbol) == -y.on(symbol) }
-}
-
-// The first `count` slots have the same symbols, with opposite coefficients.
-spec fn is_mirrored(x: Slots, y: Slots, count: Int) -> Bool {
-  every i in 0..min(count, max_terms) {
-    x.symbols[i] == y.symbols[i] and x.coefficients[i] == -y.coefficients[i]
-  }
-}
-
-// There's only one way to lay out a sum's terms, so comparing slots misses no negation.
-proof fn opposites_line_up(x: Terms, y: Terms, count: Int) {
-  require x.is_valid(), y.is_valid(), count <= max_terms
-  claim if is_opposite(x, y) { is_mirrored(x.slots, y.slots, count) }
-
-  if count > 0 and is_opposite(x, y) {
-    opposites_line_up(x, y, count - 1)
-    (ours, theirs) = (x.slots.symbols[count - 1], y.slots.symbols[count - 1])
-    prove x.on(ours) == x.slots.coefficients[count - 1] and x.on(ours) == -y.on(ours)
-    prove y.on(theirs) == y.slots.coefficients[count - 1] and x.on(theirs) == -y.on(theirs)
-  }
-}
-
 // ## Cutting
 
 // How many of the first `count` terms a cut keeps.
@@ -290,3 +264,25 @@ proof fn merging_combines(draft: Draft, a: F64, long: Terms, b: F64, short: Term
 }
 
 proof fn sum_commutes(a: F64, b: F64) { claim identical(a + b, b + a) }
+
+// ## Negations
+
+// The first `count` slots have the same symbols, with opposite coefficients.
+spec fn is_mirrored(x: Slots, y: Slots, count: Int) -> Bool {
+  every i in 0..min(count, max_terms) {
+    x.symbols[i] == y.symbols[i] and x.coefficients[i] == -y.coefficients[i]
+  }
+}
+
+// There's only one way to lay out a sum's terms, so comparing slots misses no negation.
+proof fn opposites_line_up(x: Terms, y: Terms, count: Int) {
+  require x.is_valid(), y.is_valid(), count <= max_terms
+  claim if is_opposite(x, y) { is_mirrored(x.slots, y.slots, count) }
+
+  if count > 0 and is_opposite(x, y) {
+    opposites_line_up(x, y, count - 1)
+    (ours, theirs) = (x.slots.symbols[count - 1], y.slots.symbols[count - 1])
+    prove x.on(ours) == x.slots.coefficients[count - 1] and x.on(ours) == -y.on(ours)
+    prove y.on(theirs) == y.slots.coefficients[count - 1] and x.on(theirs) == -y.on(theirs)
+  }
+}
