@@ -17,6 +17,7 @@ import ./core/bounds
 import ./core/curves { Line }
 import ./core/identity { Identity }
 import ./core/interval { Interval, around, point }
+import ./core/limits
 import ./core/planes { Extreme, Operand, Plane }
 import ./core/rounding { add_magnitudes }
 import ./core/terms {
@@ -29,10 +30,10 @@ part extremes, joint, specs
 pub type Bounds = bounds.Bounds
 pub type Places = bounds.Places
 pub type Term = terms.Term
-pub type TermLimit = terms.TermLimit
+pub type TermLimit = limits.TermLimit
 
 // An operation whose result would have more terms than this condenses the smallest.
-pub const max_terms = terms.max_terms
+pub const max_terms = limits.max_terms
 
 pub table Refusal    | reason: Str {
   division_by_zero   | "the divisor's range includes zero"

@@ -138,13 +138,13 @@ fn Workspace.proper_ratio(edit self, since: Int, part: Affine, whole: Affine) ->
   @ratio(since, part, whole, Interval(least.low(), most.high()))
 }
 
-// The whole has to be above zero, and the exact ratio within the limits.
+// The whole has to be above zero, and the exact ratio within what's allowed.
 simd fn Workspace.ratio(
   edit self,
   since: Int,
   part: Affine,
   whole: Affine,
-  limits: Interval,
+  allowed: Interval,
 ) -> Affine fails Refusal {
   proved require @owns(part), @owns(whole)
   claim if succeeds { @has_derived(old self, result, part, whole) } else { fails :overflow }
@@ -154,7 +154,7 @@ simd fn Workspace.ratio(
     whole.operand(),
     (a, b) => range_of(edit @draft, a, part, b, whole),
   )
-  @step(since, part, whole, Plane { ..plane, values: plane.values.intersect(limits) })
+  @step(since, part, whole, Plane { ..plane, values: plane.values.intersect(allowed) })
 }
 
 simd fn Workspace.distance(edit self, since: Int, x: Affine, y: Affine) -> Affine fails Refusal {

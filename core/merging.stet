@@ -2,16 +2,27 @@
 //
 // Each step of a plain merge has to wait for the one before. This looks up the short list's symbols
 // in the long one instead, and those searches can all run at once.
+import ./limits { MergedCount, TermCount, max_merged, max_terms, merged_capacity }
 import ./rows {
-  count_before, counts_rise, tables_count, has_lane, lanes, lanes_before, mask_of, row_of,
+  count_before, counts_rise, tables_count, has_lane, lanes, lanes_before, mask_of, row_of, rows_for,
 }
 
 part proofs/merging
 
+// A plan is worked out in words, with a bit for each step of the merge.
+const word_bits = 64
+
+// The searches take a full list to be a square of rows, and the longest merge to fill two words.
+expect max_terms == lanes * lanes and max_merged == 2 * word_bits
+
 // The symbols rise, and are followed by blanks.
-pub type Symbols = [Int; 64]
-pub type Count = Int where 0 <= it <= 64
-pub type MergedCount = Int where 0 <= it <= 128
+pub type Symbols = [Int; max_terms]
+
+// A mask for each row of a merged list. They're stored a word at a time, and the row of blanks
+// after the longest merge is in a third word.
+const max_masks = 3 * word_bits / lanes
+
+type Masks = [u8; max_masks]
 
 // Later than every real symbol.
 pub const blank_symbol = Int.max_value()
@@ -24,7 +35,7 @@ pub spec fn is_rising(symbols: [Int], size: Int) -> Bool {
 }
 
 pub spec fn is_padded(symbols: Symbols, size: Int) -> Bool {
-  is_rising(symbols, size) and every i in size..64 { symbols[i] == blank_symbol }
+  is_rising(symbols, size) and every i in size..max_terms { symbols[i] == blank_symbol }
 }
 
 // The plain merge, which a plan has to match. Each step takes the earlier of the two lists' next
@@ -33,7 +44,7 @@ pub spec fn is_padded(symbols: Symbols, size: Int) -> Bool {
 pub spec data Cursor { long: Int, short: Int }
 
 pub spec fn symbol_at(symbols: Symbols, at: Int) -> Int {
-  if 0 <= at < 64 { symbols[at] } else { blank_symbol }
+  if 0 <= at < max_terms { symbols[at] } else { blank_symbol }
 }
 
 pub spec fn is_next(symbol: Int, other: Int) -> Bool { symbol != blank_symbol and symbol <= other }
@@ -58,14 +69,14 @@ pub spec fn takes_short(long: Symbols, short: Symbols, step: Int) -> Bool {
 
 // For each row of the merged list, a mask of the lanes whose symbols are in each side. That goes as
 // far as the row that `size` indexes, even if it's empty.
-pub data Plan { size: MergedCount, in_long: [u8; 24], in_short: [u8; 24] }
+pub data Plan { size: MergedCount, in_long: Masks, in_short: Masks }
 
-pub spec fn has_step(masks: [u8; 24], step: Int) -> Bool {
-  0 <= step < 24 * lanes and has_lane(masks[step / lanes], step % lanes)
+pub spec fn has_step(masks: Masks, step: Int) -> Bool {
+  0 <= step < max_masks * lanes and has_lane(masks[step / lanes], step % lanes)
 }
 
 pub spec fn ends_at(long: Symbols, short: Symbols, size: Int) -> Bool {
-  every step in 0..136 {
+  every step in 0..merged_capacity {
     (step < size) == (takes_long(long, short, step) or takes_short(long, short, step))
   }
 }
@@ -80,33 +91,44 @@ pub spec fn Plan.matches(self, long: Symbols, short: Symbols) -> Bool {
 // Up to here it's quicker to look symbols up singly than to rearrange the long list for `search`.
 const few_symbols = 4
 
-pub inline fn plan(long: Symbols, long_size: Count, short: Symbols, short_size: Count) -> Plan {
+pub inline fn plan(
+  long: Symbols,
+  long_size: TermCount,
+  short: Symbols,
+  short_size: TermCount,
+) -> Plan {
   proved require is_padded(long, long_size), is_padded(short, short_size)
   claim result.matches(long, short) and result.size <= long_size + short_size
 
-  if short_size <= few_symbols and long_size + short_size < 64 {
+  if short_size <= few_symbols and long_size + short_size < word_bits {
     plan_singly(long, long_size, short, short_size)
   } else {
     plan_in_rows(long, long_size, short, short_size)
   }
 }
 
-inline fn plan_singly(long: Symbols, long_size: Count, short: Symbols, short_size: Count) -> Plan {
-  require long_size + short_size < 64
+inline fn plan_singly(
+  long: Symbols,
+  long_size: TermCount,
+  short: Symbols,
+  short_size: TermCount,
+) -> Plan {
+  require long_size + short_size < word_bits
   proved require is_padded(long, long_size), is_padded(short, short_size)
   claim result.matches(long, short) and result.size <= long_size + short_size
 
   var in_short: u64 = 0, short_only: u64 = 0, added = 0
   for done, wanted in short[..short_size] {
     invariant added == added_before(long, short, done)
-    invariant every step in 0..64 {
+    invariant every step in 0..word_bits {
       has_bit(in_short, step) == is_short_step(long, short, done, step)
     }
 
-    invariant every step in 0..64 {
+    invariant every step in 0..word_bits {
       has_bit(short_only, step) == is_added_step(long, short, done, step)
     }
 
+    // Halve the list three times, which leaves the one row where the symbol would be.
     var at = if long[31] < wanted { 32 } else { 0 }
     at = if long[at + 15] < wanted { at + 16 } else { at }
     at = if long[at + 7] < wanted { at + 8 } else { at }
@@ -128,7 +150,12 @@ inline fn plan_singly(long: Symbols, long_size: Count, short: Symbols, short_siz
   Plan { size, in_long: masks_of(in_long, 0), in_short: masks_of(in_short, 0) }
 }
 
-inline fn plan_in_rows(long: Symbols, long_size: Count, short: Symbols, short_size: Count) -> Plan {
+inline fn plan_in_rows(
+  long: Symbols,
+  long_size: TermCount,
+  short: Symbols,
+  short_size: TermCount,
+) -> Plan {
   proved require is_padded(long, long_size), is_padded(short, short_size)
   claim result.matches(long, short) and result.size <= long_size + short_size
 
@@ -137,14 +164,14 @@ inline fn plan_in_rows(long: Symbols, long_size: Count, short: Symbols, short_si
     for row in 0..lanes { columns[column][row] = long[row * lanes + column] }
   }
 
-  var in_short = Places {}, short_only = Places {}, added = 0
-  for row in 0..(short_size + 7) >> 3 {
+  var in_short = PlaceSet {}, short_only = PlaceSet {}, added = 0
+  for row in 0..rows_for(short_size) {
     invariant added == added_before(long, short, row * lanes)
-    invariant every step in 0..128 {
+    invariant every step in 0..max_merged {
       in_short.has(step) == is_short_step(long, short, row * lanes, step)
     }
 
-    invariant every step in 0..128 {
+    invariant every step in 0..max_merged {
       short_only.has(step) == is_added_step(long, short, row * lanes, step)
     }
 
@@ -174,12 +201,12 @@ inline fn plan_in_rows(long: Symbols, long_size: Count, short: Symbols, short_si
 }
 
 // Cuts two words of bits into a mask for each row.
-inline fn masks_of(low: u64, high: u64) -> [u8; 24] {
-  claim every step in 0..136 {
-    has_step(result, step) == (has_bit(low, step) or has_bit(high, step - 64))
+inline fn masks_of(low: u64, high: u64) -> Masks {
+  claim every step in 0..merged_capacity {
+    has_step(result, step) == (has_bit(low, step) or has_bit(high, step - word_bits))
   }
 
-  var masks = [u8(0); 24]
+  var masks = [u8(0); max_masks]
   masks.store_le64(0, low)
   masks.store_le64(8, high)
   prove every row in 0..8 {
@@ -190,50 +217,52 @@ inline fn masks_of(low: u64, high: u64) -> [u8; 24] {
 }
 
 // A set of places in the merged list, as two words of bits. Each lane collects its own.
-type Places { words: [[u64; lanes]; 2] = [[0; lanes]; 2] }
+type PlaceSet { words: [[u64; lanes]; 2] = [[0; lanes]; 2] }
 
-spec fn Places.has(self, place: Int) -> Bool {
-  0 <= place < 128 and any k in 0..lanes { has_bit(@words[place / 64][k], place % 64) }
+spec fn PlaceSet.has(self, place: Int) -> Bool {
+  0 <= place < max_merged
+    and any k in 0..lanes { has_bit(@words[place / word_bits][k], place % word_bits) }
 }
 
-inline fn Places.add(edit self, places: [Int; lanes], mask: u8) {
+inline fn PlaceSet.add(edit self, places: [Int; lanes], mask: u8) {
   proved require every k in 0..lanes {
-    if has_lane(mask, k) { 0 <= places[k] < 128 }
+    if has_lane(mask, k) { 0 <= places[k] < max_merged }
   }
 
-  claim every place in 0..128 {
+  claim every place in 0..max_merged {
     @has(place) == ((old self).has(place) or is_listed(places, mask, place))
   }
 
-  bits = row_of(u64(0), k => if has_lane(mask, k) { u64(1) << (places[k] & 63) } else { 0 })
+  bits =
+    row_of(u64(0), k => if has_lane(mask, k) { u64(1) << (places[k] & (word_bits - 1)) } else { 0 })
   for k in 0..lanes {
-    @words[0][k] |= if places[k] < 64 { bits[k] } else { 0 }
+    @words[0][k] |= if places[k] < word_bits { bits[k] } else { 0 }
   }
 
   for k in 0..lanes {
-    @words[1][k] |= if places[k] < 64 { 0 } else { bits[k] }
+    @words[1][k] |= if places[k] < word_bits { 0 } else { bits[k] }
   }
 
   prove every k in 0..lanes {
-    @words[0][k] == ((old @words)[0][k] | if places[k] < 64 { bits[k] } else { 0 })
+    @words[0][k] == ((old @words)[0][k] | if places[k] < word_bits { bits[k] } else { 0 })
   }
 
   prove every k in 0..lanes {
-    @words[1][k] == ((old @words)[1][k] | if places[k] < 64 { 0 } else { bits[k] })
+    @words[1][k] == ((old @words)[1][k] | if places[k] < word_bits { 0 } else { bits[k] })
   }
 
   prove every k in 0..lanes {
-    every place in 0..128 {
-      has_bit(@words[place / 64][k], place % 64)
-        == (has_bit((old @words)[place / 64][k], place % 64)
+    every place in 0..max_merged {
+      has_bit(@words[place / word_bits][k], place % word_bits)
+        == (has_bit((old @words)[place / word_bits][k], place % word_bits)
           or (has_lane(mask, k) and places[k] == place))
     }
   }
 }
 
-inline fn Places.word(self, which: Int) -> u64 {
+inline fn PlaceSet.word(self, which: Int) -> u64 {
   require 0 <= which < 2
-  claim every bit in 0..64 { has_bit(result, bit) == @has(64 * which + bit) }
+  claim every bit in 0..word_bits { has_bit(result, bit) == @has(word_bits * which + bit) }
 
   var word: u64 = 0
   for k in 0..lanes { word |= @words[which][k] }

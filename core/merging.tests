@@ -1,7 +1,7 @@
 import random { Rng }
 
 fn padded(symbols: [Int]) -> Symbols {
-  var all = [blank_symbol; 64]
+  var all = [blank_symbol; max_terms]
   all[..symbols.size].copy_from(symbols)
   all
 }
@@ -21,9 +21,9 @@ fn check_plan(long: [Int], short: [Int]) {
 
 test "a plan puts each symbol in its place, whatever the two sizes" {
   var rng = random.new(1)
-  sources = each(64, 80, 1000)
+  sources = each(max_terms, 80, 1000)
   pool = List.filled_by(sources, i => i * (Int.max_value() / sources))
-  for long_size in 0..=64 {
+  for long_size in 0..=max_terms {
     for short_size in 0..=long_size {
       check_plan(rng.sample(pool, long_size).sorted(), rng.sample(pool, short_size).sorted())
     }
@@ -31,7 +31,7 @@ test "a plan puts each symbol in its place, whatever the two sizes" {
 }
 
 test "two full lists may follow one another, or alternate" {
-  (early, late) = (List.filled_by(64, i => i), List.filled_by(64, i => 64 + i))
+  (early, late) = (List.filled_by(max_terms, i => i), List.filled_by(max_terms, i => max_terms + i))
   check_plan(early, late)
   check_plan(late, early)
   check_plan(early.map(i => 2 * i), early.map(i => 2 * i + 1))

@@ -5,6 +5,9 @@ pub const lanes = 8
 
 pub type Lane = Int where 0 <= it < lanes
 
+// How many rows it takes to hold this many numbers.
+pub inline fn rows_for(size: Size) -> Int { (size + 7) >> 3 }
+
 pub inline fn has_lane(mask: u8, k: Lane) -> Bool { ((mask >> k) & 1) != 0 }
 
 // How many of the mask's lanes come before lane k.
@@ -49,8 +52,8 @@ pub inline fn store<T: Plain + Copy>(edit items: [T], at: Size, row: [T; lanes])
 
 // Deals items out to the lanes of the mask, in order, starting with `items[from]`. There have to be
 // enough of them left. The other lanes are taken from `others`.
-pub inline fn spread<T: Plain + Copy>(
-  items: [T; 64],
+pub inline fn spread<T: Plain + Copy, n>(
+  items: [T; n],
   from: Size,
   mask: u8,
   others: [T; lanes],
@@ -58,7 +61,7 @@ pub inline fn spread<T: Plain + Copy>(
   claim every k in 0..lanes {
     next = from + count_before(mask, k)
     if has_lane(mask, k) {
-      next >= 64 or identical(result[k], items[next])
+      next >= n or identical(result[k], items[next])
     } else {
       identical(result[k], others[k])
     }
@@ -67,7 +70,7 @@ pub inline fn spread<T: Plain + Copy>(
   proof tables_count(mask)
 
   // The window stops at the end of the items. An index only wraps in a lane that's dealt nothing.
-  start = min(from, 64 - lanes)
+  start = min(from, n - lanes)
   window = row_of(others[0], k => items[start + k])
   dealt = row_of(others[0], k => window[(Int(lanes_before[mask][k]) + (from - start)) & 7])
   row_of(others[0], k => if has_lane(mask, k) { dealt[k] } else { others[k] })

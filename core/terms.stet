@@ -1,5 +1,6 @@
 // The sparse sum of noise symbols in a value, as it's stored. What's done with such sums is in
 // terms/, whose files are parts of this module, so that no other can see the layout.
+import ./limits { MergedCount, TermCount, TermLimit, max_merged, max_terms, merged_capacity }
 import ./merging {
   Cursor, Symbols, blank_symbol, cursor, ends_at, has_step, is_padded, is_rising, merge_is_in_order,
   symbol_at, takes_long, takes_short,
@@ -8,18 +9,15 @@ import ./rounding {
   add_magnitudes, add_up, greater, lesser, mul_magnitudes, next_magnitude, roundoff,
   underflow_margin,
 }
-import ./rows { count_before, counts_rise, has_lane, lanes, mask_of, pack, row_of, spread, store }
+import ./rows {
+  count_before, counts_rise, has_lane, lanes, mask_of, pack, row_of, rows_for, spread, store,
+}
 import ./smallest
 import ./sparse { coefficient_in, index_of, is_same }
 import ./sums { adds_last_in_turn, has_no_nan, sum_of_magnitudes, upper_bound }
 
 part terms/draft, terms/combining, terms/condensing, terms/comparing, terms/splitting
 part proofs/terms
-
-pub const max_terms = 64
-
-// How many terms to condense to. One is always needed for the fresh symbol.
-pub type TermLimit = Int where 1 <= it <= max_terms
 
 // The symbol stands for one unknown number from -1 to 1, the same in every value that has it.
 pub data Term { symbol: Int, coefficient: F64 }
@@ -34,8 +32,6 @@ pub type Slots {
 // How many slots are in use, and at least the sum of their coefficients' magnitudes. Slots fill
 // whole cache lines, so these are kept apart, where they can share a line with the rest of a value.
 pub type Tally { pub readonly size: TermCount = 0, radius: F64 = 0.0 }
-
-type TermCount = Int where 0 <= it <= max_terms
 
 // Slots and the tally that goes with them.
 pub data Terms { slots: read Slots, tally: Tally }

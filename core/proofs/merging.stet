@@ -2,21 +2,22 @@
 part of merging
 
 spec fn never_falls(symbols: Symbols) -> Bool {
-  every j in 0..64 {
+  every j in 0..max_terms {
     every i in 0..j { symbols[i] <= symbols[j] }
   }
 }
 
 // How many symbols come before the wanted one.
 spec fn rank(symbols: Symbols, wanted: Int) -> Int {
-  claim 0 <= result <= 64
+  claim 0 <= result <= max_terms
   claim every i in 0..result { symbols[i] < wanted }
-  claim result == 64 or symbols[result] >= wanted
+  claim result == max_terms or symbols[result] >= wanted
 
-  symbols.find_where(symbol => symbol >= wanted) else 64
+  symbols.find_where(symbol => symbol >= wanted) else max_terms
 }
 
-// Each lane has `width` symbols left. Its own would be among them, unless it's later than all 64.
+// Each lane has `width` symbols left. Its own would be among them, unless it's later than all the
+// rest.
 spec fn is_narrowed(
   long: Symbols,
   wanted: [Int; lanes],
@@ -25,7 +26,7 @@ spec fn is_narrowed(
   width: Int,
 ) -> Bool {
   1 <= width <= lanes and every k in 0..lanes {
-    0 <= earlier[k] <= min(rank(long, wanted[k]), 63) < earlier[k] + width <= 64
+    0 <= earlier[k] <= min(rank(long, wanted[k]), max_terms - 1) < earlier[k] + width <= max_terms
       and every i in 0..width { left[i][k] == long[earlier[k] + i] }
   }
 }
@@ -153,7 +154,7 @@ proof fn place_is_its_step(
   spec place = place_of(long, short, at)
   claim 0 <= place < long_size + short_size
   claim takes_long(long, short, place) == not is_added(long, short, at)
-  claim every step in 0..128 {
+  claim every step in 0..max_merged {
     (takes_short(long, short, step) and cursor(long, short, step).short == at) == (step == place)
   } by {
     taken_after_place(long, long_size, short, short_size, at, step)
@@ -170,11 +171,11 @@ proof fn merge_ends(long: Symbols, long_size: Int, short: Symbols, short_size: I
   require is_padded(long, long_size), is_padded(short, short_size)
 
   spec size = long_size + added_before(long, short, short_size)
-  claim every at in short_size..72 {
+  claim every at in short_size..max_terms + lanes {
     added_before(long, short, at) == added_before(long, short, short_size)
   }
 
-  claim every step in 0..136 {
+  claim every step in 0..merged_capacity {
     0 <= cursor(long, short, step).short <= short_size
       and (step < size) == (takes_long(long, short, step) or takes_short(long, short, step))
   } by {
@@ -184,7 +185,10 @@ proof fn merge_ends(long: Symbols, long_size: Int, short: Symbols, short_size: I
 }
 
 proof fn rank_in_row(long: Symbols, wanted: Int, at: Int, mask: u8) {
-  require never_falls(long), 0 <= at <= 56, at == 0 or long[at - 1] < wanted, wanted <= long[at + 7]
+  require never_falls(long),
+    0 <= at <= max_terms - lanes,
+    at == 0 or long[at - 1] < wanted,
+    wanted <= long[at + 7]
   require every k in 0..lanes { has_lane(mask, k) == (long[at + k] < wanted) }
   claim rank(long, wanted) == at + mask.count_ones()
   claim long.has(wanted) == (long[rank(long, wanted)] == wanted)
@@ -209,10 +213,10 @@ proof fn places_in_row(
   }
 
   claim every k in 0..lanes {
-    if has_lane(real, k) { 0 <= places[k] < 128 }
+    if has_lane(real, k) { 0 <= places[k] < max_merged }
   }
 
-  claim every step in 0..128 {
+  claim every step in 0..max_merged {
     is_short_step(long, short, from + lanes, step)
         == (is_short_step(long, short, from, step) or is_listed(places, real, step))
       and is_added_step(long, short, from + lanes, step)

@@ -53,8 +53,8 @@ spec fn source_of(draft: Draft, cut: Cut, count: Int, place: Int) -> Int {
 
 // The terms that the cut keeps of the first `count` have been moved to the front.
 spec fn has_packed(
-  symbols: [Int; draft_capacity],
-  coefficients: [F64; draft_capacity],
+  symbols: [Int; merged_capacity],
+  coefficients: [F64; merged_capacity],
   before: Draft,
   cut: Cut,
   count: Int,
@@ -150,15 +150,15 @@ spec fn merged_coefficient(a: F64, long: Slots, b: F64, short: Slots, step: Int)
 }
 
 spec fn has_merged(
-  symbols: [Int; draft_capacity],
-  coefficients: [F64; draft_capacity],
+  symbols: [Int; merged_capacity],
+  coefficients: [F64; merged_capacity],
   a: F64,
   long: Slots,
   b: F64,
   short: Slots,
   steps: Int,
 ) -> Bool {
-  0 <= steps <= draft_capacity and every step in 0..steps {
+  0 <= steps <= merged_capacity and every step in 0..steps {
     symbols[step] == merged_symbol(long, short, step)
       and identical(coefficients[step], merged_coefficient(a, long, b, short, step))
   }
@@ -179,7 +179,7 @@ spec fn is_row_of_steps(
 
 proof fn blanks_follow(a: F64, long: Slots, b: F64, short: Slots, size: Int) {
   require a.is_finite(), b.is_finite(), size >= 0, ends_at(long.symbols, short.symbols, size)
-  claim every step in size..draft_capacity {
+  claim every step in size..merged_capacity {
     merged_symbol(long, short, step) == blank_symbol
       and merged_coefficient(a, long, b, short, step) == 0.0
   }
@@ -205,8 +205,8 @@ proof fn cursor_in_row(long: Symbols, short: Symbols, from: Int, in_long: u8, in
 }
 
 // Up to any step, the merge has taken each symbol that comes before its next one, in order.
-proof fn merged_so_far(symbols: [Int; draft_capacity], long: Terms, short: Terms, steps: Int) {
-  require long.is_valid(), short.is_valid(), 0 <= steps <= max_draft_size
+proof fn merged_so_far(symbols: [Int; merged_capacity], long: Terms, short: Terms, steps: Int) {
+  require long.is_valid(), short.is_valid(), 0 <= steps <= max_merged
   require every step in 0..steps {
     symbols[step] == merged_symbol(long.slots, short.slots, step) and symbols[step] != blank_symbol
   }

@@ -65,7 +65,7 @@ inline fn Draft.scale(edit self, factor: F64, terms: Terms) {
   claim every symbol: Int { is_same(@on(symbol), factor * terms.on(symbol)) }
 
   var nonzero = 0
-  for row in 0..(terms.tally.size + 7) >> 3 {
+  for row in 0..rows_for(terms.tally.size) {
     invariant every i in 0..row * lanes {
       @symbols[i] == terms.slots.symbols[i]
         and identical(@coefficients[i], factor * terms.slots.coefficients[i])
@@ -85,7 +85,7 @@ inline fn Draft.scale(edit self, factor: F64, terms: Terms) {
   }
 
   @size = terms.tally.size
-  @store_blanks((terms.tally.size + 7) & ~7)
+  @store_blanks(rows_for(terms.tally.size) * lanes)
   prove @is_laid_out()
   prove if factor == 1.0 { @has_no_zeros() }
   if nonzero < terms.tally.size { @drop_zeros() }

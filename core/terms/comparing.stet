@@ -38,7 +38,7 @@ pub inline fn Terms.is_negation_of(self, other: Terms) -> Bool {
 
   proof opposites_line_up(self, other, max_terms)
   if @tally.size != other.tally.size { return false }
-  for row in 0..(@tally.size + 7) >> 3 {
+  for row in 0..rows_for(@tally.size) {
     invariant is_mirrored(@slots, other.slots, row * lanes)
 
     differences = mask_of(k => {

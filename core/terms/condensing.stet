@@ -80,12 +80,12 @@ simd fn Draft.drop_smallest(edit self, count: Size) -> F64 {
 
 // Returns the cut at this magnitude that keeps just that many terms. Those that equal the magnitude
 // fill whatever room the larger ones leave, starting from the newest.
-inline fn Draft.cut_leaving(self, wanted: DraftSize, magnitude: F64) -> Cut {
+inline fn Draft.cut_leaving(self, wanted: MergedCount, magnitude: F64) -> Cut {
   proved require @is_valid()
   claim kept_before(self, result, @size) == wanted
 
   var cut = Cut { magnitude }, room: Int = wanted
-  for row in 0..(@size + 7) >> 3 {
+  for row in 0..rows_for(@size) {
     invariant room == wanted - kept_before(self, cut, row * lanes)
 
     larger = mask_of(k => cut.keeps(@symbols[row * lanes + k], @coefficients[row * lanes + k]))
@@ -142,7 +142,7 @@ inline fn Draft.retain(edit self, cut: Cut) {
   for row in 0..(@size >> 3) + 1 {
     invariant kept == kept_before(before, cut, row * lanes)
     invariant has_packed(@symbols, @coefficients, before, cut, row * lanes)
-    invariant every i in row * lanes..draft_capacity {
+    invariant every i in row * lanes..merged_capacity {
       @symbols[i] == before.symbols[i] and identical(@coefficients[i], before.coefficients[i])
     }
 

@@ -2,18 +2,13 @@
 // trims it to fit a value.
 part of terms
 
-const max_draft_size = 2 * max_terms
-const draft_capacity = max_draft_size + lanes
-
-type DraftSize = Int where 0 <= it <= max_draft_size
-
 // A result that hasn't been condensed yet. One Draft serves many operations, so that its arrays
 // aren't cleared for each. It only has blanks as far as the end of the row that `size` indexes.
 pub type Draft {
-  symbols: [Int; draft_capacity] = [blank_symbol; draft_capacity],
-  coefficients: [F64; draft_capacity] = [0.0; draft_capacity],
-  scratch: [u64; draft_capacity] = [0; draft_capacity],
-  pub readonly size: DraftSize = 0,
+  symbols: [Int; merged_capacity] = [blank_symbol; merged_capacity],
+  coefficients: [F64; merged_capacity] = [0.0; merged_capacity],
+  scratch: [u64; merged_capacity] = [0; merged_capacity],
+  pub readonly size: MergedCount = 0,
   // The sum of the coefficients' magnitudes when they were combined, rounded to nearest.
   magnitude: F64 = 0.0,
   // At least the sum of the coefficients' magnitudes. It isn't finite if any of them overflowed.
@@ -50,7 +45,7 @@ pub inline fn Draft.slots(self) -> Slots {
   claim every symbol: Int { identical(result.on(@size, symbol), @on(symbol)) }
 
   var slots = Slots {}
-  for row in 0..(@size + 7) >> 3 {
+  for row in 0..rows_for(@size) {
     invariant every i in 0..max_terms {
       if i < row * lanes {
         slots.symbols[i] == @symbols[i] and identical(slots.coefficients[i], @coefficients[i])
@@ -74,7 +69,7 @@ pub inline fn Draft.tally(self) -> Tally {
 
 // It writes a whole row, since loading a row soon after a store to one of its lanes would stall.
 inline fn Draft.push(edit self, symbol: Int, coefficient: F64) {
-  proved require @is_valid(), @size < max_draft_size, coefficient != 0.0
+  proved require @is_valid(), @size < max_merged, coefficient != 0.0
   proved require symbol < blank_symbol, every i in 0..@size { @symbols[i] < symbol }
   claim @is_valid() and @size == old @size + 1
   claim every other: Int {
@@ -93,7 +88,7 @@ inline fn Draft.push(edit self, symbol: Int, coefficient: F64) {
   }
 }
 
-inline fn Draft.store_blanks(edit self, at: DraftSize) {
+inline fn Draft.store_blanks(edit self, at: MergedCount) {
   store(edit @symbols, at, [blank_symbol; lanes])
   store(edit @coefficients, at, [0.0; lanes])
 }
