@@ -1,13 +1,6 @@
 import math
 import ./tests/exact { Exact }
-
-fn span(low: F64, high: F64) -> Bounds { Bounds { low, high } }
-
-// Whether the bounds hold low to high, and go beyond those by less than the slack.
-fn Affine.spans(self, low: F64, high: F64, slack: F64 = 1e-9) -> Bool {
-  found = @bounds()
-  low - slack < found.low <= low and high <= found.high < high + slack
-}
+import ./tests/helpers { add_all, span, spans, stack_up }
 
 test "a dimension is bounded by its tolerance" {
   var space = Workspace()
@@ -50,7 +43,7 @@ test "errors cancel if they have a common source, and add up if they don't" {
   jig = space.dimension(100.0, 0.5)
   left = space.add(jig, space.dimension(0.0, 0.125))
   right = space.add(jig, space.dimension(0.0, 0.125))
-  expect space.sub(left, right).spans(-0.25, 0.25)
+  expect spans(space.sub(left, right), -0.25, 0.25)
   expect space.sub(left, left).bounds() == span(0.0, 0.0)
   expect space.sub(jig, space.dimension(100.0, 0.5)).bounds() == span(-1.0, 1.0)
 }
@@ -140,25 +133,24 @@ test "a value with symbols that a workspace has yet to hand out is refused, what
 test "a long stack keeps its whole range, and its largest tolerance still cancels" {
   var space = Workspace()
   tube = space.dimension(500.0, 8.0)
-  var stack = copy tube
-  for _ in 0..200 { stack = space.add(stack, space.dimension(10.0, 0.25)) }
+  stack = stack_up(edit space, tube, 200, 10.0, 0.25)
   expect stack.terms().size == max_terms
   expect stack.bounds() == span(2500.0 - 58.0, 2500.0 + 58.0)
-  expect space.sub(stack, tube).spans(2000.0 - 50.0, 2000.0 + 50.0)
+  expect spans(space.sub(stack, tube), 2000.0 - 50.0, 2000.0 + 50.0)
 }
 
 // Adds up spacers of 10 ± 0.05, and then takes each off in the same order.
 fn stack_and_unstack(count: Size) -> Affine {
-  var space = Workspace(), stack = space.constant(0.0)
+  var space = Workspace()
   spacers = List.filled_by(count, _ => space.dimension(10.0, 0.05))
-  for spacer in spacers { stack = space.add(stack, spacer) }
+  var stack = add_all(edit space, space.constant(0.0), spacers)
   for spacer in spacers { stack = space.sub(stack, spacer) }
   stack
 }
 
 test "sixty dimensions cancel, and with more the bounds still hold" {
-  expect stack_and_unstack(60).spans(0.0, 0.0, slack: 1e-9)
-  expect stack_and_unstack(65).spans(0.0, 0.0, slack: 6.51)
+  expect spans(stack_and_unstack(60), 0.0, 0.0, slack: 1e-9)
+  expect spans(stack_and_unstack(65), 0.0, 0.0, slack: 6.51)
 }
 
 test "twenty-one links each swing their chain, and in a longer one each still swings its own reach" {
@@ -182,8 +174,8 @@ test "condensing keeps the bounds, and gives up the correlation of the smallest 
   sum = space.add(space.add(small, large), space.dimension(0.0, 2.0))
   condensed = space.condense(sum, 2)
   expect condensed.terms().size == 2 and condensed.bounds() == sum.bounds()
-  expect space.sub(condensed, large).spans(-3.0, 3.0)
-  expect space.sub(condensed, small).spans(-12.0, 12.0)
+  expect spans(space.sub(condensed, large), -3.0, 3.0)
+  expect spans(space.sub(condensed, small), -12.0, 12.0)
   expect space.condense(sum, 3).terms() == sum.terms()
 }
 
@@ -201,7 +193,7 @@ test "two values that are condensed don't become correlated" {
   b = space.dimension(0.0, 1.0)
   sum = space.condense(space.add(a, b), 1)
   difference = space.condense(space.sub(a, b), 1)
-  expect space.sub(sum, difference).spans(-4.0, 4.0)
+  expect spans(space.sub(sum, difference), -4.0, 4.0)
 }
 
 test "a value and its negation cancel exactly" {
@@ -216,7 +208,7 @@ test "a product keeps the correlation of its factors" {
   x = space.dimension(0.0, 1.0)
 
   // Plain intervals would give 81 to 121.
-  expect space.mul(space.add(ten, x), space.sub(ten, x)).spans(99.0, 101.0)
+  expect spans(space.mul(space.add(ten, x), space.sub(ten, x)), 99.0, 101.0)
   expect space.mul(x, space.constant(0.0)).terms().is_empty()
 }
 
@@ -228,7 +220,7 @@ test "a square is never negative" {
 test "a square follows its tangent" {
   var space = Workspace()
   x = space.dimension(10.0, 0.5)
-  expect space.sub(space.square(x), space.mul(space.constant(20.0), x)).spans(-100.0, -99.75)
+  expect spans(space.sub(space.square(x), space.mul(space.constant(20.0), x)), -100.0, -99.75)
 }
 
 test "repeated products of a wide range don't run away" {
@@ -276,7 +268,7 @@ test "a ratio of two lengths that grow together hardly moves" {
   short = space.mul(space.constant(200.0), growth)
 
   // Plain intervals would give 2.994 to 3.006.
-  expect space.div(long, short).spans(3.0, 3.0, slack: 1e-5)
+  expect spans(space.div(long, short), 3.0, 3.0, slack: 1e-5)
 }
 
 test "a root is refused if the range dips below zero, but not if it ends there" {
@@ -298,7 +290,7 @@ test "a distance can be taken when both of its parts may be zero" {
 test "a root undoes a square, nearly" {
   var space = Workspace()
   x = space.dimension(400.0, 0.2)
-  expect space.sub(space.sqrt(space.square(x)), x).spans(0.0, 0.0, slack: 1e-4)
+  expect spans(space.sub(space.sqrt(space.square(x)), x), 0.0, 0.0, slack: 1e-4)
 }
 
 test "an arm keeps its length as its hinge turns" {
@@ -307,7 +299,7 @@ test "an arm keeps its length as its hinge turns" {
   total = space.add(space.square(space.sin(angle)), space.square(space.cos(angle)))
 
   // Plain intervals would give 1 ± 0.0034.
-  expect total.spans(1.0, 1.0, slack: 1e-5)
+  expect spans(total, 1.0, 1.0, slack: 1e-5)
 }
 
 test "a sine or a cosine never goes beyond 1" {
@@ -319,7 +311,7 @@ test "a sine or a cosine never goes beyond 1" {
 
 test "180 degrees is the true pi, whose sine is zero" {
   var space = Workspace()
-  expect space.sin(space.to_radians(space.constant(180.0))).spans(0.0, 0.0, slack: 1e-14)
+  expect spans(space.sin(space.to_radians(space.constant(180.0))), 0.0, 0.0, slack: 1e-14)
 }
 
 test "the cosine of a large angle is bounded, even where it's all but zero" {
@@ -361,25 +353,25 @@ test "one degree covers the true pi / 180" {
 test "the float pi is a little less than 180 degrees" {
   var space = Workspace()
   degrees = space.to_degrees(space.constant(math.pi))
-  expect degrees.bounds().low < 180.0 and degrees.spans(180.0, 180.0, slack: 1e-13)
+  expect degrees.bounds().low < 180.0 and spans(degrees, 180.0, 180.0, slack: 1e-13)
 }
 
 test "an angle that's converted to radians and back cancels with itself" {
   var space = Workspace()
   angle = space.dimension(120.0, 0.1)
-  expect space.sub(space.to_degrees(space.to_radians(angle)), angle).spans(0.0, 0.0, slack: 1e-12)
+  expect spans(space.sub(space.to_degrees(space.to_radians(angle)), angle), 0.0, 0.0, slack: 1e-12)
 }
 
 test "a quotient keeps its whole range when its slope is too small for a float" {
   var space = Workspace()
   quotient = space.div(space.constant(1e-200), space.between(1e100, 2e100))
-  expect quotient.spans(5.0001e-301, 0.9999e-300, slack: 1e-303)
+  expect spans(quotient, 5.0001e-301, 0.9999e-300, slack: 1e-303)
 }
 
 test "a quotient keeps its whole range when its slope is too large for a float" {
   var space = Workspace()
   quotient = space.div(space.between(1e200, 2e200), space.constant(1e-100))
-  expect quotient.spans(1.0001e300, 1.9999e300, slack: 1e297) and quotient.terms().size == 1
+  expect spans(quotient, 1.0001e300, 1.9999e300, slack: 1e297) and quotient.terms().size == 1
 }
 
 // Returns a value of about ±0.09 with a term of 1. Each sine narrows the range but keeps that term.
@@ -396,7 +388,7 @@ test "terms are given up well before their sum could overflow" {
   scale = share * (F64.max_value() / math.sum_of(wobble.terms(), term => term.coefficient.abs()))
   huge = space.mul(wobble, space.constant(scale))
   expect (huge.swing_from(wobble) > 0.0) == is_kept
-  expect huge.spans(-0.08 * scale, 0.08 * scale, slack: 0.01 * scale)
+  expect spans(huge, -0.08 * scale, 0.08 * scale, slack: 0.01 * scale)
 }
 
 test "a product whose terms overflow keeps its range, even if they overflow both ways" {
@@ -408,7 +400,7 @@ test "a product whose terms overflow keeps its range, even if they overflow both
   expect (y.center * x.swing_from(wobble)).abs() == F64.infinity()
 
   found = space.mul(x, y)
-  expect found.spans(1e306, 8e307, slack: 1e307) and found.terms().size == 1
+  expect spans(found, 1e306, 8e307, slack: 1e307) and found.terms().size == 1
   expect found.terms()[0].coefficient.is_finite()
 }
 
@@ -418,24 +410,18 @@ test "an arcsine and an arccosine of one value add up to a right angle" {
   (acos, asin) = (space.to_degrees(space.acos(x)), space.to_degrees(space.asin(x)))
   expect acos.bounds().to_fixed(2) == "59.33 to 60.66"
   expect asin.bounds().to_fixed(2) == "29.34 to 30.67"
-  expect space.add(acos, asin).spans(90.0, 90.0, slack: 0.02)
+  expect spans(space.add(acos, asin), 90.0, 90.0, slack: 0.02)
 
   unrelated = space.to_degrees(space.asin(space.dimension(0.5, 0.01)))
   expect space.add(acos, unrelated).bounds().to_fixed(2) == "88.67 to 91.33"
 }
 
-// Whether the bounds hold the first span, and lie within the second.
-fn Affine.fits(self, inner: Bounds, outer: Bounds) -> Bool {
-  found = @bounds()
-  outer.low <= found.low <= inner.low and inner.high <= found.high <= outer.high
-}
-
 test "the operand of an arcsine or an arccosine may end at -1 or 1" {
   var space = Workspace()
   acos = space.to_degrees(space.acos(space.between(0.99, 1.0)))
-  expect acos.fits(span(0.0, 8.1096), span(0.0, 8.111))
-  expect space.to_degrees(space.asin(space.between(-1.0, 1.0))).spans(-90.0, 90.0)
-  expect space.to_degrees(space.acos(space.constant(-1.0))).spans(180.0, 180.0)
+  expect spans(acos, 0.0, 8.1096, slack: 0.0014) and acos.bounds().low == 0.0
+  expect spans(space.to_degrees(space.asin(space.between(-1.0, 1.0))), -90.0, 90.0)
+  expect spans(space.to_degrees(space.acos(space.constant(-1.0))), 180.0, 180.0)
   expect space.acos(space.constant(1.0)).bounds() == span(0.0, 0.0)
 }
 
@@ -462,7 +448,7 @@ test "a direction is anticlockwise from the x axis, and negative below it" {
   var space = Workspace()
   (x, y, degrees) =
     each((3.0, 0.0, 0.0), (0.0, -5.0, -90.0), (-3.0, -3.0, -135.0), (-3.0, 3.0, 135.0))
-  expect space.degrees_to(space.constant(x), space.constant(y)).spans(degrees, degrees)
+  expect spans(space.degrees_to(space.constant(x), space.constant(y)), degrees, degrees)
 }
 
 test "a direction that may be straight back doesn't jump to a whole turn" {
@@ -471,18 +457,21 @@ test "a direction that may be straight back doesn't jump to a whole turn" {
   expect space.degrees_to(x, space.dimension(0.0, 1.0)).bounds().to_fixed(2) == "179.85 to 180.15"
   expect space.degrees_to(x, space.dimension(-2.0, 1.0)).bounds().to_fixed(2)
     == "-179.86 to -179.56"
-  expect space.degrees_to(x, space.between(-2.0, each(0.0, -0.0)))
-    .fits(span(180.0, 180.286), span(179.999, 180.287))
-  expect space.degrees_to(x, space.between(-0.0, 2.0))
-    .fits(span(179.714, 180.0), span(179.713, 180.001))
-  expect space.degrees_to(x, space.constant(-0.0)).spans(180.0, 180.0)
+  expect spans(
+    space.degrees_to(x, space.between(-2.0, each(0.0, -0.0))),
+    180.0,
+    180.286,
+    slack: 0.001,
+  )
+  expect spans(space.degrees_to(x, space.between(-0.0, 2.0)), 179.714, 180.0, slack: 0.001)
+  expect spans(space.degrees_to(x, space.constant(-0.0)), 180.0, 180.0)
 }
 
 test "a direction is only refused if both of its coordinates may be zero" {
   var space = Workspace()
   x = space.dimension(0.0, 1.0)
   expect space.degrees_to(x, space.dimension(400.0, 0.5)).bounds().to_fixed(2) == "89.85 to 90.15"
-  expect space.degrees_to(x, space.between(5e-324, 5.0)).spans(1e-300, 180.0)
+  expect spans(space.degrees_to(x, space.between(5e-324, 5.0)), 1e-300, 180.0)
   expect space.direction(x, space.between(0.0, 5.0)) fails :no_direction
   expect space.direction(space.constant(0.0), space.constant(each(0.0, -0.0))) fails :no_direction
 }

@@ -1,11 +1,6 @@
 // The smaller and the larger of two values. chains.tests checks them against exact arithmetic.
-import affine { Affine, Bounds, Workspace }
-
-// Whether the bounds hold low to high, and go no more than 1e-9 beyond those.
-fn spans(value: Affine, low: F64, high: F64) -> Bool {
-  found = value.bounds()
-  low - 1e-9 <= found.low <= low and high <= found.high <= high + 1e-9
-}
+import affine { Affine, Workspace }
+import ./helpers { span, spans, stack_up }
 
 fn is_same(x: Affine, y: Affine) -> Bool {
   x.center == y.center and x.bounds() == y.bounds() and x.terms() == y.terms()
@@ -49,7 +44,7 @@ test "sign counts, and either value may be a constant" {
   expect space.smaller(overlap, space.dimension(1.0, 0.25)).bounds().to_fixed(3)
     == "-3.500 to -2.500"
   (x, y) = each((overlap, zero), (zero, overlap))
-  expect space.larger(x, y).bounds() == Bounds { low: 0.0, high: 0.0 }
+  expect space.larger(x, y).bounds() == span(0.0, 0.0)
   expect space.sqrt(space.larger(x, y)) succeeds
 }
 
@@ -78,8 +73,8 @@ test "values that are too far apart to subtract aren't refused" {
   expect is_same(space.smaller(x, y), least) and is_same(space.larger(x, y), most)
 
   (wide, wider) = (space.dimension(0.0, 1.6e308), space.dimension(0.0, 1.7e308))
-  expect space.smaller(wide, wider).bounds() == Bounds { low: -1.7e308, high: 1.6e308 }
-  expect space.larger(wide, wider).bounds() == Bounds { low: -1.6e308, high: 1.7e308 }
+  expect space.smaller(wide, wider).bounds() == span(-1.7e308, 1.6e308)
+  expect space.larger(wide, wider).bounds() == span(-1.6e308, 1.7e308)
 }
 
 test "another workspace's value is refused, even if it wouldn't have been the answer" {
@@ -122,9 +117,9 @@ test "a bracket's term is kept, even if the error is as wide as the answer's bou
 }
 
 test "the larger of anything and zero has a root, even if it only just clears zero" {
-  var space = Workspace(), stack = space.constant(0.0)
+  var space = Workspace()
   bracket = space.dimension(0.0, 4.0)
-  for _ in 0..8 { stack = space.add(stack, space.dimension(0.0, 0.125)) }
+  stack = stack_up(edit space, space.constant(0.0), 8, 0.0, 0.125)
   play = space.sub(space.add(stack, bracket), bracket)
   gap = space.add(play, space.constant(1.0 + F64(each(-2..16)) * F64.epsilon()))
   expect space.sqrt(space.larger(gap, space.constant(0.0))) succeeds

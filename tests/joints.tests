@@ -1,18 +1,7 @@
 // Linkages whose joints are known.
 import affine { Affine, Bounds, Point, Side, Workspace }
 import random
-
-fn holds(value: Affine, low: F64, high: F64) -> Bool {
-  value.bounds().contains(low) and value.bounds().contains(high)
-}
-
-fn lies_within(value: Affine, low: F64, high: F64) -> Bool {
-  low <= value.bounds().low and value.bounds().high <= high
-}
-
-fn is_about(value: Affine, answer: F64, slack: F64 = 1e-9) -> Bool {
-  holds(value, answer, answer) and lies_within(value, answer - slack, answer + slack)
-}
+import ./helpers { spans }
 
 fn pivot(space: Workspace, x: F64, y: F64) -> Point {
   Point { x: space.constant(x), y: space.constant(y) }
@@ -32,8 +21,8 @@ fn Drawing.joint(self, side: Side) -> Point {
 
 test "a joint is on the side that was asked for" {
   (left, right) = (Drawing {}.joint(:left), Drawing {}.joint(:right))
-  expect is_about(left.x, -230.0) and is_about(left.y, 200.0)
-  expect is_about(right.x, 250.0) and is_about(right.y, 200.0)
+  expect spans(left.x, -230.0, -230.0) and spans(left.y, 200.0, 200.0)
+  expect spans(right.x, 250.0, 250.0) and spans(right.y, 200.0, 200.0)
 }
 
 test "swapping the pivots swaps the side, and a joint can be the next one's pivot" {
@@ -41,9 +30,9 @@ test "swapping the pivots swaps the side, and a joint can be the next one's pivo
   (origin, foot, five) = (pivot(space, 0.0, 0.0), pivot(space, 6.0, 0.0), space.constant(5.0))
   (first, second, side) = each((origin, foot, Side.left), (foot, origin, Side.right))
   joint = space.joint(first, second, five, five, side)
-  expect is_about(joint.x, 3.0) and is_about(joint.y, 4.0)
+  expect spans(joint.x, 3.0, 3.0) and spans(joint.y, 4.0, 4.0)
   next = space.joint(joint, foot, space.constant(6.0), five, :left)
-  expect is_about(next.x, 9.0) and is_about(next.y, 4.0)
+  expect spans(next.x, 9.0, 9.0) and spans(next.y, 4.0, 4.0)
 }
 
 test "links that can't meet are refused" {
@@ -71,13 +60,14 @@ test "a linkage goes together at any size" {
   }
 
   joint = drawing.joint(:left)
-  expect is_about(joint.x, 9.0 * unit, 1e-9 * unit) and is_about(joint.y, 12.0 * unit, 1e-9 * unit)
+  expect spans(joint.x, 9.0 * unit, 9.0 * unit, slack: 1e-9 * unit)
+  expect spans(joint.y, 12.0 * unit, 12.0 * unit, slack: 1e-9 * unit)
   expect Drawing { ..drawing, links: (unit, unit) }.joint(:left) fails :cannot_assemble
 }
 
 test "pivots may be as close together as they like" {
   joint = Drawing { first: (0.0, 0.0), second: (1e-300, 0.0), links: (300.0, 300.0) }.joint(:left)
-  expect is_about(joint.x, 5e-301) and is_about(joint.y, 300.0)
+  expect spans(joint.x, 5e-301, 5e-301) and spans(joint.y, 300.0, 300.0)
 }
 
 test "a joint only overflows if its links go together" {
@@ -100,7 +90,7 @@ test "a toggle is refused if any of its parts wouldn't go together" {
   var space = Workspace()
   one = space.constant(1.0)
   joint = toggle(edit space, 199.6, one)
-  expect holds(joint.y, 3.161, 8.363) and lies_within(joint.y, 3.0, 8.5)
+  expect spans(joint.y, 3.161, 8.363, slack: 0.137)
   expect toggle(edit space, 199.8, one) fails :cannot_assemble
 }
 
@@ -115,7 +105,7 @@ test "a slanted toggle's sideways error cancels, along the line of its pivots" {
   var space = Workspace()
   (first, second) = (space.dimension(100.0, 0.1), space.dimension(100.0, 0.1))
   joint = space.joint(pivot(space, 0.0, 0.0), pivot(space, 141.25, 141.25), first, second, :left)
-  expect is_about(space.add(joint.x, joint.y), 141.25, slack: 0.15)
+  expect spans(space.add(joint.x, joint.y), 141.25, 141.25, slack: 0.15)
 }
 
 test "wide tolerances go together, so long as every choice does" {
@@ -123,7 +113,7 @@ test "wide tolerances go together, so long as every choice does" {
   (origin, zero, link) = (pivot(space, 0.0, 0.0), space.constant(0.0), space.constant(100.0))
   slider = Point { x: space.between(1.0, 199.0), y: zero }
   joint = space.joint(origin, slider, link, link, :left)
-  expect holds(joint.y, 9.9875, 99.9987) and lies_within(joint.y, 9.98, 100.0)
+  expect spans(joint.y, 9.9875, 99.9987, slack: 0.0075) and joint.y.bounds().high <= 100.0
   expect space.joint(origin, slider, slider.x, space.constant(1.5), :left) succeeds
 }
 
@@ -176,7 +166,7 @@ test "the saw drops out of a four-bar linkage's angle" {
   joint = space.joint(tip, foot, coupler, rocker, :left)
   angle = space.to_degrees(space.direction(space.sub(joint.x, foot.x), space.sub(joint.y, foot.y)))
 
-  expect holds(angle, 102.813, 103.066) and lies_within(angle, 102.79, 103.09)
+  expect spans(angle, 102.813, 103.066, slack: 0.023)
   expect angle.bounds().to_fixed(2) == "102.81 to 103.07"
   expect angle.swing_from(saw) < 0.001
 }

@@ -1,6 +1,6 @@
 // A value's size is the larger of it and its negation. chains.tests draws all sorts of values.
-import affine { Affine, Bounds, Workspace }
-import ./helpers { spans }
+import affine { Affine, Workspace }
+import ./helpers { span, spans, stack_up }
 
 // Expects a size from exactly 0 to about `most` in either order, and the same below zero from
 // `smaller`.
@@ -11,13 +11,6 @@ fn expect_size_up_to(edit space: Workspace, value: Affine, most: F64) {
   expect size.bounds().low == 0.0 and size.bounds().high.is_near(most, 1e-9)
   expect opposite.bounds().high == 0.0 and opposite.bounds().low.is_near(-most, 1e-9)
   expect space.sqrt(size) succeeds
-}
-
-// Adds up that many separate dimensions of 0 ± 0.125.
-fn play_of(edit space: Workspace, count: Size) -> Affine {
-  var stack = space.constant(0.0)
-  for _ in 0..count { stack = space.add(stack, space.dimension(0.0, 0.125)) }
-  stack
 }
 
 test "the size of a misalignment that can go either way starts at zero" {
@@ -55,8 +48,8 @@ test "the size of the difference of two stops on a bracket starts at zero" {
 }
 
 test "the size of a value with too many terms starts at zero" {
-  var space = Workspace(), stack = space.constant(1.0)
-  for _ in 0..70 { stack = space.add(stack, space.dimension(0.0, 0.125)) }
+  var space = Workspace()
+  stack = stack_up(edit space, space.constant(1.0), 70, 0.0, 0.125)
   expect_size_up_to(edit space, stack, 9.75)
 }
 
@@ -64,7 +57,8 @@ test "the size of a value with too many terms starts at zero" {
 // below zero.
 fn narrow_gap(edit space: Workspace, roundings: Int) -> Affine {
   bracket = space.dimension(0.0, 4.0)
-  (upper, lower) = (play_of(edit space, 40), play_of(edit space, 40))
+  upper = stack_up(edit space, space.constant(0.0), 40, 0.0, 0.125)
+  lower = stack_up(edit space, space.constant(0.0), 40, 0.0, 0.125)
   shift = space.constant(10.0 * (1.0 + F64(roundings) * F64.epsilon()))
   gap = space.sub(space.add(space.add(upper, bracket), shift), space.add(lower, bracket))
   expect gap.bounds().low < 0.0
@@ -83,7 +77,7 @@ test "a gap that only just clears zero is its own size, with bounds that stop at
   gap = narrow_gap(edit space, each(70, 77))
   negation = space.neg(gap)
   (x, y) = each((gap, negation), (negation, gap))
-  expect space.larger(x, y).bounds() == Bounds { low: 0.0, high: gap.bounds().high }
+  expect space.larger(x, y).bounds() == span(0.0, gap.bounds().high)
   expect space.larger(x, y).terms() == gap.terms() and space.sqrt(space.larger(x, y)) succeeds
   expect space.smaller(x, y).bounds().high == min(negation.bounds().high, 0.0)
   expect space.smaller(x, y).bounds().low == negation.bounds().low

@@ -4,6 +4,7 @@
 import affine { Affine, Point, Side, Workspace }
 import math { pi }
 import random { Rng }
+import ./helpers { add_all }
 
 // Small enough that every operation is all but straight over a dimension's range.
 const share = 1e-7
@@ -67,13 +68,6 @@ test "a direction moves with its point, in each quadrant and at any size" {
   expect follows(direction, y, radians.cos() / radius)
 }
 
-// Returns a value with a term from each of the sources, and no other.
-fn stack(edit space: Workspace, nominal: F64, sources: [Affine]) -> Affine {
-  var sum = space.constant(nominal)
-  for source in sources { sum = space.add(sum, source) }
-  sum
-}
-
 // The first is so much the widest that the errors from curving it dwarf the others.
 fn uneven_sources(edit space: Workspace, count: Size) -> List<Affine> {
   List.filled_by(count, i => space.dimension(0.0, 1.0.ldexp(if i == 0 { -7 } else { -30 })))
@@ -82,8 +76,11 @@ fn uneven_sources(edit space: Workspace, count: Size) -> List<Affine> {
 test "an angle keeps as many terms as a sine does" {
   var space = Workspace()
   sources = uneven_sources(edit space, affine.max_terms - 1)
-  t = stack(edit space, 0.5, sources)
-  (x, y) = (stack(edit space, 0.5, sources[..30]), stack(edit space, 0.25, sources[30..]))
+  t = add_all(edit space, space.constant(0.5), sources)
+  (x, y) = (
+    add_all(edit space, space.constant(0.5), sources[..30]),
+    add_all(edit space, space.constant(0.25), sources[30..]),
+  )
   for value in [
     space.sin(t),
     space.asin(t),
@@ -106,7 +103,11 @@ test "a joint keeps as many terms as a sine does" {
   var space = Workspace()
   sources = uneven_sources(edit space, each(54..affine.max_terms))
   parts = List.filled_by(6, i => {
-    stack(edit space, linkage[i], sources[i * sources.size / 6..(i + 1) * sources.size / 6])
+    add_all(
+      edit space,
+      space.constant(linkage[i]),
+      sources[i * sources.size / 6..(i + 1) * sources.size / 6],
+    )
   })
 
   joint = joint_of(edit space, parts, :left)
