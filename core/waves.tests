@@ -1,6 +1,6 @@
 import math { pi }
 import random
-import ../tests/angles { near_quarter_turns }
+import ../tests/quarter_turns { near_quarter_turns }
 import ../tests/exact { Exact }
 import ../tests/lines
 import ../tests/samples
