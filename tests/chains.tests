@@ -3,14 +3,13 @@
 // Looking at the bounds alone would miss a wrong correlation until something happened to cancel. So
 // this also keeps one setting of all the symbols, and after each step finds the setting of the
 // fresh symbol that gives the exact answer. That has to be from -1 to 1.
-import affine { Affine, Bounds, Point, Side, Workspace }
-import math { pi }
+import affine { Affine, Bounds, Workspace }
 import random { Rng }
 import ../core/interval { Interval }
 import ./exact { Exact, angle_of, half_turn }
 import ./samples
 
-type Operation =
+pub type Operation =
   | add
   | sub
   | neg
@@ -29,20 +28,20 @@ type Operation =
   | size
   | condense
 
-data Tracked { value: Affine, answer: Exact }
+pub data Tracked { value: Affine, answer: Exact }
 
-type Chain {
+pub data Chain {
   space: Workspace,
   rng: Rng,
   settings: Map<Int, Exact> = Map(),
   values: List<Tracked> = [],
 }
 
-fn Chain.new(seed: Int) -> Chain { Chain { space: Workspace(), rng: random.stream(seed, 1) } }
+pub fn Chain.new(seed: Int) -> Chain { Chain { space: Workspace(), rng: random.stream(seed, 1) } }
 
 // Checks a new value's bounds, and returns what its fresh terms have to add to give its exact
 // answer.
-fn Chain.shortfall(self, value: Affine, answer: Exact) -> Exact {
+pub fn Chain.shortfall(self, value: Affine, answer: Exact) -> Exact {
   bounds = value.bounds()
   expect bounds.low.is_finite() and bounds.high.is_finite()
   expect answer.is_within(bounds.low, bounds.high) and answer.is_within_printed("{value}")
@@ -86,15 +85,24 @@ fn Chain.track(edit self, value: Affine, answer: Exact) {
   panic("no rounded setting stays within the bounds")
 }
 
-fn Chain.add_dimension(edit self, nominal: F64, tolerance: F64) {
+pub fn Chain.add_dimension(edit self, nominal: F64, tolerance: F64) {
   value = @space.dimension(nominal, tolerance) catch :overflow { return }
   setting = samples.inside(edit @rng, Interval(-1.0, 1.0))
   @track(value, Exact(nominal).add(Exact(tolerance).mul(setting)))
 }
 
-fn Chain.add_limits(edit self, limits: Interval) {
+pub fn Chain.add_limits(edit self, limits: Interval) {
   answer = samples.inside(edit @rng, limits)
   @track(@space.between(limits.low(), limits.high()), answer)
+}
+
+pub fn Chain.latest(self) -> Tracked { @values[@values.size - 1] }
+
+// Adds a new dimension to the latest value, or subtracts it.
+pub fn Chain.stack(edit self, nominal: F64, tolerance: F64, operation: Operation = :add) {
+  below = @latest()
+  @add_dimension(nominal, tolerance)
+  @apply(operation, below, @latest())
 }
 
 // Favors recent values, so that chains get deep.
@@ -104,7 +112,7 @@ fn Chain.pick(edit self) -> Tracked {
   @values[@values.size - 1 - back]
 }
 
-fn Chain.apply(edit self, operation: Operation, x: Tracked, y: Tracked) {
+pub fn Chain.apply(edit self, operation: Operation, x: Tracked, y: Tracked) {
   match operation {
     :add => @track(@space.add(x.value, y.value), x.answer.add(y.answer))
     :sub => @track(@space.sub(x.value, y.value), x.answer.sub(y.answer))
@@ -149,7 +157,7 @@ fn Chain.apply(edit self, operation: Operation, x: Tracked, y: Tracked) {
 
 // The larger of a value and its negation has a root, and the smaller is never above zero, unless
 // the value's terms are about to overflow.
-fn Chain.check_size(edit self, x: Tracked) {
+pub fn Chain.check_size(edit self, x: Tracked) {
   @apply(:neg, x, x)
   negation = @latest()
   is_huge = x.value.terms().sum(term => term.coefficient.abs()) > 0.499 * F64.max_value()
@@ -167,7 +175,7 @@ fn exact_direction(x: Tracked, y: Tracked) -> Exact {
   if starts_at_zero and angle.sign() < 0 { angle.add(half_turn()).add(half_turn()) } else { angle }
 }
 
-fn Chain.run(edit self, steps: Size) {
+pub fn Chain.run(edit self, steps: Size) {
   for _ in 0..steps {
     operation = Operation.all[@rng.below(Operation.all.size)]
     x = @pick()
@@ -260,198 +268,10 @@ test "the exact answer is always in reach, when values have too many terms" (see
   var rng = random.new(seed), chain = Chain(seed)
   chain.add_dimension(1.0, 1e-3)
   for _ in 0..70 {
-    stack = copy chain.values[chain.values.size - 1]
-    chain.add_dimension(0.01, F64(rng.between(1, 20)) * 1e-5)
-    chain.apply(
-      if rng.chance(0.5) { :add } else { :sub },
-      stack,
-      chain.values[chain.values.size - 1],
-    )
+    tolerance = F64(rng.between(1, 20)) * 1e-5
+    chain.stack(0.01, tolerance, if rng.chance(0.5) { :add } else { :sub })
   }
 
-  expect chain.values[chain.values.size - 1].value.terms().size == affine.max_terms
+  expect chain.latest().value.terms().size == affine.max_terms
   chain.run(48)
-}
-
-// Returns values that overlap, and have been worked out from common dimensions.
-fn draw_stops(edit chain: Chain, edit rng: Rng) -> List<Tracked> {
-  for _ in 0..3 { chain.add_dimension(rng.float() - 0.5, 2.0 * rng.float()) }
-  chain.run(30)
-  chain.values.filter(stop => stop.value.bounds().low > -100.0 and stop.value.bounds().high < 100.0)
-}
-
-test "a bracket drops out of the smaller and the larger, whatever its stops are" (seed: Int) {
-  var rng = random.new(seed), chain = Chain(seed)
-  stops = draw_stops(edit chain, edit rng)
-  edit space = chain.space
-  for _ in 0..300 {
-    tolerance = [1e-6, 0.01, 4.0][rng.below(3)]
-    bracket = space.dimension(300.0, tolerance)
-    x = space.add(bracket, stops[rng.below(stops.size)].value)
-    y = space.add(bracket, stops[rng.below(stops.size)].value)
-    for found in [space.smaller(x, y), space.larger(x, y)] {
-      expect space.sub(found, bracket).swing_from(bracket) <= 1e-15 * tolerance
-    }
-  }
-}
-
-test "the smaller and the larger stay within their operands' bounds, in either order" (seed: Int) {
-  var rng = random.new(seed), chain = Chain(seed)
-  _ = draw_stops(edit chain, edit rng)
-  for range in rng.sample(samples.extremes(), 10) { chain.add_limits(range) }
-  values = chain.values.map(tracked => tracked.value)
-  edit space = chain.space
-  for x in values {
-    for y in values {
-      (smaller, larger) = (space.smaller(x, y).bounds(), space.larger(x, y).bounds())
-      expect space.smaller(y, x).bounds() == smaller and space.larger(y, x).bounds() == larger
-
-      (a, b) = (x.bounds(), y.bounds())
-      expect smaller.low >= min(a.low, b.low) and larger.high <= max(a.high, b.high)
-      expect [a, b].has(smaller) or smaller.high <= min(a.high, b.high)
-      expect [a, b].has(larger) or larger.low >= max(a.low, b.low)
-    }
-  }
-}
-
-// A value's bounds and its terms can disagree by a hair about whether it clears zero.
-test "a size stays on its side of zero, for values that all but touch it" (seed: Int) {
-  var rng = random.new(seed), chain = Chain(seed)
-  for _ in 0..3 { chain.add_dimension(rng.float() - 0.5, rng.float()) }
-  bracket = chain.latest()
-  for _ in 0..rng.between(0, 80) {
-    stack = chain.latest()
-    chain.add_dimension(0.0, rng.float())
-    chain.apply(:add, stack, chain.latest())
-  }
-
-  chain.apply(:sub, chain.latest(), bracket)
-  play = chain.latest()
-  for _ in 0..8 {
-    end = if rng.chance(0.5) { play.value.bounds().low } else { play.value.bounds().high }
-    chain.add_dimension(end * (1.0 - F64(rng.between(-20, 150)) * F64.epsilon()), 0.0)
-    chain.apply(:sub, play, chain.latest())
-    chain.check_size(chain.latest())
-  }
-}
-
-// The parts are each pivot's x and y, and then the two lengths. Returns none unless the links meet,
-// to one side of the pivots.
-fn exact_joint(parts: [Exact], side: Side) -> (Exact, Exact)? {
-  [x1, y1, x2, y2, r1, r2] = parts else panic("a joint has six parts")
-  (dx, dy) = (x2.sub(x1), y2.sub(y1))
-  gap_squared = dx.mul(dx).add(dy.mul(dy))
-  along = gap_squared.add(r1.mul(r1)).sub(r2.mul(r2))
-  across_squared = Exact(4.0).mul(gap_squared).mul(r1.mul(r1)).sub(along.mul(along))
-  if r1.sign() <= 0 or r2.sign() <= 0 or across_squared.sign() <= 0 { return none }
-  across = if side is :left { across_squared.sqrt() } else { across_squared.sqrt().neg() }
-  divisor = gap_squared.add(gap_squared)
-  x = along.mul(dx).sub(across.mul(dy)).div(divisor)
-  y = along.mul(dy).add(across.mul(dx)).div(divisor)
-  (x1.add(x), y1.add(y))
-}
-
-fn coefficient_of(value: Affine, symbol: Int) -> Exact {
-  Exact(value.terms().first_where(term => term.symbol == symbol)?.coefficient else 0.0)
-}
-
-// Returns whether a joint was given. If so, its links have to meet, and one setting of its fresh
-// symbols has to give both of the exact coordinates.
-fn Chain.check_joint(edit self, parts: [Tracked]) -> Bool {
-  [x1, y1, x2, y2, r1, r2] = parts.map(part => part.value) else panic("a joint has six parts")
-  side = Side.all[@rng.below(2)]
-  joint = @space.joint(Point { x: x1, y: y1 }, Point { x: x2, y: y2 }, r1, r2, side) catch refusal {
-    is_huge = parts.any(part => max(-part.value.bounds().low, part.value.bounds().high) > 5e307)
-    expect refusal == :cannot_assemble or (refusal == :overflow and is_huge)
-    return false
-  }
-
-  (x, y) = exact_joint(parts.map(part => part.answer), side) else panic("the links don't meet")
-  (x_missing, y_missing) = (@shortfall(joint.x, x), @shortfall(joint.y, y))
-  symbols = Set.of((joint.x.terms() + joint.y.terms()).map(term => term.symbol)).keys()
-  moves = symbols
-    .filter(symbol => not @settings.has(symbol))
-    .map(symbol => (coefficient_of(joint.x, symbol), coefficient_of(joint.y, symbol)))
-
-  // The fresh symbols sweep out a polygon, each of whose edges is parallel to one symbol's move.
-  axes: List<(Exact, Exact)> = [(Exact(1.0), Exact(0.0)), (Exact(0.0), Exact(1.0))]
-  for (run, rise) in moves + axes {
-    var reach = Exact(0.0)
-    for (dx, dy) in moves { reach = reach.add(dx.mul(rise).sub(dy.mul(run)).abs()) }
-    expect reach.sub(x_missing.mul(rise).sub(y_missing.mul(run)).abs()).sign() >= 0
-  }
-
-  true
-}
-
-fn Chain.latest(self) -> Tracked { @values[@values.size - 1] }
-
-// Returns a joint's six parts, whose nominal links meet, and are often all but straight or folded.
-fn Chain.draw_linkage(edit self) -> List<Tracked> {
-  [x, y] = List.filled_by(2, _ => samples.ordinary(edit @rng)) else panic("there are two")
-  [r1, r2] =
-    List.filled_by(2, _ => samples.ordinary(edit @rng).abs() + 0.5) else panic("there are two")
-  heading = if @rng.chance(0.2) { 0.0 } else { 7.0 * @rng.float() }
-  bend = 3.0 * @rng.float().powi(3)
-  onward = heading + if @rng.chance(0.5) { bend } else { pi - bend }
-  (x2, y2) =
-    (x + r1 * heading.cos() + r2 * onward.cos(), y + r1 * heading.sin() + r2 * onward.sin())
-
-  scale = [1.0, 1.0, 1e-300, 1e300][@rng.below(4)]
-  @add_dimension(scale, scale * [0.0, 0.002, 0.3][@rng.below(3)])
-  saw = @latest()
-  loosest = [0.0, 1e-12, 1e-6, 1e-3, 0.1, 30.0][@rng.below(6)]
-  [x, y, x2, y2, r1, r2].map(nominal => {
-    tolerance = if @rng.chance(0.3) { 0.0 } else { loosest * @rng.float() }
-    @add_dimension(nominal, tolerance)
-    @apply(:mul, @latest(), saw)
-    @latest()
-  })
-}
-
-test "the links of a joint meet, at a point that's in reach" (seed: Int) {
-  var rng = random.new(seed), given = 0
-  for _ in 0..40 {
-    var chain = Chain(rng.below(Int.max_value()))
-    parts = chain.draw_linkage()
-    if chain.check_joint(parts) { given += 1 }
-  }
-
-  expect given >= 5
-}
-
-test "the links of a joint meet, whatever its parts were worked out from" (seed: Int) {
-  var rng = random.new(seed), chain = Chain(seed)
-  for _ in 0..6 { chain.add_dimension(1.0 + rng.float(), rng.float().powi(4)) }
-  chain.run(20)
-  for _ in 0..200 {
-    parts = List.filled_by(6, _ => chain.values[rng.below(chain.values.size)])
-    _ = chain.check_joint(parts)
-  }
-}
-
-test "the links of a joint meet, for extreme ranges" (seed: Int) {
-  var rng = random.new(seed), chain = Chain(seed)
-  for range in samples.extremes() { chain.add_limits(range) }
-  for _ in 0..200 {
-    // Links of such different sizes would seldom meet, unless some of the parts were the same.
-    few = rng.sample(chain.values, 3)
-    _ = chain.check_joint(List.filled_by(6, _ => few[rng.below(3)]))
-  }
-}
-
-test "the links of a joint meet, when its parts have too many terms" (seed: Int) {
-  var rng = random.new(seed), chain = Chain(seed)
-  parts = [1.0, 2.0, 4.0, 6.0, 3.5, 4.5].map(nominal => {
-    chain.add_dimension(nominal, 0.01)
-    for _ in 0..rng.between(8, 20) {
-      stack = chain.latest()
-      chain.add_dimension(0.0, 0.01 * rng.float())
-      chain.apply(:add, stack, chain.latest())
-    }
-
-    chain.latest()
-  })
-
-  expect chain.check_joint(parts)
 }

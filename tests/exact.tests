@@ -111,6 +111,22 @@ pub fn Exact.asin(self) -> Exact { angle_of(Exact(1.0).sub(@mul(self)).sqrt(), s
 pub fn Exact.acos(self) -> Exact { angle_of(self, Exact(1.0).sub(@mul(self)).sqrt()) }
 pub fn Exact.to_degrees(self) -> Exact { @mul(Exact(180.0)).div(half_turn()) }
 
+// The parts are each pivot's x and y, and then the two lengths. Returns none unless the links meet,
+// to one side of the pivots.
+pub fn joint_of(parts: [Exact], is_left: Bool) -> (Exact, Exact)? {
+  [x1, y1, x2, y2, r1, r2] = parts else panic("a joint has six parts")
+  (dx, dy) = (x2.sub(x1), y2.sub(y1))
+  gap_squared = dx.mul(dx).add(dy.mul(dy))
+  along = gap_squared.add(r1.mul(r1)).sub(r2.mul(r2))
+  across_squared = Exact(4.0).mul(gap_squared).mul(r1.mul(r1)).sub(along.mul(along))
+  if r1.sign() <= 0 or r2.sign() <= 0 or across_squared.sign() <= 0 { return none }
+  across = if is_left { across_squared.sqrt() } else { across_squared.sqrt().neg() }
+  divisor = gap_squared.add(gap_squared)
+  x = along.mul(dx).sub(across.mul(dy)).div(divisor)
+  y = along.mul(dy).add(across.mul(dx)).div(divisor)
+  (x1.add(x), y1.add(y))
+}
+
 // Rounds toward zero, to at most that many bits.
 pub fn Exact.truncated(self, bits: Size) -> Exact {
   excess = max(0, @mantissa.magnitude.bit_length() - bits)

@@ -1,6 +1,9 @@
 // The smaller and the larger of two values. chains.tests checks them against exact arithmetic.
 import affine { Affine, Workspace }
+import random { Rng }
+import ./chains { Chain, Tracked }
 import ./helpers { span, spans, stack_up }
+import ./samples
 
 fn is_same(x: Affine, y: Affine) -> Bool {
   x.center == y.center and x.bounds() == y.bounds() and x.terms() == y.terms()
@@ -162,4 +165,45 @@ test "the nearer stop can pass a tight one, unless they're measured from the bra
   loose = space.add(bracket, space.between(9.5, 20.0))
   expect space.sub(space.smaller(tight, loose), bracket).bounds().to_fixed(2) == "9.48 to 10.50"
   expect spans(space.smaller(space.sub(tight, bracket), space.sub(loose, bracket)), 9.5, 10.01)
+}
+
+// Returns values that overlap, and have been worked out from common dimensions.
+fn draw_stops(edit chain: Chain, edit rng: Rng) -> List<Tracked> {
+  for _ in 0..3 { chain.add_dimension(rng.float() - 0.5, 2.0 * rng.float()) }
+  chain.run(30)
+  chain.values.filter(stop => stop.value.bounds().low > -100.0 and stop.value.bounds().high < 100.0)
+}
+
+test "a bracket drops out of the smaller and the larger, whatever its stops are" (seed: Int) {
+  var rng = random.new(seed), chain = Chain(seed)
+  stops = draw_stops(edit chain, edit rng)
+  edit space = chain.space
+  for _ in 0..300 {
+    tolerance = [1e-6, 0.01, 4.0][rng.below(3)]
+    bracket = space.dimension(300.0, tolerance)
+    x = space.add(bracket, stops[rng.below(stops.size)].value)
+    y = space.add(bracket, stops[rng.below(stops.size)].value)
+    for found in [space.smaller(x, y), space.larger(x, y)] {
+      expect space.sub(found, bracket).swing_from(bracket) <= 1e-15 * tolerance
+    }
+  }
+}
+
+test "the smaller and the larger stay within their operands' bounds, in either order" (seed: Int) {
+  var rng = random.new(seed), chain = Chain(seed)
+  _ = draw_stops(edit chain, edit rng)
+  for range in rng.sample(samples.extremes(), 10) { chain.add_limits(range) }
+  values = chain.values.map(tracked => tracked.value)
+  edit space = chain.space
+  for x in values {
+    for y in values {
+      (smaller, larger) = (space.smaller(x, y).bounds(), space.larger(x, y).bounds())
+      expect space.smaller(y, x).bounds() == smaller and space.larger(y, x).bounds() == larger
+
+      (a, b) = (x.bounds(), y.bounds())
+      expect smaller.low >= min(a.low, b.low) and larger.high <= max(a.high, b.high)
+      expect [a, b].has(smaller) or smaller.high <= min(a.high, b.high)
+      expect [a, b].has(larger) or larger.low >= max(a.low, b.low)
+    }
+  }
 }

@@ -1,4 +1,4 @@
-// Linkages whose joints are known.
+// Linkages whose joints are known. linkages.tests checks random ones against exact arithmetic.
 import affine { Affine, Bounds, Point, Side, Workspace }
 import random
 import ./helpers { spans }

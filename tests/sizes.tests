@@ -1,5 +1,7 @@
 // A value's size is the larger of it and its negation. chains.tests draws all sorts of values.
 import affine { Affine, Workspace }
+import random
+import ./chains { Chain }
 import ./helpers { span, spans, stack_up }
 
 // Expects a size from exactly 0 to about `most` in either order, and the same below zero from
@@ -100,4 +102,20 @@ test "a difference that's taken each way round is rounded twice, so it needs neg
   second = space.add(bracket, space.dimension(10.0, 0.125))
   expect space.larger(space.sub(first, second), space.sub(second, first)).bounds().to_fixed(2)
     == "-0.09 to 0.51"
+}
+
+// A value's bounds and its terms can disagree by a hair about whether it clears zero.
+test "a size stays on its side of zero, for values that all but touch it" (seed: Int) {
+  var rng = random.new(seed), chain = Chain(seed)
+  for _ in 0..3 { chain.add_dimension(rng.float() - 0.5, rng.float()) }
+  bracket = chain.latest()
+  for _ in 0..rng.between(0, 80) { chain.stack(0.0, rng.float()) }
+  chain.apply(:sub, chain.latest(), bracket)
+  play = chain.latest()
+  for _ in 0..8 {
+    end = if rng.chance(0.5) { play.value.bounds().low } else { play.value.bounds().high }
+    chain.add_dimension(end * (1.0 - F64(rng.between(-20, 150)) * F64.epsilon()), 0.0)
+    chain.apply(:sub, play, chain.latest())
+    chain.check_size(chain.latest())
+  }
 }
