@@ -3,7 +3,7 @@
 // This is a side view in millimetres, with the rear hinge at the origin and the main tube along x.
 // The rear triangle swings under the frame until it hits a stop. A hook at its axle then has to
 // drop into a catch, on a bracket that hangs from the main tube.
-import affine { Affine, Workspace }
+import affine { Affine, Point, Workspace }
 
 // How far the hook can be from the middle of the catch, and still drop in.
 const latch_play = 1.5
@@ -18,8 +18,6 @@ table Part      | label: Str               | nominal: F64 | tolerance: F64 {
   bracket_angle | "bracket angle, degrees" | -76.4        | 0.1
   saw_scale     | "saw's scale"            | 1.0          | 0.002
 }
-
-data Point { x: Affine, y: Affine }
 
 // Returns where the hook is, measured from the catch. `size` gives each part's dimension.
 fn hook_from_catch(edit space: Workspace, size: Map<Part, Affine>) -> Point {
