@@ -521,9 +521,20 @@ data Outline { center: F64, error: F64, range: Interval }
 inline fn Workspace.start_draft(edit self, plane: Plane, x: Terms, y: Terms) -> Outline?
     fails Refusal {
   proved require plane.has_finite_slopes(), x.is_valid(), y.is_valid()
+  proved require every symbol: Int {
+    symbol < @next_symbol or (x.on(symbol) == 0.0 and y.on(symbol) == 0.0)
+  }
+
+  claim succeeds or (fails :overflow and not plane.values.is_finite())
+  claim if succeeds and result is some(outline) {
+    outline.range.low() >= plane.values.low()
+      and @draft.has_no_nan()
+      and every symbol: Int { symbol < @next_symbol or @draft.on(symbol) == 0.0 }
+  }
 
   (center, reach) = try plane.offset.center_and_reach()
   error = add_magnitudes(reach, @draft.combine(plane.a, x, plane.b, y))
+  prove every symbol: Int { symbol < @next_symbol or @draft.on(symbol) == 0.0 }
 
   // The plane's range is often plainly the tighter, and then the terms' needn't be worked out.
   rough_radius = @draft.radius + error

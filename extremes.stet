@@ -86,6 +86,13 @@ inline fn difference(x: Affine, y: Affine) -> Interval {
 // its error is, since what they have in common has to cancel later.
 simd fn Workspace.cover(edit self, plane: Plane, x: Affine, y: Affine) -> Affine fails Refusal {
   proved require plane.has_finite_slopes(), @owns(x), @owns(y)
+  claim if succeeds { @has_derived(old self, result, x, y) } else { not plane.values.is_finite() }
+
+  prove every symbol: Int {
+    if x.on(symbol) == 0.0 and y.on(symbol) == 0.0 {
+      plane.a * x.on(symbol) + plane.b * y.on(symbol) == 0.0
+    }
+  }
 
   outline = @start_draft(plane, x.noise(), y.noise()) else return @spanning(plane.values)
   @finish_draft(outline)

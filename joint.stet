@@ -97,6 +97,7 @@ pub fn Workspace.joint(
 simd fn Pool.step(self, edit space: Workspace, plane: Plane, x: Affine, y: Affine) -> Affine
     fails Refusal {
   proved require space.owns(x), space.owns(y)
+  claim space.comes_after(old space)
   claim if succeeds { space.has_derived(old space, result, x, y) } else { fails :overflow }
 
   if not plane.has_finite_slopes() { return space.spanning(plane.values) }
@@ -124,6 +125,7 @@ fn Pool.place(
 ) -> Point fails Refusal {
   proved require space.owns_point(first), space.owns_point(second)
   proved require space.owns_point(heading), space.owns_point(offset)
+  claim space.comes_after(old space)
   claim succeeds or fails :overflow
   claim if succeeds {
     space.owns_point(result) and every symbol: Int {
@@ -156,6 +158,7 @@ const full_ratio = Interval(-1.0, 1.0)
 fn Pool.proper_ratio(self, edit space: Workspace, part: Affine, whole: Affine) -> Affine
     fails Refusal {
   proved require space.owns(part), space.owns(whole)
+  claim space.comes_after(old space)
   claim if succeeds {
     space.has_derived(old space, result, part, whole)
   } else {
@@ -181,6 +184,7 @@ simd fn Pool.ratio(
   allowed: Interval,
 ) -> Affine fails Refusal {
   proved require space.owns(part), space.owns(whole)
+  claim space.comes_after(old space)
   claim if succeeds { space.has_derived(old space, result, part, whole) } else { fails :overflow }
 
   plane = planes.ratio(
@@ -193,6 +197,7 @@ simd fn Pool.ratio(
 
 simd fn Pool.distance(self, edit space: Workspace, x: Affine, y: Affine) -> Affine fails Refusal {
   proved require space.owns(x), space.owns(y)
+  claim space.comes_after(old space)
   claim if succeeds { space.has_derived(old space, result, x, y) } else { fails :overflow }
 
   plane =
@@ -203,6 +208,7 @@ simd fn Pool.distance(self, edit space: Workspace, x: Affine, y: Affine) -> Affi
 simd fn Pool.sum(self, edit space: Workspace, a: F64, x: Affine, b: F64, y: Affine) -> Affine
     fails Refusal {
   proved require space.owns(x), space.owns(y)
+  claim space.comes_after(old space)
   claim if succeeds { space.has_derived(old space, result, x, y) } else { fails :overflow }
 
   @step(edit space, planes.sum(a, x.operand(), b, y.operand()), x, y)
@@ -210,6 +216,7 @@ simd fn Pool.sum(self, edit space: Workspace, a: F64, x: Affine, b: F64, y: Affi
 
 simd fn Pool.times(self, edit space: Workspace, x: Affine, y: Affine) -> Affine fails Refusal {
   proved require space.owns(x), space.owns(y)
+  claim space.comes_after(old space)
   claim if succeeds { space.has_derived(old space, result, x, y) } else { fails :overflow }
 
   @step(edit space, planes.times(x.operand(), y.operand()), x, y)
@@ -217,6 +224,7 @@ simd fn Pool.times(self, edit space: Workspace, x: Affine, y: Affine) -> Affine 
 
 simd fn Pool.semicircle(self, edit space: Workspace, x: Affine) -> Affine fails Refusal {
   proved require space.owns(x)
+  claim space.comes_after(old space)
   claim if succeeds { space.has_derived(old space, result, x, x) } else { fails :overflow }
 
   @step(edit space, planes.of_line(curves.semicircle(x.range, x.center)), x, x)

@@ -12,6 +12,12 @@ pub spec fn Workspace.owns(self, x: Affine) -> Bool {
   x.workspace == @id.number and x.horizon <= @next_symbol
 }
 
+// It's the same workspace, later on, so it still owns all that it did. Its own methods all claim
+// this.
+spec fn Workspace.comes_after(self, before: Workspace) -> Bool {
+  @id.number == before.id.number and @next_symbol >= before.next_symbol
+}
+
 pub spec fn Workspace.owns_point(self, at: Point) -> Bool { @owns(at.x) and @owns(at.y) }
 
 // Whether either coordinate has a term on the symbol.
