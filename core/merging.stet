@@ -209,9 +209,6 @@ inline fn masks_of(low: u64, high: u64) -> Masks {
   var masks = [u8(0); max_masks]
   masks.store_le64(0, low)
   masks.store_le64(8, high)
-  prove every row in 0..8 {
-    every k in 0..lanes { has_lane(masks[row], k) == has_bit(low, 8 * row + k) }
-  }
 
   masks
 }

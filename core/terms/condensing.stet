@@ -104,6 +104,8 @@ inline fn Draft.cut_leaving(self, wanted: MergedCount, magnitude: F64) -> Cut {
     if @coefficients[at].abs() == cut.magnitude {
       spec before = cut
       cut.first_tie = @symbols[at]
+
+      // The symbols rise, so moving the first tie back to this one keeps just one more term.
       proof one_more_is_kept(self, before, cut, at, @size)
       room -= 1
     }
