@@ -35,8 +35,8 @@ None.
   two links of 200 are refused if their pivots are 390 apart on a hinge that swings ±20°.
 - **`wrong_workspace` comes before any other refusal,** as when another workspace's zero is the divisor,
   and `cannot_assemble` comes before `overflow`.
-- **A result keeps its operands' terms, within the term limit, except in these cases.** It then keeps
-  its range on one fresh symbol.
+- **An angle, its degrees and a joint keep their operands' terms as a sine does,** within the same limit.
+- **A result may give up its operands' terms, and keep just its range on one fresh symbol,** when:
   - Its error alone covers its range, as for the sine of a very wide angle. Because of rule 9, that
     doesn't apply to `smaller` and `larger`.
   - Its terms are about to overflow, or it's the smaller or the larger of two values that cross and

@@ -151,7 +151,8 @@ test "another workspace's value is refused in any place, before links that can't
   expect ours.joint(first, second, values[4], values[5], :left) fails :wrong_workspace
 }
 
-// README.md shows this one.
+// README.md points to this one as an example. One saw cuts all four bars. The crank turns about the
+// origin, and drives the rocker about its foot through the coupler.
 test "the saw drops out of a four-bar linkage's angle" {
   var space = Workspace()
   saw = space.dimension(1.0, 0.002)
